@@ -1,0 +1,33 @@
+// quakedrill CONFIG
+import cli
+import io
+import system
+import ./config
+import ./input { Mistake }
+
+// Turns the bulletins of a practice earthquake into maps, captions and regions to announce.
+data Options {
+  config: cli.File,  // JSON: the threshold, the coefficients and where the grid lies
+}
+
+Options is cli.Cli { config as "CONFIG" }
+
+data Failure { exit_code: u8, message: Text }
+
+fn read_input<T: Owned>(file: cli.File, parse: fn(Str) -> T fails Mistake) -> T {
+  text = io.read_text(file.path()) catch e { fail Failure { exit_code: 2, message: e.unquoted() } }
+  parse(text) catch e {
+    fail Failure { exit_code: 1, message: "{file.text()}: {e.message}" }
+  }
+}
+
+fn run(options: Options) { _ = read_input(options.config, text => config.parse(text)) }
+
+fn main() -> u8 {
+  options = cli.read<Options>("quakedrill") catch e { return cli.report(e) }
+  run(options) catch failure {
+    return io.report(failure.exit_code, "quakedrill: {system.unquoted_line(failure.message)}")
+  }
+
+  0
+}

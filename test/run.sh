@@ -1,0 +1,7 @@
+#!/bin/sh
+# Runs the built program, $PROGRAM, on the demo.
+set -eu
+demo=$(dirname "$0")/../demo
+
+"$PROGRAM" "$demo/config.json"
+"$PROGRAM" --help | grep -q usage
