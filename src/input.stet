@@ -1,4 +1,5 @@
 // What the readers of the staff's three files have in common.
+import csv
 
 // Something that the staff have to correct in a file.
 pub data Mistake { message: Text }
@@ -6,3 +7,21 @@ pub data Mistake { message: Text }
 // These types describe the Earth. A range here or in a reader also keeps out NaN and infinity.
 pub type Latitude = F64 where -90.0 <= it <= 90.0, "must be -90 to 90"
 pub type Longitude = F64 where -180.0 <= it <= 180.0, "must be -180 to 180"
+
+pub fn Mistake.on_line(line: Int, message: Str) -> Mistake {
+  Mistake { message: "{message}, on line {line}" }
+}
+
+// Passes each row of a CSV file that has a header to `handle`, with its line number.
+pub fn each_row<T: csv.Csv + Owned>(text: Str, handle: fn(take T, Int) fails Mistake) {
+  var reader = csv.named_reader(text, ',') catch e { fail Mistake { message: "{e}" } }
+  loop {
+    has_row = reader.next() catch e { fail Mistake { message: "{e}" } }
+    if not has_row { return }
+    row = reader.decode<T>(csv.RecordOptions { trim_cells: true }) catch e {
+      fail Mistake { message: "{e}" }
+    }
+
+    handle(row, reader.line)
+  }
+}

@@ -1,16 +1,18 @@
-// quakedrill CONFIG
+// quakedrill CONFIG GRID
 import cli
 import io
 import system
 import ./config
+import ./grid
 import ./input { Mistake }
 
 // Turns the bulletins of a practice earthquake into maps, captions and regions to announce.
 data Options {
   config: cli.File,  // JSON: the threshold, the coefficients and where the grid lies
+  grid: cli.File,    // CSV: row, column, softness, region
 }
 
-Options is cli.Cli { config as "CONFIG" }
+Options is cli.Cli { config as "CONFIG", grid as "GRID" }
 
 data Failure { exit_code: u8, message: Text }
 
@@ -21,7 +23,10 @@ fn read_input<T: Owned>(file: cli.File, parse: fn(Str) -> T fails Mistake) -> T 
   }
 }
 
-fn run(options: Options) { _ = read_input(options.config, text => config.parse(text)) }
+fn run(options: Options) {
+  drill = read_input(options.config, text => config.parse(text))
+  _ = read_input(options.grid, text => grid.parse(text, drill.grid))
+}
 
 fn main() -> u8 {
   options = cli.read<Options>("quakedrill") catch e { return cli.report(e) }

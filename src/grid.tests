@@ -1,0 +1,63 @@
+const whole_degrees = Placement {
+  north: 40.0,
+  west: 135.0,
+  cell_height_arcsec: 3600.0,
+  cell_width_arcsec: 3600.0,
+}
+
+fn parse_rows(rows: Str) -> Grid { parse("row,column,softness,region\n{rows}", whole_degrees) }
+
+test "neighbors in one region are joined, whatever the file's order" {
+  grid = parse_rows("2,4,1.5,東\n1,3,2,西\n1,2,1, 西　\n1,4,3,東\n1,6,4,東\n")
+  expect grid.regions == ["東", "西"]
+  expect grid.softness == [1.0, 2.0, 3.0, 4.0, 1.5]
+  expect grid.strips.map(strip => (strip.row, strip.column, strip.size, strip.region))
+    == [(1, 2, 2, 1), (1, 4, 1, 0), (1, 6, 1, 0), (2, 4, 1, 0)]
+  expect grid.rows == Extent { first: 1, last: 2 }
+  expect grid.columns == Extent { first: 2, last: 6 }
+}
+
+test "a file from a spreadsheet is read" {
+  text = "\u{feff}region,note,softness,column,row\r\n\"Kita, coast\",,1.2,0,0\r\n"
+  expect parse(text, whole_degrees).regions == ["Kita, coast"]
+}
+
+type Few = Int where 0 <= it < 4
+
+test "each cell is in one strip, with its own softness and region" (regions: Map<(Few, Few), Few>) {
+  if regions.is_empty() { return }
+  var rows = "", expected = Set<Text>()
+  for (row, column), region in regions {
+    line = "{row},{column},{1 + row * 4 + column},r{region}"
+    rows.add("{line}\n")
+    expected.add(line)
+  }
+
+  grid = parse_rows(rows)
+  var found = List<Text>()
+  for strip in grid.strips {
+    for k in 0..strip.size {
+      softness = grid.softness[strip.first_cell + k]
+      found.push("{strip.row},{strip.column + k},{softness},{grid.regions[strip.region]}")
+    }
+  }
+
+  expect found.size == expected.size and Set.of(found) == expected
+}
+
+fn mistake_in(rows: Str) -> Text {
+  _ = parse_rows(rows) catch mistake { return mistake.message }
+  "accepted"
+}
+
+expect mistake_in("") == "there are no cells"
+expect mistake_in("0,1,1,a\n0,0,1,a\n0,1,2,b") == "the cell in row 0, column 1 is given twice"
+expect mistake_in("0,0,1,a\n0,1,1, ") == "the cell has no region, on line 3"
+expect mistake_in("0,0,1,\"a\nb\"") == "the region's name has a control character, on line 2"
+expect mistake_in("0,0,1,a\u{1b}[2J") == "the region's name has a control character, on line 2"
+expect mistake_in("129,359,1,a") == "accepted"
+expect mistake_in("130,0,1,a") == "row 130 is beyond the South Pole"
+expect mistake_in("0,360,1,a") == "column 360 is more than once around the Earth"
+expect mistake_in("0,0,0,a") == "softness: must be 0.001 to 1000, on line 2"
+expect mistake_in("-1,0,1,a") == "row: must be 0 to 999999, on line 2"
+expect mistake_in("0,0,1") == "a row has a different number of cells than the header, on line 2"
