@@ -1,18 +1,20 @@
-// quakedrill CONFIG GRID
+// quakedrill CONFIG GRID BULLETINS
 import cli
 import io
 import system
+import ./bulletins
 import ./config
 import ./grid
 import ./input { Mistake }
 
 // Turns the bulletins of a practice earthquake into maps, captions and regions to announce.
 data Options {
-  config: cli.File,  // JSON: the threshold, the coefficients and where the grid lies
-  grid: cli.File,    // CSV: row, column, softness, region
+  config: cli.File,     // JSON: the threshold, the coefficients and where the grid lies
+  grid: cli.File,       // CSV: row, column, softness, region
+  bulletins: cli.File,  // CSV: time, kind, origin_time, latitude, longitude, depth_km, magnitude
 }
 
-Options is cli.Cli { config as "CONFIG", grid as "GRID" }
+Options is cli.Cli { config as "CONFIG", grid as "GRID", bulletins as "BULLETINS" }
 
 data Failure { exit_code: u8, message: Text }
 
@@ -26,6 +28,7 @@ fn read_input<T: Owned>(file: cli.File, parse: fn(Str) -> T fails Mistake) -> T 
 fn run(options: Options) {
   drill = read_input(options.config, text => config.parse(text))
   _ = read_input(options.grid, text => grid.parse(text, drill.grid))
+  _ = read_input(options.bulletins, bulletins.parse)
 }
 
 fn main() -> u8 {

@@ -3,5 +3,5 @@
 set -eu
 demo=$(dirname "$0")/../demo
 
-"$PROGRAM" "$demo/config.json" "$demo/grid.csv"
+"$PROGRAM" "$demo/config.json" "$demo/grid.csv" "$demo/bulletins.csv"
 "$PROGRAM" --help | grep -q usage

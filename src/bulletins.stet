@@ -1,0 +1,83 @@
+// The bulletins of a drill, in the order that they reach the desk.
+import csv
+import ./input { Latitude, Longitude, Mistake }
+
+// A time on the drill's clock, in milliseconds. The clock runs for a million seconds, and an
+// earthquake may begin before it starts.
+pub const clock_limit = 1_000_000_000
+pub type IssueTime = Int where 0 <= it <= clock_limit
+pub type OriginTime = Int where -clock_limit <= it <= clock_limit
+
+pub type Depth = F64 where 0.0 <= it <= 1000.0, "must be 0 to 1000"
+pub type Magnitude = F64 where 0.0 <= it <= 10.0, "must be 0 to 10"
+
+pub data Quake {
+  origin_time: OriginTime,
+  latitude: Latitude,
+  longitude: Longitude,
+  depth_km: Depth,
+  magnitude: Magnitude,
+}
+
+pub type News = estimate(Quake) | end | cancel
+pub data Bulletin { time: IssueTime, news: News }
+
+type Seconds = Decimal(3)
+type IssueSeconds = Seconds where 0 <= it <= 1_000_000, "must be 0 to 1000000"
+type OriginSeconds = Seconds where -1_000_000 <= it <= 1_000_000, "must be -1000000 to 1000000"
+type Kind = estimate | end | cancel
+
+data Row {
+  time: IssueSeconds,
+  kind: Kind,
+  origin_time: OriginSeconds?,
+  latitude: Latitude?,
+  longitude: Longitude?,
+  depth_km: Depth?,
+  magnitude: Magnitude?,
+}
+
+Row is csv.Csv
+
+pub fn parse(text: Str) -> List<Bulletin> {
+  var bulletins = List<Bulletin>()
+  input.each_row<Row>(text, (take row, line) => {
+    time = row.time.units
+
+    // A bulletin that shared its time with the next one would never be on the air.
+    if bulletins.last() is some(previous) and time <= previous.time {
+      fail Mistake.on_line(line, "time: must be later than the bulletin before")
+    }
+
+    bulletins.push(Bulletin { time, news: news_in(row, line) })
+  })
+
+  if bulletins.is_empty() { fail Mistake { message: "there are no bulletins" } }
+  bulletins
+}
+
+fn news_in(row: Row, line: Int) -> News {
+  match row.kind {
+    :end => :end
+    :cancel => :cancel
+    :estimate => {
+      quake =
+        quake_in(row) else fail Mistake.on_line(line, "an estimate needs a value in every column")
+      if quake.origin_time > row.time.units {
+        fail Mistake.on_line(line, "origin_time: can't be later than the bulletin")
+      }
+
+      :estimate(quake)
+    }
+  }
+}
+
+fn quake_in(row: Row) -> Quake? {
+  Quake {
+    origin_time: (try row.origin_time).units,
+    latitude: try row.latitude,
+    longitude: try row.longitude,
+    depth_km: try row.depth_km,
+    magnitude: try row.magnitude,
+  }
+}
