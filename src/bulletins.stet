@@ -22,6 +22,24 @@ pub data Quake {
 pub type News = estimate(Quake) | end | cancel
 pub data Bulletin { time: IssueTime, news: News }
 
+pub Bulletin is Shown {
+  fn text(self) -> Text {
+    time = Seconds.units(@time).text().without_trailing_zeros()
+    match @news {
+      :estimate(quake) => "{time} s: {describe(quake)}"
+      :end => "{time} s: ended"
+      :cancel => "{time} s: canceled"
+    }
+  }
+}
+
+fn describe(quake: Quake) -> Text {
+  latitude = quake.latitude.abs().to_fixed(2) + if quake.latitude < 0.0 { "S" } else { "N" }
+  longitude = quake.longitude.abs().to_fixed(2) + if quake.longitude < 0.0 { "W" } else { "E" }
+  magnitude = quake.magnitude.to_fixed(2)
+  "M{magnitude.trim_suffix("0")} at {latitude} {longitude}, {quake.depth_km.to_fixed(0)} km deep"
+}
+
 type Seconds = Decimal(3)
 type IssueSeconds = Seconds where 0 <= it <= 1_000_000, "must be 0 to 1000000"
 type OriginSeconds = Seconds where -1_000_000 <= it <= 1_000_000, "must be -1000000 to 1000000"

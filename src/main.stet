@@ -1,11 +1,15 @@
 // quakedrill CONFIG GRID BULLETINS
 import cli
 import io
+import parallel
 import system
-import ./bulletins
+import ./alert { Step }
+import ./bulletins { Bulletin }
 import ./config
+import ./desk
 import ./grid
 import ./input { Mistake }
+import ./shaking { Model }
 
 // Turns the bulletins of a practice earthquake into maps, captions and regions to announce.
 data Options {
@@ -25,10 +29,22 @@ fn read_input<T: Owned>(file: cli.File, parse: fn(Str) -> T fails Mistake) -> T 
   }
 }
 
+fn rehearse(model: Model, script: [Bulletin]) -> List<Step> {
+  forecasts = parallel.map(script, bulletin => {
+    if bulletin.news is :estimate(quake) { model.forecast(quake) } else { [] }
+  })
+
+  alert.rehearse(script, forecasts, model.config.threshold.units)
+}
+
 fn run(options: Options) {
   drill = read_input(options.config, text => config.parse(text))
-  _ = read_input(options.grid, text => grid.parse(text, drill.grid))
-  _ = read_input(options.bulletins, bulletins.parse)
+  script = read_input(options.bulletins, bulletins.parse)
+  model = Model.new(drill, read_input(options.grid, text => grid.parse(text, drill.grid)))
+  steps = rehearse(model, script)
+  io.write_stdout(desk.report(steps, model.grid.regions)) catch e {
+    fail Failure { exit_code: 3, message: e.unquoted() }
+  }
 }
 
 fn main() -> u8 {

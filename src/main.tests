@@ -1,30 +1,82 @@
 // These tests run the real main on a simulated machine.
 import server/scenarios { CommandResult, run_command, write_file }
 
-const demo_config: Str = embed "../demo/config.json"
-const small_grid = "row,column,softness,region\n0,0,1,北\n20,0,1,南\n"
-const demo_bulletins: Str = embed "../demo/bulletins.csv"
+// Cells are a degree apart, and the intensity is M - X / 100 + log10(S), to be checked by hand.
+const simple_config = `
+  {
+    "threshold": 4.5,
+    "wave_speed_km_s": 50,
+    "fading": { "constant": 0, "magnitude": 1, "depth": 0, "spreading": 0, "absorption": 0.01,
+      "softness": 1, "near_km": 0, "near_growth": 0 },
+    "grid": { "north": 35.5, "west": 134.5, "cell_height_arcsec": 3600, "cell_width_arcsec": 3600 }
+  }
+  `
+
+// From row 0, rows 1 to 3 are 111.194, 222.379 and 333.547 km away. Only the far cell of 南 is
+// soft.
+const simple_grid = """
+  row,column,softness,region
+  0,0,1,北
+  1,0,1,中
+  2,0,1,南
+  3,0,100,南
+  """
+
+const header = "time,kind,origin_time,latitude,longitude,depth_km,magnitude\n"
+const simple_bulletins = header + """
+  0.5,estimate,0,35,135,0,4.49
+  1,estimate,0,35,135,0,4.5
+  1.5,estimate,0,35,135,0,5.9
+  3,estimate,0,35,135,0,4
+  4,cancel,,,,,
+  """
+
+const command = "config.json grid.csv bulletins.csv"
 
 fn with_tool(scene: fn()) {
-  scenarios.run(
-    main,
-    autostart: false,
-    files: [
-      ("config.json", demo_config),
-      ("grid.csv", small_grid),
-      ("bulletins.csv", demo_bulletins),
-    ],
-    scene,
-  )
+  files: [(Str, [u8])] = [
+    ("config.json", simple_config),
+    ("grid.csv", simple_grid),
+    ("bulletins.csv", simple_bulletins),
+  ]
+  scenarios.run(main, autostart: false, files: files, scene)
+}
+
+test "the desk gets the whole list after each bulletin" with scenarios {
+  expected = """
+    訓練 DRILL: regions to announce
+
+    Bulletin 1 at 0.5 s: M4.49 at 35.00N 135.00E, 0 km deep
+      nothing to announce
+
+    Bulletin 2 at 1 s: M4.5 at 35.00N 135.00E, 0 km deep
+      NEW  5- (4.50)  arrived  北
+
+    Bulletin 3 at 1.5 s: M5.9 at 35.00N 135.00E, 0 km deep
+      NEW  5- (4.79)      0 s  中
+      NEW  5- (4.56)      2 s  南
+           6- (5.90)  arrived  北
+
+    Bulletin 4 at 3 s: M4.0 at 35.00N 135.00E, 0 km deep
+           3  (2.89)  arrived  中
+           3  (2.66)      1 s  南
+           4  (4.00)  arrived  北
+
+    Bulletin 5 at 4 s: canceled
+      nothing to announce
+
+    """
+  with_tool(() => {
+    expect run_command(command) == CommandResult { stdout: expected }
+  })
 }
 
 test "a file that can't be used is named" with scenarios {
   with_tool(() => {
-    expect run_command("config.json grid.csv bulletins.csv") == CommandResult {}
-    expect run_command("config.json x bulletins.csv")
+    expect run_command(command.replace("grid.csv", "x"))
       == CommandResult { exit_code: 2, stderr: "quakedrill: x: no such file or folder\n" }
     write_file("config.json", "\{}")
-    expect run_command("config.json grid.csv bulletins.csv") == CommandResult {
+    expect run_command(command) == CommandResult {
       exit_code: 1,
       stderr: "quakedrill: config.json: \"threshold\": is needed\n",
     }

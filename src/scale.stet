@@ -1,0 +1,34 @@
+// The Japan Meteorological Agency's ten classes of seismic intensity.
+
+pub table Class | label: Str {
+  zero          | "0"
+  one           | "1"
+  two           | "2"
+  three         | "3"
+  four          | "4"
+  five_lower    | "5-"
+  five_upper    | "5+"
+  six_lower     | "6-"
+  six_upper     | "6+"
+  seven         | "7"
+}
+
+pub table class_of(hundredths: i32) -> Class {
+  ..50     => :zero
+  50..150  => :one
+  150..250 => :two
+  250..350 => :three
+  350..450 => :four
+  450..500 => :five_lower
+  500..550 => :five_upper
+  550..600 => :six_lower
+  600..650 => :six_upper
+  else     => :seven
+}
+
+test "each class begins where the agency says" {
+  starts: List<i32> = [50, 150, 250, 350, 450, 500, 550, 600, 650]
+  expect starts.map(start => class_of(start).label).join(" ") == "1 2 3 4 5- 5+ 6- 6+ 7"
+  expect starts.map(start => class_of(start - 1).label).join(" ") == "0 1 2 3 4 5- 5+ 6- 6+"
+  expect class_of(-300) == :zero
+}
