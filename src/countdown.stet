@@ -14,6 +14,19 @@ pub fn at(now: Int, arrival: Int) -> Countdown {
   if arrival <= now { :arrived } else { :seconds((arrival - now) / 1000) }
 }
 
+// Returns the first time after `now` at which the countdown reads differently.
+pub fn next_change(now: Int, arrival: Int) -> Int? {
+  claim (result is none) == (arrival <= now)
+  claim if result is some(change) {
+    change > now
+      and at(change, arrival) != at(now, arrival)
+      and every time in now..change { at(time, arrival) == at(now, arrival) }
+  }
+
+  if arrival <= now { return none }
+  min(arrival, now + (arrival - now) % 1000 + 1)
+}
+
 Countdown is Shown {
   fn text(self) -> Text {
     match self {

@@ -1,10 +1,11 @@
-// quakedrill CONFIG GRID BULLETINS
+// quakedrill CONFIG GRID BULLETINS --out FOLDER [--lines N]
 import cli
 import io
 import parallel
 import system
 import ./alert { Step }
 import ./bulletins { Bulletin }
+import ./captions
 import ./config
 import ./desk
 import ./grid
@@ -13,12 +14,20 @@ import ./shaking { Model }
 
 // Turns the bulletins of a practice earthquake into maps, captions and regions to announce.
 data Options {
-  config: cli.File,     // JSON: the threshold, the coefficients and where the grid lies
-  grid: cli.File,       // CSV: row, column, softness, region
+  config: cli.File,  // JSON: the threshold, the coefficients and where the grid lies
+  grid: cli.File,  // CSV: row, column, softness, region
   bulletins: cli.File,  // CSV: time, kind, origin_time, latitude, longitude, depth_km, magnitude
+  out: cli.File,  // the folder for the captions
+  lines: captions.Lines = 4,  // how many regions a caption has room for
 }
 
-Options is cli.Cli { config as "CONFIG", grid as "GRID", bulletins as "BULLETINS" }
+Options is cli.Cli {
+  config as "CONFIG",
+  grid as "GRID",
+  bulletins as "BULLETINS",
+  out as "--out FOLDER",
+  lines as "--lines N"
+}
 
 data Failure { exit_code: u8, message: Text }
 
@@ -37,13 +46,27 @@ fn rehearse(model: Model, script: [Bulletin]) -> List<Step> {
   alert.rehearse(script, forecasts, model.config.threshold.units)
 }
 
+fn write_results(model: Model, steps: [Step], options: Options) {
+  folder = options.out.path()
+  io.make_folders(folder)
+  io.save_with("{folder}/captions.vtt", fill: add => {
+    captions.write(steps, model.grid.regions, options.lines, add)
+  })
+
+  io.write_stdout(desk.report(steps, model.grid.regions))
+}
+
 fn run(options: Options) {
   drill = read_input(options.config, text => config.parse(text))
   script = read_input(options.bulletins, bulletins.parse)
   model = Model.new(drill, read_input(options.grid, text => grid.parse(text, drill.grid)))
   steps = rehearse(model, script)
-  io.write_stdout(desk.report(steps, model.grid.regions)) catch e {
+  write_results(model, steps, options) catch e {
     fail Failure { exit_code: 3, message: e.unquoted() }
+  }
+
+  if steps.last() is some(last) and not last.listed.is_empty() {
+    io.print_error("quakedrill: no bulletin ends or cancels the alert, so its caption stays up")
   }
 }
 

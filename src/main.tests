@@ -1,5 +1,5 @@
 // These tests run the real main on a simulated machine.
-import server/scenarios { CommandResult, run_command, write_file }
+import server/scenarios { CommandResult, read_file, run_command, write_file }
 
 // Cells are a degree apart, and the intensity is M - X / 100 + log10(S), to be checked by hand.
 const simple_config = `
@@ -31,7 +31,7 @@ const simple_bulletins = header + """
   4,cancel,,,,,
   """
 
-const command = "config.json grid.csv bulletins.csv"
+const command = "config.json grid.csv bulletins.csv --out out"
 
 fn with_tool(scene: fn()) {
   files: [(Str, [u8])] = [
@@ -80,5 +80,56 @@ test "a file that can't be used is named" with scenarios {
       exit_code: 1,
       stderr: "quakedrill: config.json: \"threshold\": is needed\n",
     }
+  })
+}
+
+test "a caption with room for one region names the newest" with scenarios {
+  expected = """
+    WEBVTT
+
+    00:00:01.000 --> 00:00:01.500
+    訓練 DRILL: earthquake alert
+    NEW 北  5-  arrived
+
+    00:00:01.500 --> 00:00:02.224
+    訓練 DRILL: earthquake alert (1 of 3 regions)
+    NEW 中  5-  0 s
+
+    00:00:02.224 --> 00:00:03.000
+    訓練 DRILL: earthquake alert (1 of 3 regions)
+    NEW 中  5-  arrived
+
+    00:00:03.000 --> 00:00:04.000
+    訓練 DRILL: earthquake alert (1 of 3 regions)
+    中  3  arrived
+
+    00:00:04.000 --> 00:00:09.000
+    訓練 DRILL: the alert is canceled
+
+    """
+  with_tool(() => {
+    expect run_command("{command} --lines 1").exit_code == 0
+    expect read_file("out/captions.vtt") == expected
+    expect run_command("{command} --lines 0").exit_code == 2
+  })
+}
+
+test "an alert that's never ended gets a warning" with scenarios {
+  with_tool(() => {
+    write_file("bulletins.csv", header + "1,estimate,0,35,135,0,4.5")
+    outcome = run_command(command)
+    expect outcome.exit_code == 0
+    expect outcome.stderr
+      == "quakedrill: no bulletin ends or cancels the alert, so its caption stays up\n"
+  })
+}
+
+test "a folder that can't be made is reported, with no list" with scenarios {
+  with_tool(() => {
+    write_file("out", "a file")
+    outcome = run_command(command)
+    expect outcome.exit_code == 3
+      and outcome.stdout == ""
+      and outcome.stderr.starts_with("quakedrill: out: ")
   })
 }

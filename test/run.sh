@@ -3,5 +3,7 @@
 set -eu
 demo=$(dirname "$0")/../demo
 
-"$PROGRAM" "$demo/config.json" "$demo/grid.csv" "$demo/bulletins.csv"
+"$PROGRAM" "$demo/config.json" "$demo/grid.csv" "$demo/bulletins.csv" --out drill > list
+grep -q "NEW .* 潮見半島" list
+grep -q "the alert has ended" drill/captions.vtt
 "$PROGRAM" --help | grep -q usage
