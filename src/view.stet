@@ -1,0 +1,118 @@
+// Fits the grid to a panel of pixels, north up, and gathers the cells' estimates into those pixels.
+//
+// A cell always gets at least one pixel, and a pixel that several cells share shows the worst of
+// them, so shrinking a large grid never hides a cell in danger.
+import ./bulletins { Quake }
+import ./grid { Extent, Grid, Strip }
+import ./shaking { Model }
+
+// The pixels around the edge that are kept clear, so that a mark or an outline has room.
+pub const margin = 20
+
+// Turns rows, or columns, into pixels.
+type Axis { origin: F64, pixels_per_cell: F64, first: Int, edges: List<i32> }
+
+// Centers the cells from `low` to `high` in `size` pixels.
+fn Axis.new(cells: Extent, low: F64, high: F64, pixels_per_cell: F64, size: Int) -> Axis {
+  origin = F64(size) / 2.0 - pixels_per_cell * (low + high) / 2.0
+  edges = List.filled_by(cells.last - cells.first + 2, k => {
+    edge = origin + pixels_per_cell * F64(cells.first + k)
+    i32(edge.round().to_int(0, size - 1) else panic("the grid was fitted to the panel"))
+  })
+
+  Axis { origin, pixels_per_cell, first: cells.first, edges }
+}
+
+// Returns a cell's first pixel, and the one after its last.
+fn Axis.span(self, cell: Int) -> (Int, Int) {
+  start = Int(@edges[cell - @first])
+  (start, max(start + 1, @edges[cell - @first + 1]))
+}
+
+// Returns none for a position that's off the panel, or in the outer half of its margin.
+fn Axis.pixel_at(self, position: F64, size: Int) -> Int? {
+  (@origin + @pixels_per_cell * position).round().to_int(margin / 2, size - margin / 2)
+}
+
+pub type View { pub readonly width: Size, pub readonly height: Size, across: Axis, down: Axis }
+
+// The view takes in every epicenter that's near the grid, since most are offshore. It stays the
+// same for the whole drill, so that the land doesn't move from one map to the next.
+pub fn View.new(grid: Grid, quakes: [Quake], width: Size, height: Size) -> View {
+  require width > 2 * margin, height > 2 * margin
+
+  var west = F64(grid.columns.first), east = F64(grid.columns.last + 1)
+  var north = F64(grid.rows.first), south = F64(grid.rows.last + 1)
+
+  // A cell's width on the ground, where its height is 1. That of a row at a pole would be 0.
+  narrowing = max(grid.latitude_at((north + south) / 2.0).to_radians().cos(), 0.01)
+  cell_width = narrowing * grid.placement.cell_width_arcsec / grid.placement.cell_height_arcsec
+
+  reach = 1.5 * max((east - west) * cell_width, south - north)
+  (middle_column, middle_row) = ((west + east) / 2.0, (north + south) / 2.0)
+  for quake in quakes {
+    (column, row) = position_of(grid, quake)
+    if ((column - middle_column) * cell_width).hypot(row - middle_row) > reach { continue }
+    (west, east) = (min(west, column), max(east, column))
+    (north, south) = (min(north, row), max(south, row))
+  }
+
+  scale = min(
+    F64(width - 2 * margin) / ((east - west) * cell_width),
+    F64(height - 2 * margin) / (south - north),
+  )
+  View {
+    width,
+    height,
+    across: Axis.new(grid.columns, west, east, scale * cell_width, width),
+    down: Axis.new(grid.rows, north, south, scale, height),
+  }
+}
+
+// Returns the epicenter's column and row, going the short way around the Earth from the grid.
+fn position_of(grid: Grid, quake: Quake) -> (F64, F64) {
+  middle_column = F64(grid.columns.first + grid.columns.last + 1) / 2.0
+  degrees_east =
+    (quake.longitude - grid.longitude_at(middle_column) + 180.0).floor_mod(360.0) - 180.0
+  (
+    middle_column + degrees_east * 3600.0 / grid.placement.cell_width_arcsec,
+    (grid.placement.north - quake.latitude) * 3600.0 / grid.placement.cell_height_arcsec,
+  )
+}
+
+// Returns the epicenter's pixel, or none if it's too far away to be in view.
+pub fn View.epicenter(self, grid: Grid, quake: Quake) -> (Int, Int)? {
+  (column, row) = position_of(grid, quake)
+  (try @across.pixel_at(column, @width), try @down.pixel_at(row, @height))
+}
+
+// Sets the pixels of a strip's cells, in a list that has an item for each of the panel's pixels.
+pub fn View.fill<T: Plain>(self, strip: Strip, edit pixels: [T], value: T) {
+  (top, bottom) = @down.span(strip.row)
+  (left, right) = (@across.span(strip.column).0, @across.span(strip.column + strip.size - 1).1)
+  for y in top..bottom { pixels[y * @width..][left..right].fill(value) }
+}
+
+// The highest intensity and the shortest travel time of the cells in one pixel.
+pub data Worst { intensity: i32, travel_time: i32 }
+
+pub const no_cells = Worst { intensity: i32.min_value(), travel_time: i32.max_value() }
+
+// Returns an item for each pixel, row by row.
+pub fn View.gather(self, model: Model, quake: Quake) -> List<Worst> {
+  var pixels = List.filled(@width * @height, no_cells)
+  model.each_strip(quake, (strip, intensities, travel_times) => {
+    (top, bottom) = @down.span(strip.row)
+    for y in top..bottom {
+      for k in 0..strip.size {
+        (left, right) = @across.span(strip.column + k)
+        for edit pixel in pixels[y * @width..][left..right] {
+          pixel.intensity = max(pixel.intensity, intensities[k])
+          pixel.travel_time = min(pixel.travel_time, travel_times[k])
+        }
+      }
+    }
+  })
+
+  pixels
+}
