@@ -4,12 +4,15 @@ import io
 import parallel
 import system
 import ./alert { Step }
-import ./bulletins { Bulletin }
+import ./bulletins { Bulletin, Quake }
 import ./captions
 import ./config
 import ./desk
 import ./grid
 import ./input { Mistake }
+import ./maps { Atlas }
+import ./palette
+import ./png
 import ./shaking { Model }
 
 // Turns the bulletins of a practice earthquake into maps, captions and regions to announce.
@@ -17,7 +20,7 @@ data Options {
   config: cli.File,  // JSON: the threshold, the coefficients and where the grid lies
   grid: cli.File,  // CSV: row, column, softness, region
   bulletins: cli.File,  // CSV: time, kind, origin_time, latitude, longitude, depth_km, magnitude
-  out: cli.File,  // the folder for the captions
+  out: cli.File,  // the folder for the maps and the captions
   lines: captions.Lines = 4,  // how many regions a caption has room for
 }
 
@@ -46,9 +49,32 @@ fn rehearse(model: Model, script: [Bulletin]) -> List<Step> {
   alert.rehearse(script, forecasts, model.config.threshold.units)
 }
 
+// Maps are drawn on all cores, and saved a batch at a time so that they don't pile up in memory.
+const maps_per_batch = 32
+
+fn map_name(number: Int) -> Text { "map-{number.zero_pad(3)}.png" }
+
+fn write_maps(model: Model, steps: [Step], folder: Path) {
+  var estimates = List<(Int, Quake)>()
+  for i, step in steps {
+    if step.bulletin.news is :estimate(quake) { estimates.push((i, quake)) }
+  }
+
+  atlas = Atlas.new(model, estimates.map(((_, quake)) => quake))
+  for batch in estimates.chunks(maps_per_batch) {
+    files = parallel.map(batch, ((i, quake)) => {
+      frame = atlas.draw(model, i + 1, steps[i], quake)
+      (map_name(i + 1), png.encode(frame.width, frame.pixels, palette.colors))
+    })
+
+    for (name, bytes) in files { io.save("{folder}/{name}", bytes, durable: false) }
+  }
+}
+
 fn write_results(model: Model, steps: [Step], options: Options) {
   folder = options.out.path()
   io.make_folders(folder)
+  write_maps(model, steps, folder)
   io.save_with("{folder}/captions.vtt", fill: add => {
     captions.write(steps, model.grid.regions, options.lines, add)
   })

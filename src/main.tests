@@ -1,5 +1,5 @@
 // These tests run the real main on a simulated machine.
-import server/scenarios { CommandResult, read_file, run_command, write_file }
+import server/scenarios { CommandResult, read_file, read_file_bytes, run_command, write_file }
 
 // Cells are a degree apart, and the intensity is M - X / 100 + log10(S), to be checked by hand.
 const simple_config = `
@@ -131,5 +131,20 @@ test "a folder that can't be made is reported, with no list" with scenarios {
     expect outcome.exit_code == 3
       and outcome.stdout == ""
       and outcome.stderr.starts_with("quakedrill: out: ")
+  })
+}
+
+fn saved_maps() -> List<Int> {
+  List.filled_by(6, i => i).filter(number => read_file_bytes("out/map-00{number}.png") is not none)
+}
+
+test "each estimate gets a map, which has its bulletin's number" with scenarios {
+  with_tool(() => {
+    write_file(
+      "bulletins.csv",
+      header + "1,estimate,0,35,135,0,5\n2,end,,,,,\n3,estimate,0,35,135,0,4",
+    )
+    expect run_command(command).exit_code == 0
+    expect saved_maps() == [1, 3]
   })
 }
