@@ -54,6 +54,14 @@ const maps_per_batch = 32
 
 fn map_name(number: Int) -> Text { "map-{number.zero_pad(3)}.png" }
 
+// A map that's left from an earlier drill would pass for one of this drill's.
+fn remove_old_maps(folder: Path) {
+  for name in io.list_names(folder) {
+    number = name.trim_prefix("map-").trim_suffix(".png").to_int() else continue
+    if number >= 1 and name == map_name(number) { io.remove("{folder}/{name}", durable: false) }
+  }
+}
+
 fn write_maps(model: Model, steps: [Step], folder: Path) {
   var estimates = List<(Int, Quake)>()
   for i, step in steps {
@@ -74,11 +82,12 @@ fn write_maps(model: Model, steps: [Step], folder: Path) {
 fn write_results(model: Model, steps: [Step], options: Options) {
   folder = options.out.path()
   io.make_folders(folder)
-  write_maps(model, steps, folder)
+  remove_old_maps(folder)
   io.save_with("{folder}/captions.vtt", fill: add => {
     captions.write(steps, model.grid.regions, options.lines, add)
   })
 
+  write_maps(model, steps, folder)
   io.write_stdout(desk.report(steps, model.grid.regions))
 }
 

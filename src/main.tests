@@ -135,7 +135,7 @@ test "a folder that can't be made is reported, with no list" with scenarios {
 }
 
 fn saved_maps() -> List<Int> {
-  List.filled_by(6, i => i).filter(number => read_file_bytes("out/map-00{number}.png") is not none)
+  [1, 2, 3, 4, 5].filter(number => read_file_bytes("out/map-00{number}.png") is not none)
 }
 
 test "each estimate gets a map, which has its bulletin's number" with scenarios {
@@ -146,5 +146,24 @@ test "each estimate gets a map, which has its bulletin's number" with scenarios 
     )
     expect run_command(command).exit_code == 0
     expect saved_maps() == [1, 3]
+  })
+}
+
+test "an earlier drill's maps are removed, and no other file is" with scenarios {
+  others = ["map-5.png", "map-000.png", "map-key.png", "map-005.png.bak", "005"]
+  with_tool(() => {
+    expect run_command(command).exit_code == 0
+    for name in others { write_file("out/{name}", "mine") }
+
+    // A run that's refused leaves the folder alone.
+    write_file("bulletins.csv", header)
+    expect run_command(command).exit_code == 1
+    expect saved_maps() == [1, 2, 3, 4]
+
+    write_file("bulletins.csv", header + "1,end,,,,,\n2,estimate,0,35,135,0,4")
+    expect run_command(command).exit_code == 0
+    expect saved_maps() == [2]
+    expect read_file("out/captions.vtt") == "WEBVTT\n"
+    for name in others { expect read_file("out/{name}") == "mine" }
   })
 }
