@@ -13,8 +13,68 @@ pub data Step { bulletin: Bulletin, listed: List<Listing> }
 
 pub fn Step.is_new(self, listing: Listing) -> Bool { listing.announced_at == @bulletin.time }
 
-pub spec fn is_listed(listed: [Listing], region: Int) -> Bool {
+spec fn is_listed(listed: [Listing], region: Int) -> Bool {
   any listing in listed { listing.region == region }
+}
+
+// Every region that reaches the threshold is listed.
+spec fn misses_nobody(listed: [Listing], forecasts: [Forecast], threshold: Int) -> Bool {
+  every region, forecast in forecasts {
+    if forecast.intensity >= threshold { is_listed(listed, region) }
+  }
+}
+
+spec fn drops_nobody(before: [Listing], listed: [Listing]) -> Bool {
+  every earlier in before { is_listed(listed, earlier.region) }
+}
+
+// A listing has its region's latest forecast. Either it was there before, and keeps its time, or it
+// has just reached the threshold.
+spec fn has_cause(
+  listing: Listing,
+  before: [Listing],
+  time: Int,
+  forecasts: [Forecast],
+  threshold: Int,
+) -> Bool {
+  forecasts.get(listing.region) == listing.forecast
+    and if is_listed(before, listing.region) {
+      any earlier in before {
+        earlier.region == listing.region and earlier.announced_at == listing.announced_at
+      }
+    } else {
+      listing.forecast.intensity >= threshold and listing.announced_at == time
+    }
+}
+
+spec fn has_no_repeats(listed: [Listing]) -> Bool {
+  every j in 0..listed.size {
+    every i in 0..j { listed[i].region != listed[j].region }
+  }
+}
+
+pub spec fn is_newest_first(listed: [Listing]) -> Bool {
+  every j in 0..listed.size {
+    every i in 0..j { listed[i].announced_at >= listed[j].announced_at }
+  }
+}
+
+// All that a step's list owes to the one before it.
+spec fn follows(step: Step, before: [Listing], forecasts: [Forecast], threshold: Int) -> Bool {
+  match step.bulletin.news {
+    :estimate(_) => misses_nobody(step.listed, forecasts, threshold)
+      and drops_nobody(before, step.listed)
+      and is_newest_first(step.listed)
+      and has_no_repeats(step.listed)
+      and every listing in step.listed {
+        has_cause(listing, before, step.bulletin.time, forecasts, threshold)
+      }
+    :end | :cancel => step.listed.is_empty()
+  }
+}
+
+spec fn list_before(steps: [Step], i: Int) -> [Listing] {
+  if 0 < i <= steps.size { steps[i - 1].listed } else { [] }
 }
 
 // `forecasts[i][region]` is what bulletin i expects there, and isn't read for an end or a
@@ -22,8 +82,19 @@ pub spec fn is_listed(listed: [Listing], region: Int) -> Bool {
 pub fn rehearse(bulletins: [Bulletin], forecasts: [List<Forecast>], threshold: Int) -> List<Step> {
   require forecasts.size == bulletins.size
 
+  claim result.size == bulletins.size
+  claim every i, step in result {
+    step.bulletin == bulletins[i] and follows(step, list_before(result, i), forecasts[i], threshold)
+  }
+
   var steps = List<Step>(), listed = List<Listing>()
   for i, bulletin in bulletins {
+    invariant steps.size == i and listed == list_before(steps, i) and has_no_repeats(listed)
+    invariant every k, step in steps {
+      step.bulletin == bulletins[k]
+        and follows(step, list_before(steps, k), forecasts[k], threshold)
+    }
+
     listed = match bulletin.news {
       :estimate(_) => revise(listed, bulletin.time, forecasts[i], threshold)
       :end | :cancel => []
@@ -42,13 +113,33 @@ fn revise(
   forecasts: [Forecast],
   threshold: Int,
 ) -> List<Listing> {
+  claim misses_nobody(result, forecasts, threshold)
+  claim drops_nobody(before, result)
+  claim every listing in result { has_cause(listing, before, time, forecasts, threshold) }
+  claim is_newest_first(result)
+  claim if has_no_repeats(before) { has_no_repeats(result) }
+
   var was_listed = List.filled(forecasts.size, false), listed = List<Listing>()
-  for listing in before {
+  for at, listing in before {
+    invariant listed.size == at and was_listed.size == forecasts.size
+    invariant every k in 0..at {
+      listed[k].region == before[k].region
+        and listed[k].announced_at == before[k].announced_at
+        and forecasts.get(listed[k].region) == listed[k].forecast
+    }
+
+    invariant every region, was in was_listed { was == is_listed(before[..at], region) }
+
     was_listed[listing.region] = true
     listed.push(Listing { ..listing, forecast: forecasts[listing.region] })
   }
 
   for region, forecast in forecasts {
+    invariant misses_nobody(listed, forecasts[..region], threshold) and drops_nobody(before, listed)
+    invariant every listing in listed { has_cause(listing, before, time, forecasts, threshold) }
+    invariant every listing in listed { listing.region < region or was_listed[listing.region] }
+    invariant if has_no_repeats(before) { has_no_repeats(listed) }
+
     if forecast.intensity >= threshold and not was_listed[region] {
       listed.push(Listing { region, announced_at: time, forecast })
     }

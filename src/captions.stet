@@ -36,7 +36,18 @@ pub fn write<E>(steps: [Step], regions: [Text], lines: Lines, add: fn([u8]) fail
 }
 
 // The list is already in order of priority.
-fn on_screen(listed: [Listing], lines: Lines) -> [Listing] { listed.first_items(lines) }
+fn on_screen(listed: [Listing], lines: Lines) -> [Listing] {
+  claim result == listed[..min(lines, listed.size)]
+
+  // No region takes a line from one that was threatened more recently.
+  claim if alert.is_newest_first(listed) {
+    every shown in result {
+      every hidden in listed[result.size..] { shown.announced_at >= hidden.announced_at }
+    }
+  }
+
+  listed.first_items(lines)
+}
 
 fn alert_text(step: Step, shown: [Listing], regions: [Text], now: Int) -> Text {
   var text = "earthquake alert"
