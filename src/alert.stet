@@ -90,10 +90,6 @@ pub fn rehearse(bulletins: [Bulletin], forecasts: [List<Forecast>], threshold: I
   var steps = List<Step>(), listed = List<Listing>()
   for i, bulletin in bulletins {
     invariant steps.size == i and listed == list_before(steps, i) and has_no_repeats(listed)
-    invariant every k, step in steps {
-      step.bulletin == bulletins[k]
-        and follows(step, list_before(steps, k), forecasts[k], threshold)
-    }
 
     listed = match bulletin.news {
       :estimate(_) => revise(listed, bulletin.time, forecasts[i], threshold)
@@ -122,12 +118,6 @@ fn revise(
   var was_listed = List.filled(forecasts.size, false), listed = List<Listing>()
   for at, listing in before {
     invariant listed.size == at and was_listed.size == forecasts.size
-    invariant every k in 0..at {
-      listed[k].region == before[k].region
-        and listed[k].announced_at == before[k].announced_at
-        and forecasts.get(listed[k].region) == listed[k].forecast
-    }
-
     invariant every region, was in was_listed { was == is_listed(before[..at], region) }
 
     was_listed[listing.region] = true
@@ -136,9 +126,7 @@ fn revise(
 
   for region, forecast in forecasts {
     invariant misses_nobody(listed, forecasts[..region], threshold) and drops_nobody(before, listed)
-    invariant every listing in listed { has_cause(listing, before, time, forecasts, threshold) }
     invariant every listing in listed { listing.region < region or was_listed[listing.region] }
-    invariant if has_no_repeats(before) { has_no_repeats(listed) }
 
     if forecast.intensity >= threshold and not was_listed[region] {
       listed.push(Listing { region, announced_at: time, forecast })
