@@ -18,3 +18,24 @@ SPEC.md is a short brief, so these are guesses that the owner should confirm.
 4. A countdown rounds down to whole seconds, so it never promises time that people don't have.
 5. The SIMD estimates agree with the plain formula at every cell, within tolerance.
 6. Nobody can take a caption or a map for a real alert: each says that it's a drill.
+
+## Other rules
+- Estimates are rounded to the nearest hundredth of intensity and the nearest millisecond before
+  anything is decided, so 4.496 reaches a threshold of 4.5.
+- A region's countdown is to its nearest cell, even if that cell is below the threshold.
+- A listed region shows the latest estimate, even a weaker one. It's marked NEW only until the next
+  bulletin, and isn't new again if it dips below the threshold and comes back.
+- Regions that were announced together are ordered by soonest arrival, then highest intensity, then
+  their order in the grid's file.
+- A countdown reads "0 s" in its last second, and "arrived" from then on.
+- An estimate after an end or a cancellation begins a new alert. An end or a cancellation has no map.
+- A caption says for 5 seconds that an alert has ended or is canceled, unless a new alert begins
+  first. If no region was listed, there's no caption.
+- If no bulletin ends the alert, its caption stays up until 999:00:00, and the command warns.
+- A caption has one line of heading, besides the regions that `--lines` allows.
+- A pixel that several cells share shows their highest intensity and their earliest arrival.
+- All of a drill's maps have the same view, which widens to show epicenters near the grid. One that's
+  out of view is only given in the heading. Maps don't name regions.
+- Regions are the same only if their names are spelled alike, apart from spaces around them.
+- These are refused before anything is written: a cell given twice or off the Earth, a region's name
+  that's empty or has a control character, an origin after its bulletin, and a file with no rows.
