@@ -5,21 +5,22 @@ import csv
 import unicode
 import ./config { Placement }
 import ./input { Mistake }
+import ./softness { Softness, Softnesses }
 
 // A row or a column. A million are enough to cover Japan with cells of a few meters.
 pub type Position = Int where 0 <= it < 1_000_000
 
-// How many times more the ground moves than the reference ground of the staff's formula.
-pub type Softness = F64 where 0.001 <= it <= 1000.0, "must be 0.001 to 1000"
-
 // Cells of one region that are side by side in a row, from west to east.
 pub data Strip {
-  row: Position,
-  column: Position,
-  size: Size,
+  row: i32,
+  column: i32,
+  size: i32,
+  region: u32,       // This is an index into Grid.regions.
   first_cell: Size,  // This is an index into Grid.softness.
-  region: Size,      // This is an index into Grid.regions.
 }
+
+// Returns the column after its last.
+pub fn Strip.end(self) -> Int { Int(@column) + @size }
 
 // The rows or the columns that have cells, from the first to the last.
 pub data Extent { first: Position, last: Position }
@@ -28,7 +29,7 @@ pub type Grid {
   pub readonly placement: Placement,
   pub readonly regions: List<Text>,  // In the order that the file first names them.
   pub readonly strips: List<Strip>,  // From north to south, and then from west to east.
-  pub readonly softness: List<F32>,
+  pub readonly softness: Softnesses,
   pub readonly rows: Extent,
   pub readonly columns: Extent,
 }
@@ -46,55 +47,92 @@ pub fn Grid.longitude_at(self, column: F64) -> F64 {
 data Row { row: Position, column: Position, softness: Softness, region: Text }
 Row is csv.Csv
 
-data Cell { row: i32, column: i32, softness: F32, region: u32 }
-
 pub fn parse(text: Str, placement: Placement) -> Grid {
-  var cells = List<Cell>(), region_numbers = Map<Text, Size>()
+  var cells = Cells.new()
   input.each_row<Row>(text, (take row, line) => {
-    name = unicode.trim(row.region)
-    region = region_numbers.get(name) else {
-      check_region_name(name, line)
-      region_numbers[name] = region_numbers.size
-      region_numbers.size - 1
-    }
-
-    cells.push(Cell {
-      row: i32(row.row),
-      column: i32(row.column),
-      softness: F32(row.softness),
-      region: u32(region),
-    })
+    region = cells.region_named(row.region) catch e { fail Mistake.on_line(line, e.message) }
+    cells.add(row.row, row.column, region, F32(row.softness))
   })
 
-  cells.sort_by_int(cell => (Int(cell.row) << 20) + cell.column)
-  north = cells.first() else fail Mistake { message: "there are no cells" }
-  var columns = Extent { first: north.column, last: north.column }
-  for cell in cells {
-    columns = Extent {
-      first: min(columns.first, cell.column),
-      last: max(columns.last, cell.column),
+  Grid.new(cells, placement)
+}
+
+// The cells of a file, or of a part of one, in the order that it gives them.
+pub type Cells { regions: Map<Text, u32>, strips: List<Strip>, softness: Softnesses }
+
+pub fn Cells.new() -> Cells {
+  Cells { regions: Map(), strips: [], softness: Softnesses.new() }
+}
+
+pub fn Cells.region_named(edit self, spelling: Str) -> u32 {
+  name = unicode.trim(spelling)
+  @regions.get(name) else {
+    check_region_name(name)
+    @number_of(name)
+  }
+}
+
+fn Cells.number_of(edit self, name: Str) -> u32 { @regions.get_or_insert(name, u32(@regions.size)) }
+
+pub fn Cells.add(edit self, row: Position, column: Position, region: u32, softness: F32) {
+  @add_strip(row, column, 1, region, @softness.count())
+  @softness.push(softness)
+}
+
+fn Cells.add_strip(edit self, row: Int, column: Int, size: Int, region: u32, first_cell: Size) {
+  if edit @strips.last() is some(west)
+      and west.row == row
+      and west.end() == column
+      and west.region == region {
+    west.size += i32(size)
+  } else {
+    @strips.push(Strip { row: i32(row), column: i32(column), size: i32(size), region, first_cell })
+  }
+}
+
+// Returns the cells from north to south, and then from west to east.
+fn Cells.sorted(take self) -> Cells {
+  if @strips.is_sorted_by(place_of) { return self }
+  @strips.sort_by_int(place_of)
+  var sorted = Cells { ..Cells.new(), regions: @regions }
+  for strip in @strips {
+    for k in 0..Int(strip.size) {
+      sorted.add(strip.row, strip.column + k, strip.region, @softness.at(strip.first_cell + k))
     }
   }
 
-  grid = Grid {
-    placement,
-    regions: region_numbers.keys(),
-    strips: join_into_strips(cells),
-    softness: cells.map(cell => cell.softness),
-    rows: Extent { first: north.row, last: cells[cells.size - 1].row },
-    columns,
+  sorted
+}
+
+fn place_of(strip: Strip) -> Int { (Int(strip.row) << 20) + strip.column }
+
+pub fn Grid.new(take cells: Cells, placement: Placement) -> Grid {
+  Cells { regions, strips, softness } = take cells.sorted()
+  north = strips.first() else fail Mistake { message: "there are no cells" }
+  rows = Extent { first: north.row, last: strips[strips.size - 1].row }
+  var columns = Extent { first: north.column, last: north.column }
+  for at, strip in strips {
+    if at > 0 and strips[at - 1].row == strip.row and strips[at - 1].end() > strip.column {
+      fail Mistake { message: "the cell in row {strip.row}, column {strip.column} is given twice" }
+    }
+
+    columns = Extent {
+      first: min(columns.first, strip.column),
+      last: max(columns.last, strip.end() - 1),
+    }
   }
 
+  grid = Grid { placement, regions: regions.keys(), strips, softness, rows, columns }
   check_is_on_earth(grid)
   grid
 }
 
 // A name goes on the air and on a terminal, where a control character could forge a line.
-fn check_region_name(name: Str, line: Int) {
-  if name.is_empty() { fail Mistake.on_line(line, "the cell has no region") }
+fn check_region_name(name: Str) {
+  if name.is_empty() { fail Mistake { message: "the cell has no region" } }
   for c in name.chars {
     if c.is_unsafe_to_print() or c is '\t' | '\n' | '\r' {
-      fail Mistake.on_line(line, "the region's name has a control character")
+      fail Mistake { message: "the region's name has a control character" }
     }
   }
 }
@@ -107,32 +145,4 @@ fn check_is_on_earth(grid: Grid) {
   if grid.longitude_at(F64(grid.columns.last) + 0.5) > grid.placement.west + 360.0 {
     fail Mistake { message: "column {grid.columns.last} is more than once around the Earth" }
   }
-}
-
-// The cells have to be sorted by row, and then by column.
-fn join_into_strips(cells: [Cell]) -> List<Strip> {
-  var strips = List<Strip>()
-  for at, cell in cells {
-    if at > 0 and cells[at - 1].row == cell.row {
-      west = cells[at - 1]
-      if west.column == cell.column {
-        fail Mistake { message: "the cell in row {cell.row}, column {cell.column} is given twice" }
-      }
-
-      if west.column + 1 == cell.column and west.region == cell.region {
-        strips[strips.size - 1].size += 1
-        continue
-      }
-    }
-
-    strips.push(Strip {
-      row: cell.row,
-      column: cell.column,
-      size: 1,
-      first_cell: at,
-      region: cell.region,
-    })
-  }
-
-  strips
 }

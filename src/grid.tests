@@ -10,7 +10,7 @@ fn parse_rows(rows: Str) -> Grid { parse("row,column,softness,region\n{rows}", w
 test "neighbors in one region are joined, whatever the file's order" {
   grid = parse_rows("2,4,1.5,東\n1,3,2,西\n1,2,1, 西　\n1,4,3,東\n1,6,4,東\n")
   expect grid.regions == ["東", "西"]
-  expect grid.softness == [1.0, 2.0, 3.0, 4.0, 1.5]
+  expect grid.softness.list() == [1.0, 2.0, 3.0, 4.0, 1.5]
   expect grid.strips.map(strip => (strip.row, strip.column, strip.size, strip.region))
     == [(1, 2, 2, 1), (1, 4, 1, 0), (1, 6, 1, 0), (2, 4, 1, 0)]
   expect grid.rows == Extent { first: 1, last: 2 }
@@ -37,7 +37,7 @@ test "each cell is in one strip, with its own softness and region" (regions: Map
   var found = List<Text>()
   for strip in grid.strips {
     for k in 0..strip.size {
-      softness = grid.softness[strip.first_cell + k]
+      softness = grid.softness.at(strip.first_cell + k)
       found.push("{strip.row},{strip.column + k},{softness},{grid.regions[strip.region]}")
     }
   }
@@ -61,3 +61,6 @@ expect mistake_in("0,360,1,a") == "column 360 is more than once around the Earth
 expect mistake_in("0,0,0,a") == "softness: must be 0.001 to 1000, on line 2"
 expect mistake_in("-1,0,1,a") == "row: must be 0 to 999999, on line 2"
 expect mistake_in("0,0,1") == "a row has a different number of cells than the header, on line 2"
+
+expect mistake_in("0,2,1,a\n0,3,1,a\n0,0,1,a\n0,1,1,a\n0,2,1,a\n0,3,1,a")
+  == "the cell in row 0, column 2 is given twice"

@@ -23,7 +23,7 @@ pub type Model {
 
 pub fn Model.new(config: Config, take grid: Grid) -> Model {
   weight = F32(100.0 * config.fading.softness)
-  var softness_terms = grid.softness.map(softness => weight * softness.log10())
+  var softness_terms = grid.softness.list().map(softness => weight * softness.log10())
   softness_terms.grow_by(lanes, 0.0)
   Model { config, grid, softness_terms }
 }

@@ -1,6 +1,6 @@
 import ./bulletins { Depth, Magnitude }
 import ./config { Fading, Placement }
-import ./grid { Softness }
+import ./softness { Softness }
 import ./input
 import ./plain
 
@@ -18,7 +18,7 @@ fn expect_plain_answers(model: Model, quake: Quake) {
   model.each_strip(quake, (strip, intensities, travel_times) => {
     expect intensities.size == strip.size and travel_times.size == strip.size
     for k in 0..strip.size {
-      softness = F64(model.grid.softness[strip.first_cell + k])
+      softness = F64(model.grid.softness.at(strip.first_cell + k))
       exact = plain.estimate(model.config, quake, strip.row, strip.column + k, softness)
       expect_near(intensities[k], travel_times[k], exact)
       by_region.get_or_insert(strip.region, []).push(exact)
@@ -26,7 +26,7 @@ fn expect_plain_answers(model: Model, quake: Quake) {
     }
   })
 
-  expect cells_seen == model.grid.softness.size
+  expect cells_seen == model.grid.softness.count()
   forecasts = model.forecast(quake)
   expect forecasts.size == by_region.size
   for region, cells in by_region {
