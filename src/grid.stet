@@ -79,6 +79,29 @@ pub fn Cells.add(edit self, row: Position, column: Position, region: u32, softne
   @softness.push(softness)
 }
 
+// Adds cells to the east of the last one, and in its region.
+pub fn Cells.continue_east(edit self, hundredths: [u16]) {
+  @strips[@strips.size - 1].size += i32(hundredths.size)
+  @softness.extend(hundredths)
+}
+
+// Adds the next part of the file.
+pub fn Cells.append(edit self, part: Cells) {
+  regions = part.regions.map((name, _) => @number_of(name))
+  cells_before = @softness.count()
+  for strip in part.strips {
+    @add_strip(
+      strip.row,
+      strip.column,
+      strip.size,
+      regions[strip.region],
+      cells_before + strip.first_cell,
+    )
+  }
+
+  @softness.append(part.softness)
+}
+
 fn Cells.add_strip(edit self, row: Int, column: Int, size: Int, region: u32, first_cell: Size) {
   if edit @strips.last() is some(west)
       and west.row == row

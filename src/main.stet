@@ -6,9 +6,10 @@ import system
 import ./alert { Step }
 import ./bulletins { Bulletin, Quake }
 import ./captions
-import ./config
+import ./config { Placement }
 import ./desk
-import ./grid
+import ./grid { Grid }
+import ./grid_file
 import ./input { Mistake }
 import ./maps { Atlas }
 import ./palette
@@ -36,9 +37,22 @@ data Failure { exit_code: u8, message: Text }
 
 fn read_input<T: Owned>(file: cli.File, parse: fn(Str) -> T fails Mistake) -> T {
   text = io.read_text(file.path()) catch e { fail Failure { exit_code: 2, message: e.unquoted() } }
-  parse(text) catch e {
-    fail Failure { exit_code: 1, message: "{file.text()}: {e.message}" }
+  parse(text) catch e { fail mistake_in(file, e) }
+}
+
+fn mistake_in(file: cli.File, mistake: Mistake) -> Failure {
+  Failure { exit_code: 1, message: "{file.text()}: {mistake.message}" }
+}
+
+fn read_grid(file: cli.File, placement: Placement) -> Grid {
+  if grid_file.scan_file(file.path()) is some(cells) {
+    return Grid.new(cells, placement) catch e { fail mistake_in(file, e) }
   }
+
+  read_input(file, text => {
+    cells = grid_file.scan_text(text) else return grid.parse(text, placement)
+    Grid.new(cells, placement)
+  })
 }
 
 fn rehearse(model: Model, script: [Bulletin]) -> List<Step> {
@@ -94,7 +108,7 @@ fn write_results(model: Model, steps: [Step], options: Options) {
 fn run(options: Options) {
   drill = read_input(options.config, text => config.parse(text))
   script = read_input(options.bulletins, bulletins.parse)
-  model = Model.new(drill, read_input(options.grid, text => grid.parse(text, drill.grid)))
+  model = Model.new(drill, read_grid(options.grid, drill.grid))
   steps = rehearse(model, script)
   write_results(model, steps, options) catch e {
     fail Failure { exit_code: 3, message: e.unquoted() }
