@@ -73,23 +73,33 @@ spec fn follows(step: Step, before: [Listing], forecasts: [Forecast], threshold:
   }
 }
 
-spec fn list_before(steps: [Step], i: Int) -> [Listing] {
-  if 0 < i <= steps.size { steps[i - 1].listed } else { [] }
+spec fn list_before(standing: [Listing], steps: [Step], i: Int) -> [Listing] {
+  if 0 < i <= steps.size { steps[i - 1].listed } else { standing }
 }
 
 // `forecasts[i][region]` is what bulletin i expects there, and isn't read for an end or a
-// cancellation. `threshold` is in hundredths.
-pub fn rehearse(bulletins: [Bulletin], forecasts: [List<Forecast>], threshold: Int) -> List<Step> {
+// cancellation. `threshold` is in hundredths. To go on with a drill, pass its last list as
+// `standing`.
+pub fn rehearse(
+  bulletins: [Bulletin],
+  forecasts: [List<Forecast>],
+  threshold: Int,
+  standing: [Listing] = [],
+) -> List<Step> {
   require forecasts.size == bulletins.size
 
   claim result.size == bulletins.size
-  claim every i, step in result {
-    step.bulletin == bulletins[i] and follows(step, list_before(result, i), forecasts[i], threshold)
+  claim every i, step in result { step.bulletin == bulletins[i] }
+  tested claim if has_no_repeats(standing) {
+    every i, step in result {
+      follows(step, list_before(standing, result, i), forecasts[i], threshold)
+    }
   }
 
-  var steps = List<Step>(), listed = List<Listing>()
+  var steps = List<Step>(), listed = copy standing
   for i, bulletin in bulletins {
-    invariant steps.size == i and listed == list_before(steps, i) and has_no_repeats(listed)
+    invariant steps.size == i and listed == list_before(standing, steps, i)
+    invariant if has_no_repeats(standing) { has_no_repeats(listed) }
 
     listed = match bulletin.news {
       :estimate(_) => revise(listed, bulletin.time, forecasts[i], threshold)

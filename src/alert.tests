@@ -84,3 +84,15 @@ test "each list matches a search of the whole history" (
     expect regions_in(steps[now]) == expected
   }
 }
+
+test "a drill that's rehearsed in two goes has the same steps" (
+  script: List<(News, [NearThreshold; 3])>,
+  cut: u8,
+) {
+  all = List.filled_by(script.size, i => Bulletin { time: 1000 * i, news: script[i].0 })
+  forecasts = script.map(((_, peaks)) => peaks.map(intensity => Forecast { intensity, arrival: 0 }))
+  at = Int(cut) % (script.size + 1)
+  first = rehearse(all[..at], forecasts[..at], 450)
+  rest = rehearse(all[at..], forecasts[at..], 450, first.last()?.listed else [])
+  expect first + rest == rehearse(all, forecasts, 450)
+}

@@ -22,6 +22,10 @@ pub data Quake {
 pub type News = estimate(Quake) | end | cancel
 pub data Bulletin { time: IssueTime, news: News }
 
+pub fn Bulletin.quake(self) -> Quake? {
+  if @news is :estimate(quake) { quake } else { none }
+}
+
 pub Bulletin is Shown {
   fn text(self) -> Text {
     time = Seconds.units(@time).text().without_trailing_zeros()

@@ -1,19 +1,16 @@
 // quakedrill CONFIG GRID BULLETINS --out FOLDER [--lines N]
 import cli
 import io
-import parallel
 import system
 import ./alert { Step }
-import ./bulletins { Bulletin, Quake }
+import ./bulletins { Bulletin }
 import ./captions
 import ./config { Placement }
 import ./desk
 import ./grid { Grid }
 import ./grid_file
 import ./input { Mistake }
-import ./maps { Atlas }
-import ./palette
-import ./png
+import ./rehearsal
 import ./shaking { Model }
 
 // Turns the bulletins of a practice earthquake into maps, captions and regions to announce.
@@ -55,17 +52,6 @@ fn read_grid(file: cli.File, placement: Placement) -> Grid {
   })
 }
 
-fn rehearse(model: Model, script: [Bulletin]) -> List<Step> {
-  forecasts = parallel.map(script, bulletin => {
-    if bulletin.news is :estimate(quake) { model.forecast(quake) } else { [] }
-  })
-
-  alert.rehearse(script, forecasts, model.config.threshold.units)
-}
-
-// Maps are drawn on all cores, and saved a batch at a time so that they don't pile up in memory.
-const maps_per_batch = 32
-
 fn map_name(number: Int) -> Text { "map-{number.zero_pad(3)}.png" }
 
 // A map that's left from an earlier drill would pass for one of this drill's.
@@ -76,41 +62,30 @@ fn remove_old_maps(folder: Path) {
   }
 }
 
-fn write_maps(model: Model, steps: [Step], folder: Path) {
-  var estimates = List<(Int, Quake)>()
-  for i, step in steps {
-    if step.bulletin.news is :estimate(quake) { estimates.push((i, quake)) }
-  }
-
-  atlas = Atlas.new(model, estimates.map(((_, quake)) => quake))
-  for batch in estimates.chunks(maps_per_batch) {
-    files = parallel.map(batch, ((i, quake)) => {
-      frame = atlas.draw(model, i + 1, steps[i], quake)
-      (map_name(i + 1), png.encode(frame.width, frame.pixels, palette.colors))
-    })
-
-    for (name, bytes) in files { io.save("{folder}/{name}", bytes, durable: false) }
-  }
-}
-
-fn write_results(model: Model, steps: [Step], options: Options) {
+// Writes all the results, and returns the drill's steps.
+fn rehearse(model: Model, script: [Bulletin], options: Options) -> List<Step> {
   folder = options.out.path()
   io.make_folders(folder)
   remove_old_maps(folder)
+  (steps, unsaved) = rehearsal.run(model, script, (number, file) => {
+    io.save("{folder}/{map_name(number)}", file, durable: false)
+  })
+
+  // An earlier drill's captions are replaced even if a map couldn't be saved.
   io.save_with("{folder}/captions.vtt", fill: add => {
     captions.write(steps, model.grid.regions, options.lines, add)
   })
 
-  write_maps(model, steps, folder)
+  if unsaved is some(error) { fail error }
   io.write_stdout(desk.report(steps, model.grid.regions))
+  steps
 }
 
 fn run(options: Options) {
   drill = read_input(options.config, text => config.parse(text))
   script = read_input(options.bulletins, bulletins.parse)
   model = Model.new(drill, read_grid(options.grid, drill.grid))
-  steps = rehearse(model, script)
-  write_results(model, steps, options) catch e {
+  steps = rehearse(model, script, options) catch e {
     fail Failure { exit_code: 3, message: e.unquoted() }
   }
 

@@ -167,3 +167,14 @@ test "an earlier drill's maps are removed, and no other file is" with scenarios 
     for name in others { expect read_file("out/{name}") == "mine" }
   })
 }
+
+test "a map that can't be saved is reported, and the captions are still this drill's"
+    with scenarios {
+  with_tool(() => {
+    scenarios.main_host().edit_disk(disk => disk.max_file_size = 10_000)
+    outcome = run_command(command)
+    expect outcome.exit_code == 3 and outcome.stdout == ""
+    expect outcome.stderr.starts_with("quakedrill: out/map-001.png: ")
+    expect (read_file("out/captions.vtt") else "").ends_with("the alert is canceled\n")
+  })
+}
