@@ -29,6 +29,33 @@ fn Axis.span(self, cell: Int) -> (Int, Int) {
   (start, max(start + 1, @edges[cell - @first + 1]))
 }
 
+// Some pixels along an axis, and the rows or columns that each of them shows.
+pub data Bin { first_pixel: Size, end_pixel: Size, first_cell: Size, end_cell: Size }
+
+// No two bins share a pixel. They can share a cell, if it's almost exactly a pixel in size.
+fn Axis.bins(self) -> List<Bin> {
+  var bins = List<Bin>()
+  for cell in @first..@first + @edges.size - 1 {
+    (start, end) = @span(cell)
+    for pixel in start..end {
+      if edit bins.get(pixel - @edges[0]) is some(bin) {
+        bin.end_cell = cell + 1
+      } else {
+        bins.push(Bin {
+          first_pixel: pixel,
+          end_pixel: pixel + 1,
+          first_cell: cell,
+          end_cell: cell + 1,
+        })
+      }
+    }
+  }
+
+  bins
+    .chunks_by(bin => (bin.first_cell, bin.end_cell))
+    .map(alike => Bin { ..alike[0], end_pixel: alike[0].first_pixel + alike.size })
+}
+
 // Returns none for a position that's off the panel, or in the outer half of its margin.
 fn Axis.pixel_at(self, position: F64, size: Int) -> Int? {
   (@origin + @pixels_per_cell * position).round().to_int(margin / 2, size - margin / 2)
@@ -85,6 +112,9 @@ pub fn View.epicenter(self, grid: Grid, quake: Quake) -> (Int, Int)? {
   (column, row) = position_of(grid, quake)
   (try @across.pixel_at(column, @width), try @down.pixel_at(row, @height))
 }
+
+pub fn View.row_bins(self) -> List<Bin> { @down.bins() }
+pub fn View.column_bins(self) -> List<Bin> { @across.bins() }
 
 // Sets the pixels of a strip's cells, in a list that has an item for each of the panel's pixels.
 pub fn View.fill<T: Plain>(self, strip: Strip, edit pixels: [T], value: T) {

@@ -90,3 +90,20 @@ test "any grid and epicenter fit, and a strip fills the pixels of its cells" (
 
   if view.epicenter(model.grid, quake) is some((x, y)) { expect 10 <= x <= 50 and 10 <= y <= 40 }
 }
+
+type Advance = i32 where 0 <= it <= 3
+
+test "a pixel's bin has just the cells that are drawn on it" (advances: [Advance; 6]) {
+  var edges: List<i32> = [2]
+  for advance in advances { edges.push(edges[edges.size - 1] + advance) }
+  axis = Axis { origin: 0.0, pixels_per_cell: 1.0, first: 10, edges }
+  bins = axis.bins()
+  for pixel in 0..22 {
+    around = bins.filter(bin => bin.first_pixel <= pixel < bin.end_pixel)
+    expect around.size <= 1
+    for cell in 10..16 {
+      expect around.any(bin => bin.first_cell <= cell < bin.end_cell)
+        == (axis.span(cell).0 <= pixel < axis.span(cell).1)
+    }
+  }
+}
