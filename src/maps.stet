@@ -1,12 +1,14 @@
 // Draws a bulletin's map: a television frame with the intensity on the left, and the time that's
 // left when the bulletin is issued on the right.
 import ./alert { Step }
+import ./batch { Lane }
 import ./bulletins { Quake }
 import ./canvas { Canvas, Rect }
-import ./countdown
 import ./palette { Band }
 import ./scale { Class }
 import ./shaking { Model }
+import ./sweep { Swept }
+import ./tiling { Tiling }
 import ./view { View }
 
 const frame_width = 1920
@@ -19,6 +21,7 @@ const outline_width = 3
 
 // What all of a drill's maps share.
 pub type Atlas {
+  pub readonly tiling: Tiling,
   view: View,
   is_border: List<Bool>,  // For each pixel of a panel, whether two regions meet there.
   blank: Canvas,          // The frame with its titles and legends.
@@ -26,7 +29,12 @@ pub type Atlas {
 
 pub fn Atlas.new(model: Model, quakes: [Quake]) -> Atlas {
   view = View.new(model.grid, quakes, panel_width, panel_height)
-  Atlas { view, is_border: find_borders(model, view), blank: blank_frame() }
+  Atlas {
+    tiling: Tiling.new(model.grid, view, 150_000),
+    view,
+    is_border: find_borders(model, view),
+    blank: blank_frame(),
+  }
 }
 
 fn find_borders(model: Model, view: View) -> List<Bool> {
@@ -84,11 +92,19 @@ fn draw_panel(edit frame: Canvas, panel: Rect, title: Str, legend: [(Str, u8)]) 
 }
 
 // `number` counts bulletins from 1, and `quake` is the estimate in the step's bulletin.
-pub fn Atlas.draw(self, model: Model, number: Int, step: Step, quake: Quake) -> Canvas {
+pub fn Atlas.draw(
+  self,
+  model: Model,
+  number: Int,
+  step: Step,
+  quake: Quake,
+  zones: [Swept],
+  lane: Lane,
+) -> Canvas {
   var frame = @blank
   frame.write("bulletin {number} at {step.bulletin}", 290, 52, 3, palette.white)
 
-  @draw_cells(edit frame, model, step.bulletin.time, quake)
+  @draw_cells(edit frame, zones, lane)
   @draw_outline(edit frame, model, step)
   if @view.epicenter(model.grid, quake) is some((x, y)) {
     for panel in [intensity_panel, countdown_panel] {
@@ -99,19 +115,25 @@ pub fn Atlas.draw(self, model: Model, number: Int, step: Step, quake: Quake) -> 
   frame
 }
 
-fn Atlas.draw_cells(self, edit frame: Canvas, model: Model, now: Int, quake: Quake) {
-  for at, worst in @view.gather(model, quake) {
-    if worst == view.no_cells { continue }
-    (x, y) = (at % panel_width, at / panel_width)
-    class = palette.of_class(scale.class_of(worst.intensity))
-    band =
-      palette.of_band(palette.band_of(countdown.at(now, quake.origin_time + worst.travel_time)))
-    for (panel, color) in [(intensity_panel, class), (countdown_panel, band)] {
-      frame.set(
-        panel.x + x,
-        panel.y + y,
-        if @is_border[at] { palette.darker(color) } else { color },
-      )
+fn Atlas.draw_cells(self, edit frame: Canvas, zones: [Swept], lane: Lane) {
+  for z, zone in @tiling.zones {
+    for belt in zone.belts {
+      for k, shade in zones[z].shades_of(zone, belt, lane) {
+        if shade == 0 { continue }
+        class = palette.of_class(scale.class_of((i32(shade & 15) - 1) * sweep.level_hundredths))
+        band = palette.of_band(Band.all[(shade >> 4) - 1])
+        x = belt.left + k
+        for y in belt.top..belt.bottom {
+          for (panel, color) in [(intensity_panel, class), (countdown_panel, band)] {
+            is_border = @is_border[y * panel_width + x]
+            frame.set(
+              panel.x + x,
+              panel.y + y,
+              if is_border { palette.darker(color) } else { color },
+            )
+          }
+        }
+      }
     }
   }
 }

@@ -1,6 +1,7 @@
 import ./bulletins { Bulletin }
 import ./config
 import ./grid
+import ./reference
 
 const demo_config: Str = embed "../demo/config.json"
 
@@ -10,9 +11,15 @@ const two_cells = "row,column,softness,region\n0,0,1,near\n24,0,1,far"
 fn draw_two_cells(number: Int, time: bulletins.IssueTime, quake: Quake) -> Canvas {
   drill = config.parse(demo_config)
   model = Model.new(drill, grid.parse(two_cells, drill.grid))
-  steps = alert.rehearse([Bulletin { time, news: :estimate(quake) }], [model.forecast(quake)], 450)
+  steps = alert.rehearse(
+    [Bulletin { time, news: :estimate(quake) }],
+    [reference.forecast(model, quake)],
+    450,
+  )
   atlas = Atlas.new(model, [quake])
-  atlas.draw(model, number, steps[0], quake)
+  terms = batch.Batch.new(model, atlas.tiling.columns, [steps[0].bulletin])
+  zones = atlas.tiling.zones.map(zone => sweep.zone(model, atlas.tiling.columns, zone, terms))
+  atlas.draw(model, number, steps[0], quake, zones, 0)
 }
 
 // Returns the colors that a line down the middle of a panel passes through, a little off center.

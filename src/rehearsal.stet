@@ -3,13 +3,13 @@ import cores
 import io
 import parallel
 import ./alert { Step }
+import ./batch { Batch, lanes }
 import ./bulletins { Bulletin }
 import ./maps { Atlas }
 import ./palette
 import ./png
 import ./shaking { Model }
-
-const estimates_per_batch = 32
+import ./sweep
 
 // Passes each map to `save`, with its bulletin's number. Returns all of the drill's steps, and the
 // first failure to save, after which later batches get no maps.
@@ -20,17 +20,28 @@ pub fn run(
 ) -> (List<Step>, io.Error?) {
   atlas = Atlas.new(model, script.filter_map(Bulletin.quake))
   var steps = List<Step>(), unsaved: io.Error? = none
-  for batch in in_batches(script, estimates_per_batch) {
-    forecasts = parallel.map(batch, bulletin => {
-      if bulletin.quake() is some(quake) { model.forecast(quake) } else { [] }
-    })
-
+  for bulletins in in_batches(script, lanes) {
     first = steps.size
+    estimates = List.filled_by(bulletins.size, k => k).filter(k => bulletins[k].quake() is not none)
+    var forecasts = List.filled(bulletins.size, List<shaking.Forecast>())
+    var zones = List<sweep.Swept>()
+    if not estimates.is_empty() {
+      terms = Batch.new(model, atlas.tiling.columns, bulletins)
+      zones = parallel.map(
+        atlas.tiling.zones,
+        zone => sweep.zone(model, atlas.tiling.columns, zone, terms),
+      )
+      for lane, k in estimates {
+        forecasts[k] = sweep.forecasts(model, atlas.tiling, terms, zones, lane)
+      }
+    }
+
     standing = steps.last()?.listed else []
-    steps.append(alert.rehearse(batch, forecasts, model.config.threshold.units, standing))
+    steps.append(alert.rehearse(bulletins, forecasts, model.config.threshold.units, standing))
     if unsaved is not none { continue }
-    failures = cores.map(List.filled_by(batch.size, k => first + k), i => {
-      frame = atlas.draw(model, i + 1, steps[i], try script[i].quake())
+    failures = cores.map(List.filled_by(estimates.size, lane => lane), lane => {
+      i = first + estimates[lane]
+      frame = atlas.draw(model, i + 1, steps[i], try script[i].quake(), zones, lane)
       save(i + 1, png.encode(frame.width, frame.pixels, palette.colors)) catch e { return some(e) }
       none
     })

@@ -1,4 +1,4 @@
-// Estimates the intensity and the wave's travel time at every cell, eight cells at a time.
+// The formula for the intensity and the arrival at a cell, which sweep.stet applies to them all.
 //
 // On a sphere of radius R, the distance X from a hypocenter at depth D to a cell is given by
 //
@@ -9,49 +9,39 @@
 // and 32 bits are enough both next to the epicenter and on the other side of the world.
 import ./bulletins { Quake }
 import ./config { Config }
-import ./grid { Grid, Strip }
+import ./grid { Grid }
+import ./softness
 
-const earth_radius_km = 6371.0
-const lanes = 8
+pub const earth_radius_km = 6371.0
 
 // All that stays the same from one bulletin to the next.
 pub type Model {
   pub readonly config: Config,
   pub readonly grid: Grid,
-  softness_terms: List<F32>,  // What each cell's ground adds, in hundredths, and then padding.
+
+  // What the ground adds, in hundredths. It's indexed by the number that the grid keeps for a cell,
+  // or if those are floats, by the cell.
+  pub readonly softness_terms: List<F32>,
 }
 
 pub fn Model.new(config: Config, take grid: Grid) -> Model {
+  var terms = match grid.softness {
+    :narrow(narrow) =>
+      List.filled_by(256, byte => softness.of_hundredths(narrow.hundredths_of(u8(byte))))
+    :hundredths(values) => List.filled_by(Int(values.max() else 0) + 1, softness.of_hundredths)
+    :floats(values) => copy values
+  }
+
   weight = F32(100.0 * config.fading.softness)
-  var softness_terms = grid.softness.list().map(softness => weight * softness.log10())
-  softness_terms.grow_by(lanes, 0.0)
-  Model { config, grid, softness_terms }
+  for edit term in terms { term = weight * term.log10() }
+  Model { config, grid, softness_terms: terms }
 }
 
-// Calls `visit` for each strip, with its cells' intensities in hundredths and their travel times in
-// milliseconds, both rounded to the nearest. The next strip reuses the same memory, so that the
-// estimates stay in the cache however large the grid is.
-pub fn Model.each_strip(self, quake: Quake, visit: fn(Strip, [i32], [i32])) {
-  source = Source.new(@config, quake)
-  column_terms = column_terms_for(@grid, quake)
-  var intensities = List.filled(column_terms.size, i32(0))
-  var travel_times = List.filled(column_terms.size, i32(0))
-  var row = RowTerms.new(@grid, quake, @grid.rows.first)
-  for strip in @grid.strips {
-    if strip.row != row.row { row = RowTerms.new(@grid, quake, strip.row) }
-
-    // The last vector runs past the strip's end, and its extra answers are ignored.
-    size = strip.size.round_up(lanes)
-    estimate_cells(
-      source,
-      row,
-      column_terms[strip.column - @grid.columns.first..][..size],
-      @softness_terms[strip.first_cell..][..size],
-      edit intensities[..size],
-      edit travel_times[..size],
-    )
-
-    visit(strip, intensities[..strip.size], travel_times[..strip.size])
+pub inline fn Model.softness_term(self, cell: Int) -> F32 {
+  match @grid.softness {
+    :narrow(narrow) => @softness_terms[narrow.low_bytes[cell]]
+    :hundredths(values) => @softness_terms[values[cell]]
+    :floats(_) => @softness_terms[cell]
   }
 }
 
@@ -61,40 +51,17 @@ pub data Forecast {
   arrival: Int,    // The earliest, in milliseconds on the drill's clock.
 }
 
-// Returns a forecast for each of the grid's regions.
-pub fn Model.forecast(self, quake: Quake) -> List<Forecast> {
-  // Every region has a cell, which replaces these.
-  var forecasts = List.filled(@grid.regions.size, Forecast {
-    intensity: i32.min_value(),
-    arrival: Int.max_value(),
-  })
-
-  @each_strip(quake, (strip, intensities, travel_times) => {
-    (intensity, travel_time) = strongest_and_soonest(intensities, travel_times)
-    edit forecast = forecasts[strip.region]
-    forecast.intensity = max(forecast.intensity, intensity)
-    forecast.arrival = min(forecast.arrival, quake.origin_time + travel_time)
-  })
-
-  forecasts
-}
-
-simd fn strongest_and_soonest(intensities: [i32], travel_times: [i32]) -> (i32, i32) {
-  require travel_times.size == intensities.size
-
-  var strongest = i32.min_value(), soonest = i32.max_value()
-  for k in 0..intensities.size {
-    strongest = max(strongest, intensities[k])
-    soonest = min(soonest, travel_times[k])
-  }
-
-  (strongest, soonest)
-}
-
 // The parts of the formula that are the same at every cell, scaled to give hundredths.
-data Source { base: F32, per_doubling: F32, per_km: F32, near_km: F32, ms_per_km: F32 }
+pub data Source {
+  base: F32,
+  per_doubling: F32,
+  per_km: F32,
+  near_km: F32,
+  ms_per_km: F32,
+  origin_time: Int,
+}
 
-fn Source.new(config: Config, quake: Quake) -> Source {
+pub fn Source.new(config: Config, quake: Quake) -> Source {
   fading = config.fading
   base = fading.constant + fading.magnitude * quake.magnitude + fading.depth * quake.depth_km
   Source {
@@ -103,72 +70,40 @@ fn Source.new(config: Config, quake: Quake) -> Source {
     per_km: F32(100.0 * fading.absorption),
     near_km: F32(fading.near_km * F64(10).pow(fading.near_growth * quake.magnitude)),
     ms_per_km: F32(1000.0 / config.wave_speed_km_s),
+    origin_time: quake.origin_time,
   }
 }
 
-// In this row, X² is `offset + scale * column_term`.
-data RowTerms { row: Int, offset: F32, scale: F32 }
+// Returns when the wave reaches a cell whose X² is `square`, to the nearest millisecond.
+pub fn Source.arrival(self, square: F32) -> Int {
+  @origin_time + nearest_whole(square.sqrt() * @ms_per_km)
+}
 
-fn RowTerms.new(grid: Grid, quake: Quake, row: Int) -> RowTerms {
-  latitude = grid.latitude_at(F64(row) + 0.5)
-  radii = 4.0 * earth_radius_km * (earth_radius_km - quake.depth_km)
-  RowTerms {
-    row,
-    offset: F32(quake.depth_km * quake.depth_km + radii * haversine(latitude - quake.latitude)),
-    scale: F32(radii * latitude.to_radians().cos() * quake.latitude.to_radians().cos()),
+// Returns the highest intensity of some cells, to the nearest hundredth.
+pub simd fn Source.strongest(self, squares: [F32], softness_terms: [F32]) -> i32 {
+  require softness_terms.size == squares.size
+
+  var strongest = i32.min_value()
+  for k in 0..squares.size {
+    km = squares[k].sqrt()
+    spreading = @per_doubling * fast_log2(max(km + @near_km, 1.0))
+    strongest = max(strongest, nearest_whole(@base + softness_terms[k] - spreading - @per_km * km))
   }
+
+  strongest
 }
 
-// Returns a term for each column from the grid's first, with room for a vector to overrun the last.
-fn column_terms_for(grid: Grid, quake: Quake) -> List<F32> {
-  List.filled_by(grid.columns.last - grid.columns.first + lanes, k => {
-    F32(haversine(grid.longitude_at(F64(grid.columns.first + k) + 0.5) - quake.longitude))
-  })
-}
-
-fn haversine(degrees: F64) -> F64 { (degrees / 2.0).to_radians().sin().powi(2) }
-
-simd fn estimate_cells(
-  source: Source,
-  row: RowTerms,
-  column_terms: [F32],
-  softness_terms: [F32],
-  edit intensities: [i32],
-  edit travel_times: [i32],
-) {
-  require column_terms.size % lanes == 0, softness_terms.size == column_terms.size
-  require intensities.size == column_terms.size, travel_times.size == column_terms.size
-
-  var at: Size = 0
-  while at + lanes <= column_terms.size {
-    var km = [F32(0); lanes], hundredths = [F32(0); lanes]
-    for k in 0..lanes {
-      km[k] = (row.offset + row.scale * column_terms[at + k]).sqrt()
-    }
-
-    for k in 0..lanes {
-      spreading = source.per_doubling * fast_log2(max(km[k] + source.near_km, 1.0))
-      hundredths[k] = source.base + softness_terms[at + k] - spreading - source.per_km * km[k]
-    }
-
-    for k in 0..lanes { intensities[at + k] = nearest_whole(hundredths[k]) }
-    for k in 0..lanes {
-      travel_times[at + k] = nearest_whole(km[k] * source.ms_per_km)
-    }
-
-    at += lanes
-  }
-}
+pub fn haversine(degrees: F64) -> F64 { (degrees / 2.0).to_radians().sin().powi(2) }
 
 // This conversion is the one that vectorizes. It never clamps: the inputs' ranges keep an intensity
 // within 200,000 hundredths of zero, and a travel time under 130 million milliseconds.
-inline fn nearest_whole(x: F32) -> i32 {
+pub inline fn nearest_whole(x: F32) -> i32 {
   i32(x.round_half_even().to_int_clamped(-(1 << 30), 1 << 30))
 }
 
 // Returns the base 2 logarithm of a finite number that's at least 1, to within 0.00001. With the
 // library's exact one, the whole loop takes more than twice as long.
-inline fn fast_log2(x: F32) -> F32 {
+pub inline fn fast_log2(x: F32) -> F32 {
   // Split x into 2 ^ exponent * mantissa, with the mantissa from √½ to √2.
   root_half_bits: u32 = 0x3f35_04f3
   bits = x.bits() -% root_half_bits

@@ -1,8 +1,12 @@
-import ./bulletins { Depth, Magnitude }
+import ./batch { Batch }
+import ./bulletins { Bulletin, Depth, Magnitude }
 import ./config { Fading, Placement }
-import ./softness { Softness }
 import ./input
 import ./plain
+import ./reference
+import ./sweep
+import ./tiling { Tiling }
+import ./view { View }
 
 const demo_config: Str = embed "../demo/config.json"
 const demo_grid: Str = embed "../demo/grid.csv"
@@ -11,23 +15,47 @@ fn model_of(drill: Config, rows: Str) -> Model {
   Model.new(drill, grid.parse("row,column,softness,region\n{rows}", drill.grid))
 }
 
+fn forecast(model: Model, quake: Quake) -> List<Forecast> {
+  tiles = Tiling.new(model.grid, View.new(model.grid, [], 80, 80), 500)
+  terms = Batch.new(model, tiles.columns, [Bulletin { time: 0, news: :estimate(quake) }])
+  zones = tiles.zones.map(zone => sweep.zone(model, tiles.columns, zone, terms))
+  sweep.forecasts(model, tiles, terms, zones, 0)
+}
+
+// Returns what the program reports for each cell, when it's a region by itself.
+fn forecast_cells(model: Model, quake: Quake) -> List<Forecast> {
+  var cells = grid.Cells.new()
+  for strip in model.grid.strips {
+    for k in 0..strip.size {
+      cell = strip.first_cell + k
+      region = cells.region_named("{cell}")
+      cells.add(strip.row, strip.column + k, region, model.grid.softness.at(cell))
+    }
+  }
+
+  forecast(Model.new(model.config, grid.Grid.new(cells, model.grid.placement)), quake)
+}
+
 // Compares every cell, and each region's forecast, with the plain version. The tolerances are the
 // ones in README.md, and they include the rounding to hundredths and milliseconds.
 fn expect_plain_answers(model: Model, quake: Quake) {
+  alone = forecast_cells(model, quake)
   var cells_seen = 0, by_region = Map<Int, List<plain.Estimate>>()
-  model.each_strip(quake, (strip, intensities, travel_times) => {
+  reference.each_strip(model, quake, (strip, intensities, travel_times) => {
     expect intensities.size == strip.size and travel_times.size == strip.size
     for k in 0..strip.size {
       softness = F64(model.grid.softness.at(strip.first_cell + k))
       exact = plain.estimate(model.config, quake, strip.row, strip.column + k, softness)
       expect_near(intensities[k], travel_times[k], exact)
+      expect alone[strip.first_cell + k]
+        == Forecast { intensity: intensities[k], arrival: quake.origin_time + travel_times[k] }
       by_region.get_or_insert(strip.region, []).push(exact)
       cells_seen += 1
     }
   })
 
   expect cells_seen == model.grid.softness.count()
-  forecasts = model.forecast(quake)
+  forecasts = forecast(model, quake)
   expect forecasts.size == by_region.size
   for region, cells in by_region {
     exact = plain.Estimate {
@@ -60,7 +88,7 @@ test "a case that was worked out by hand" {
     magnitude: 7.0,
   }
 
-  expect model.forecast(quake)
+  expect forecast(model, quake)
     == [Forecast { intensity: 474, arrival: 9500 }, Forecast { intensity: 420, arrival: 32_723 }]
 }
 
@@ -86,7 +114,7 @@ test "the demo's island agrees with the plain version" (
 
 // A run of cells, which may be longer than two vectors.
 type RunSize = Int where 1 <= it <= 19
-data Run { size: RunSize, softness: Softness, is_after_gap: Bool, is_east: Bool }
+data Run { size: RunSize, softness: softness.Softness, is_after_gap: Bool, is_east: Bool }
 
 test "any coefficients, place and earthquake agree with the plain version" (
   drill: Config,

@@ -1,10 +1,9 @@
-// Fits the grid to a panel of pixels, north up, and gathers the cells' estimates into those pixels.
+// Fits the grid to a panel of pixels, north up.
 //
 // A cell always gets at least one pixel, and a pixel that several cells share shows the worst of
 // them, so shrinking a large grid never hides a cell in danger.
 import ./bulletins { Quake }
 import ./grid { Extent, Grid, Strip }
-import ./shaking { Model }
 
 // The pixels around the edge that are kept clear, so that a mark or an outline has room.
 pub const margin = 20
@@ -113,6 +112,9 @@ pub fn View.epicenter(self, grid: Grid, quake: Quake) -> (Int, Int)? {
   (try @across.pixel_at(column, @width), try @down.pixel_at(row, @height))
 }
 
+pub fn View.row_span(self, row: Int) -> (Int, Int) { @down.span(row) }
+pub fn View.column_span(self, column: Int) -> (Int, Int) { @across.span(column) }
+
 pub fn View.row_bins(self) -> List<Bin> { @down.bins() }
 pub fn View.column_bins(self) -> List<Bin> { @across.bins() }
 
@@ -121,28 +123,4 @@ pub fn View.fill<T: Plain>(self, strip: Strip, edit pixels: [T], value: T) {
   (top, bottom) = @down.span(strip.row)
   (left, right) = (@across.span(strip.column).0, @across.span(strip.column + strip.size - 1).1)
   for y in top..bottom { pixels[y * @width..][left..right].fill(value) }
-}
-
-// The highest intensity and the shortest travel time of the cells in one pixel.
-pub data Worst { intensity: i32, travel_time: i32 }
-
-pub const no_cells = Worst { intensity: i32.min_value(), travel_time: i32.max_value() }
-
-// Returns an item for each pixel, row by row.
-pub fn View.gather(self, model: Model, quake: Quake) -> List<Worst> {
-  var pixels = List.filled(@width * @height, no_cells)
-  model.each_strip(quake, (strip, intensities, travel_times) => {
-    (top, bottom) = @down.span(strip.row)
-    for y in top..bottom {
-      for k in 0..strip.size {
-        (left, right) = @across.span(strip.column + k)
-        for edit pixel in pixels[y * @width..][left..right] {
-          pixel.intensity = max(pixel.intensity, intensities[k])
-          pixel.travel_time = min(pixel.travel_time, travel_times[k])
-        }
-      }
-    }
-  })
-
-  pixels
 }

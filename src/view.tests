@@ -1,4 +1,6 @@
 import ./config { Config, Placement }
+import ./reference
+import ./shaking { Model }
 
 const demo_config: Str = embed "../demo/config.json"
 
@@ -54,8 +56,8 @@ test "one soft cell shows, though it shares its pixel with dozens" (soft: Column
     rows,
   )
   quake = quake_at(60.9, 178.5)
-  pixels = View.new(model.grid, [quake], 45, 45).gather(model, quake)
-  forecast = model.forecast(quake)[0]
+  pixels = reference.gather(View.new(model.grid, [quake], 45, 45), model, quake)
+  forecast = reference.forecast(model, quake)[0]
   expect pixels.map(pixel => pixel.intensity).max() == forecast.intensity
   expect pixels.map(pixel => Int(pixel.travel_time)).min() == forecast.arrival
 }
@@ -81,7 +83,7 @@ test "any grid and epicenter fit, and a strip fills the pixels of its cells" (
   var is_land = List.filled(60 * 50, false)
   for strip in model.grid.strips { view.fill(strip, edit is_land, true) }
   expect is_land.has(true)
-  expect view.gather(model, quake).map(pixel => pixel != no_cells) == is_land
+  expect reference.gather(view, model, quake).map(pixel => pixel != reference.no_cells) == is_land
   for at, is_filled in is_land {
     if is_filled {
       expect margin <= at % 60 <= 60 - margin and margin <= at / 60 <= 50 - margin

@@ -1,0 +1,194 @@
+// The formula's terms for up to 32 estimates, side by side, one in each lane of a vector.
+//
+// Every term is the very number that reference.tests gets for one estimate by itself.
+import masks
+import cpu/simd512
+import ./bulletins { Bulletin }
+import ./countdown
+import ./palette
+import ./shaking { Model, Source, earth_radius_km, fast_log2, haversine }
+import ./view { Bin }
+
+pub const lanes = 32
+pub type Lane = Int where 0 <= it < lanes
+pub type Lanes = [F32; lanes]
+
+pub inline fn by_lane<T: Plain>(value: fn(Lane) -> T) -> [T; lanes] {
+  var values = [value(0); lanes]
+  for k in 0..lanes { values[k] = value(k) }
+  values
+}
+
+// Unlike `min` and `max`, these don't look for NaN, so each is one instruction.
+pub inline fn lesser(a: F32, b: F32) -> F32 {
+  if a < b { a } else { b }
+}
+
+pub inline fn greater(a: F32, b: F32) -> F32 {
+  if a > b { a } else { b }
+}
+
+pub data Bounds { least: Lanes, most: Lanes }
+
+pub const no_bounds = Bounds { least: [F32.max_value(); lanes], most: [F32.min_value(); lanes] }
+
+pub inline fn Bounds.take_in(edit self, least: Lanes, most: Lanes) {
+  for k in 0..lanes { @least[k] = lesser(@least[k], least[k]) }
+  for k in 0..lanes { @most[k] = greater(@most[k], most[k]) }
+}
+
+// In a row, X² is `offset + scale * column_term`.
+pub data RowTerms { offset: Lanes, scale: Lanes }
+
+pub type Batch {
+  pub readonly count: Size,  // The lanes after these repeat the last estimate.
+  pub readonly sources: [Source; lanes],
+  pub readonly columns: List<Lanes>,     // The term of each column, from the grid's first.
+  pub readonly bins: List<Bounds>,       // Those of each of the view's column bins.
+  pub readonly band_starts: [Lanes; 7],  // The least X² of each band of countdowns after the first.
+  base: Lanes,
+  near_km: Lanes,
+  largest_softness_term: F32,
+  latitudes: Angles,
+  latitude_cosines: [F64; lanes],
+  depths: [F64; lanes],
+}
+
+pub fn Batch.new(model: Model, bins: [Bin], script: [Bulletin]) -> Batch {
+  estimates = script.filter_map(bulletin => (Int(bulletin.time), try bulletin.quake()))
+  if not (1 <= estimates.size <= lanes) { panic("the script was cut into batches") }
+  issued = by_lane(k => estimates[min(k, estimates.size - 1)])
+  quakes = by_lane(k => issued[k].1)
+  sources = by_lane(k => Source.new(model.config, quakes[k]))
+  var band_starts = [[F32(0); lanes]; 7]
+  for band, edit starts in band_starts {
+    starts = by_lane(k => first_square_after(band, issued[k].0, sources[k]))
+  }
+
+  columns = column_terms(model, Angles.new(by_lane(k => F64(quakes[k].longitude))))
+  Batch {
+    count: estimates.size,
+    sources,
+    bins: bounds_of(bins, columns, model.grid.columns.first),
+    columns,
+    band_starts,
+    base: by_lane(k => sources[k].base),
+    near_km: by_lane(k => sources[k].near_km),
+    largest_softness_term: F32(300.0 * model.config.fading.softness),
+    latitudes: Angles.new(by_lane(k => F64(quakes[k].latitude))),
+    latitude_cosines: by_lane(k => quakes[k].latitude.to_radians().cos()),
+    depths: by_lane(k => F64(quakes[k].depth_km)),
+  }
+}
+
+// Returns the least X² whose countdown is in a later band than this, or else one that's more than
+// the Earth's diameter. Floats that aren't negative are in the same order as their bits.
+fn first_square_after(band: Int, now: Int, source: Source) -> F32 {
+  var low: u32 = 0, high = F32(2e8).bits()
+  while low < high {
+    middle = (low + high) / 2
+    arrival = source.arrival(F32.from_bits(middle))
+    if Int(palette.band_of(countdown.at(now, arrival))) > band {
+      high = middle
+    } else {
+      low = middle + 1
+    }
+  }
+
+  F32.from_bits(low)
+}
+
+// An angle for each lane, with the sine and the cosine of its half.
+data Angles { degrees: [F64; lanes], sines: [F64; lanes], cosines: [F64; lanes] }
+
+fn Angles.new(degrees: [F64; lanes]) -> Angles {
+  halves = by_lane(k => (degrees[k] / 2.0).to_radians())
+  Angles { degrees, sines: by_lane(k => halves[k].sin()), cosines: by_lane(k => halves[k].cos()) }
+}
+
+// Returns `term` of the haversine of the angle from each lane's to `degrees`. `term` must never
+// fall as that rises.
+//
+// The sine of a difference is quick to find from those of its parts, and is within 1e-14 of the
+// plain one. It's used when that's too little to change the 32-bit term, which is nearly always.
+inline fn Angles.terms(self, degrees: F64, term: fn(Lane, F64) -> F32) -> Lanes {
+  half = (degrees / 2.0).to_radians()
+  (sine, cosine) = (half.sin(), half.cos())
+  sines = by_lane(k => (sine * @cosines[k] - cosine * @sines[k]).abs())
+  low = by_lane(k => term(k, (sines[k] - 1e-14) * (sines[k] - 1e-14).abs()))
+  high = by_lane(k => term(k, (sines[k] + 1e-14) * (sines[k] + 1e-14)))
+  if masks.bitmask_x32(k => low[k] != high[k]) == 0 { return high }
+  by_lane(k => term(k, haversine(degrees - @degrees[k])))
+}
+
+simd fn column_terms(model: Model, longitudes: Angles) -> List<Lanes> {
+  simd512.enable()
+  extent = model.grid.columns
+  var terms = List<Lanes>()
+  terms.reserve_exact(extent.last + 1 - extent.first)
+  for column in extent.first..=extent.last {
+    terms.push(
+      longitudes.terms(model.grid.longitude_at(F64(column) + 0.5), (_, across) => F32(across))
+    )
+  }
+
+  terms
+}
+
+simd fn bounds_of(bins: [Bin], columns: [Lanes], first_column: Int) -> List<Bounds> {
+  bins.map(bin => {
+    var bounds = no_bounds
+    for terms in columns[bin.first_cell - first_column..bin.end_cell - first_column] {
+      bounds.take_in(terms, terms)
+    }
+
+    bounds
+  })
+}
+
+pub simd fn Batch.row_terms(self, latitude: F64) -> RowTerms {
+  simd512.enable()
+  radii = by_lane(k => 4.0 * earth_radius_km * (earth_radius_km - @depths[k]))
+  cosine = latitude.to_radians().cos()
+  RowTerms {
+    offset: @latitudes.terms(latitude, (k, down) => F32(@depths[k] * @depths[k] + radii[k] * down)),
+    scale: by_lane(k => F32(radii[k] * cosine * @latitude_cosines[k])),
+  }
+}
+
+// Over a short range of distances, a cell's intensity is within `error` of
+// `intercept + slope * X² + softness_term`. All are in hundredths.
+pub data Line { intercept: Lanes, slope: Lanes, error: Lanes }
+
+// The error of a line that says nothing, as it's far more than any intensity.
+pub const unbounded = F32(1e7)
+
+// Returns a line for any X² within the bounds.
+//
+// From 1 km on, the formula is convex in X², and flattens no faster than 1 / X² does. So it's above
+// its tangent at the middle of the range, by at most |slope| * reach² / (2 * least). The line runs
+// halfway up that gap.
+pub inline fn Batch.line_for(self, squares: Bounds) -> Line {
+  (per_doubling, per_km) = (@sources[0].per_doubling, @sources[0].per_km)
+  var line = Line { intercept: [0.0; lanes], slope: [0.0; lanes], error: [0.0; lanes] }
+  for k in 0..lanes {
+    (least, most) = (greater(squares.least[k], 1.0), greater(squares.most[k], 1.0))
+    (middle, reach) = (0.5 * (least + most), 0.5 * (most - least))
+    km = middle.sqrt()
+    spread_km = km + @near_km[k]
+    fading = per_doubling * fast_log2(spread_km) + per_km * km
+    steepness = (per_doubling * 1.442695 + per_km * spread_km) / (2.0 * km * spread_km)
+    half_gap = steepness * reach * reach / (4.0 * least)
+    drop = steepness * middle
+    line.slope[k] = -steepness
+    line.intercept[k] = @base[k] - fading + drop + half_gap
+
+    // This allows for 25 roundings of the largest sum, here and in the formula, and for the error
+    // of both logarithms.
+    largest = @base[k].abs() + @largest_softness_term + fading + drop + half_gap
+    error = half_gap + 1.5e-6 * largest + 3e-5 * per_doubling + 1e-4
+    line.error[k] = if squares.least[k] < 1.0 { unbounded } else { error }
+  }
+
+  line
+}

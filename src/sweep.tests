@@ -1,0 +1,97 @@
+import random
+import sim
+import ./bulletins { Bulletin, Quake }
+import ./config { Config, Placement }
+import ./countdown
+import ./grid { Cells, Grid }
+import ./palette
+import ./reference
+import ./scale
+import ./view { View }
+
+const demo_config: Str = embed "../demo/config.json"
+const demo_grid: Str = embed "../demo/grid.csv"
+const demo_bulletins: Str = embed "../demo/bulletins.csv"
+
+fn expect_reference_answers(model: Model, script: [Bulletin], panel_size: Size, zone_cells: Int) {
+  panel = View.new(model.grid, [], panel_size, panel_size)
+  tiles = Tiling.new(model.grid, panel, zone_cells)
+  terms = Batch.new(model, tiles.columns, script)
+  zones = tiles.zones.map(area => zone(model, tiles.columns, area, terms))
+  for lane, bulletin in script.filter(bulletin => bulletin.quake() is not none) {
+    quake = bulletin.quake() else panic("it's an estimate")
+    expect forecasts(model, tiles, terms, zones, lane) == reference.forecast(model, quake)
+
+    var shades = List.filled(panel_size * panel_size, u8(0))
+    for z, area in tiles.zones {
+      for belt in area.belts {
+        for y in belt.top..belt.bottom {
+          shades[y * panel_size + belt.left..][..belt.width].copy_from(
+            zones[z].shades_of(area, belt, lane)
+          )
+        }
+      }
+    }
+
+    for at, worst in reference.gather(panel, model, quake) {
+      expect (shades[at] == 0) == (worst == reference.no_cells)
+      if shades[at] == 0 { continue }
+      left = countdown.at(bulletin.time, quake.origin_time + worst.travel_time)
+      expect Int(shades[at] >> 4) - 1 == Int(palette.band_of(left))
+      expect scale.class_of((i32(shades[at] & 15) - 1) * level_hundredths)
+        == scale.class_of(worst.intensity)
+    }
+  }
+}
+
+test "the demo has the reference's answers" {
+  drill = config.parse(demo_config)
+  model = Model.new(drill, grid.parse(demo_grid, drill.grid))
+  expect_reference_answers(model, bulletins.parse(demo_bulletins), each(47, 140), each(1, 9999))
+}
+
+// Two regions with holes, whose softness is kept in any of the three forms.
+fn any_ground(drill: Config) -> Model {
+  step = sim.one_of([10, 30, 7])
+  var cells = Cells.new(), rng = random.new(u64(Sim.below(1 << 30)))
+  for row in 0..12 {
+    for column in 0..24 {
+      if column > 0 and rng.below(10) == 0 { continue }
+      region = cells.region_named(if column + rng.below(3) < 6 + row { "west" } else { "east" })
+      cells.add(row, column, region, F32(F64(1000 + step * rng.below(100)) / 1000.0))
+    }
+  }
+
+  Model.new(drill, Grid.new(cells, drill.grid))
+}
+
+fn any_placement() -> Placement {
+  size = sim.one_of([7.5, 0.5, 30.0, 600.0])
+  Placement { north: 35.0, west: 137.0, cell_height_arcsec: size, cell_width_arcsec: 1.5 * size }
+}
+
+test "earthquakes in and near a grid have the reference's answers, in every lane" (count: Lane) {
+  drill = Config { ..config.parse(demo_config), grid: any_placement() }
+  step = sim.one_of([0.0001, 0.001, 0.004])
+  script = List.filled_by(count + 1, i => Bulletin {
+    time: 1000 * i,
+    news: :estimate(Quake {
+      origin_time: 0,
+      latitude: 35.0 - step * F64(Sim.below(500)),
+      longitude: 137.0 + step * F64(Sim.below(500)),
+      depth_km: sim.one_of([30.0, 10.0, 0.0]),
+      magnitude: 4.0 + F64(Sim.below(5000)) / 1000.0,
+    }),
+  })
+
+  expect_reference_answers(any_ground(drill), script, sim.one_of([45, 41, 52]), 100)
+}
+
+test "any coefficients and earthquakes have the reference's answers" (
+  drill: Config,
+  quakes: [Quake; 2],
+) {
+  model = any_ground(Config { ..drill, grid: any_placement() })
+  script = quakes.map(quake => Bulletin { time: max(quake.origin_time, 0), news: :estimate(quake) })
+  expect_reference_answers(model, script, sim.one_of([45, 70]), 100)
+}
