@@ -1,3 +1,13 @@
+import cursor/low_bits
+import ./plain_png
+
+fn compress(bytes: [u8]) -> List<u8> {
+  var stream = Stream {}, padded = concat([[0], bytes, [0; 64]])
+  stream.make_room(bytes.size)
+  stream.add(edit padded, bytes.size)
+  stream.zlib()
+}
+
 // A plain reader of what `compress` writes, with the tables from RFC 1951.
 const match_sizes = [
   3, 4, 5, 6, 7, 8, 9, 10, 11, 13, 15, 17, 19, 23, 27, 31, 35, 43, 51, 59, 67, 83, 99, 115, 131,
@@ -18,8 +28,9 @@ fn read_symbol(edit bits: low_bits.Reader) -> Int {
   144 + 2 * code + bits.unsigned(1) - 0b1_1001_0000
 }
 
-fn expect_round_trip(bytes: [u8]) {
-  stream = compress(bytes)
+fn expect_round_trip(bytes: [u8]) { expect_reads_back(compress(bytes), bytes) }
+
+fn expect_reads_back(stream: [u8], bytes: [u8]) {
   var bits = low_bits.reader(stream[2..stream.size - 4]), found = List<u8>()
   expect bits.unsigned(3) == 0b011
   loop {
@@ -53,11 +64,55 @@ test "any runs read back" (runs: List<(u8, u8)>) {
   expect_round_trip(runs.flat_map(((size, byte)) => List.filled(size, byte)))
 }
 
-expect row_differences(2, [1, 2, 1, 1]) == [2, 1, 2, 2, 0, 255]
+expect encode(2, [1, 2, 1, 1], [0]).contains(compress([2, 1, 2, 2, 0, 255]))
 
 test "a file has the signature, the size and the ending that every reader looks for" {
   file = encode(3, [0, 1, 1, 0, 1, 1], [0x102030, 0xffffff])
   expect file[1..4] == "PNG".bytes and file.be32(16) == 3 and file.be32(20) == 2
   expect file.contains(concat(["PLTE", [0x10, 0x20, 0x30, 0xff, 0xff, 0xff]]))
   expect file.be32(file.size - 4) == 0xae42_6082
+}
+
+type Color = u8 where it <= 3
+
+test "rows that are changed in places give the plain encoder's file" (
+  rows: [List<(u8, u8, Color)>; 4],
+) {
+  var row = List.filled(700, u8(0)), pixels = List<u8>()
+  var encoder = Encoder.below(row)
+  for changes in rows {
+    encoder.begin_row()
+    var x = 0
+    for (gap, size, color) in changes {
+      from = min(x + gap, row.size)
+      x = min(from + size, row.size)
+      row[from..x].fill(color)
+      encoder.change(from, row[from..x])
+    }
+
+    pixels.extend(row)
+  }
+
+  expect encoder.finish([0]) == plain_png.encode(700, pixels, [0])
+}
+
+test "noise, which grows when it's encoded, gives the plain encoder's file" {
+  pixels = List.filled_by(60_000, at => u8.wrap((at / 3000 + 1) * (200 + at % 2)))
+  expect encode(3000, pixels, [0]) == plain_png.encode(3000, pixels, [0])
+}
+
+test "rows that were encoded apart read back as one picture" (rows: [[Color; 5]; 4], cut: Color) {
+  var upper = Encoder.below([0; 5]), lower = Encoder.below(rows[cut]), filtered = List<u8>()
+  for y, row in rows {
+    if y <= cut { upper.add_rows(row) } else { lower.add_rows(row) }
+    filtered.push(2)
+    for x, color in row {
+      filtered.push(u8(color) -% if y == 0 { 0 } else { rows[y - 1][x] })
+    }
+  }
+
+  upper.append(lower)
+  file = upper.finish([0])
+  start = (file.find_bytes("IDAT") else panic("a picture has data")) + 4
+  expect_reads_back(file[start..file.size - 16], filtered)
 }
