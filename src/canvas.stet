@@ -12,6 +12,12 @@ pub fn Canvas.new(width: Size, height: Size, color: u8) -> Canvas {
   Canvas { width, height, pixels: List.filled(width * height, color) }
 }
 
+pub fn Canvas.row(self, y: Int) -> [u8] { @pixels[y * @width..][..@width] }
+
+pub fn Canvas.cropped(self, top: Int, bottom: Int) -> Canvas {
+  Canvas { width: @width, height: bottom - top, pixels: @pixels[top * @width..bottom * @width] }
+}
+
 pub fn Canvas.set(edit self, x: Int, y: Int, color: u8) {
   require 0 <= x < @width, 0 <= y < @height
 

@@ -44,6 +44,11 @@ pub fn Grid.longitude_at(self, column: F64) -> F64 {
   @placement.west + column * @placement.cell_width_arcsec / 3600.0
 }
 
+pub fn Grid.strips_in(self, first_row: Int, end_row: Int) -> [Strip] {
+  from = @strips.partition_point(strip => strip.row < first_row)
+  @strips[from..@strips.partition_point(strip => strip.row < end_row)]
+}
+
 data Row { row: Position, column: Position, softness: Softness, region: Text }
 Row is csv.Csv
 

@@ -1,13 +1,21 @@
 // Draws a bulletin's map: a television frame with the intensity on the left, and the time that's
 // left when the bulletin is issued on the right.
+//
+// Only what differs between maps is drawn, a row at a time, and it goes straight to the encoder.
+import arrays
+import parallel
+import cpu/simd512
 import ./alert { Step }
 import ./batch { Lane }
-import ./bulletins { Quake }
+import ./borders
 import ./canvas { Canvas, Rect }
+import ./grid { Grid }
+import ./bulletins { Quake }
+import ./outline { Outline }
 import ./palette { Band }
+import ./png { Encoder, block }
 import ./scale { Class }
-import ./shaking { Model }
-import ./sweep { Swept }
+import ./sweep { Shade, Swept }
 import ./tiling { Tiling }
 import ./view { View }
 
@@ -17,51 +25,106 @@ const panel_width = 900
 const panel_height = 800
 const intensity_panel = Rect { x: 40, y: 170, width: panel_width, height: panel_height }
 const countdown_panel = Rect { ..intensity_panel, x: 980 }
-const outline_width = 3
+const heading = Rect { x: 290, y: 52, width: frame_width - 290, height: 21 }
+
+// A cross can reach one row below the panels, and the row after that is then different from it.
+const drawn_rows = panel_height + 2
+
+// This makes a few dozen jobs of a national grid.
+const zone_cells = 150_000
 
 // What all of a drill's maps share.
 pub type Atlas {
   pub readonly tiling: Tiling,
   view: View,
-  is_border: List<Bool>,  // For each pixel of a panel, whether two regions meet there.
-  blank: Canvas,          // The frame with its titles and legends.
+  land: List<Land?>,  // For each of the drawn rows.
+  blank: Blank,
 }
 
-pub fn Atlas.new(model: Model, quakes: [Quake]) -> Atlas {
-  view = View.new(model.grid, quakes, panel_width, panel_height)
-  Atlas {
-    tiling: Tiling.new(model.grid, view, 150_000),
-    view,
-    is_border: find_borders(model, view),
-    blank: blank_frame(),
+// `shading` has what a border adds to the color of each of the belt's pixels, and then `past_belt`
+// up to a whole block.
+data Land { zone: Size, belt: Size, shading: List<u8> }
+const past_belt: u8 = 0x80
+
+pub fn Atlas.new(grid: Grid, quakes: [Quake]) -> Atlas {
+  view = View.new(grid, quakes, panel_width, panel_height)
+  (blank, (tiles, land)) = parallel.both_complete(
+    () => Blank.new(),
+    () => {
+      tiles = Tiling.new(grid, view, zone_cells)
+      land = find_land(grid, view, tiles)
+      (tiles, land)
+    },
+  )
+
+  Atlas { tiling: tiles, view, land, blank }
+}
+
+fn find_land(grid: Grid, view: View, tiles: Tiling) -> List<Land?> {
+  var places: List<(Size, Size)?> = List.filled(drawn_rows, none)
+  for z, zone in tiles.zones {
+    for b, belt in zone.belts { places[belt.top..belt.bottom].fill((z, b)) }
+  }
+
+  var land: List<Land?> = List.filled(view.row_span(grid.rows.first).0, none)
+  land.append(borders.map_rows(grid, view, (y, is_border) => {
+    (z, b) = try places[y]
+    belt = tiles.zones[z].belts[b]
+    var shading = List.filled(belt.width.round_up(block), past_belt)
+    for x, is_dark in is_border[belt.left..][..belt.width] {
+      shading[x] = if is_dark { palette.darker(0) } else { 0 }
+    }
+
+    Land { zone: z, belt: b, shading }
+  }))
+
+  land.grow_to(drawn_rows, none)
+  land
+}
+
+// The frame with its titles and legends. The rows that no map changes are already encoded.
+data Blank {
+  above_heading: Encoder,
+  heading: Canvas,  // Its rows, and the next.
+  above_panels: Encoder,
+  panels_row: List<u8>,
+  gap_row: List<u8>,  // Between the panels and their legends.
+  legends: Encoder,
+}
+
+fn Blank.new() -> Blank {
+  // A blank panel's rows are all alike, so it's drawn with only one.
+  frame = blank_frame(1)
+  (below_heading, top) = (heading.y + heading.height + 1, intensity_panel.y)
+  Blank {
+    above_heading: encode_rows(frame, 0, heading.y),
+    heading: frame.cropped(heading.y, below_heading),
+    above_panels: encode_rows(frame, below_heading, top),
+    panels_row: frame.row(top),
+    gap_row: frame.row(top + 1),
+    legends: encode_rows(frame, top + 1 + drawn_rows - panel_height, frame.height),
   }
 }
 
-fn find_borders(model: Model, view: View) -> List<Bool> {
-  var regions: List<Int?> = List.filled(panel_width * panel_height, none)
-  for strip in model.grid.strips { view.fill(strip, edit regions, strip.region) }
-  List.filled_by(regions.size, at => {
-    // The view's margin has no cells, so one that's found has neighbors.
-    regions[at] is some(region)
-      and [at - 1, at + 1, at - panel_width, at + panel_width].any(
-        near => regions[near] is some(other) and other != region
-      )
-  })
+fn encode_rows(frame: Canvas, top: Int, bottom: Int) -> Encoder {
+  var encoder = Encoder.below(if top == 0 { [u8(0); frame_width][..] } else { frame.row(top - 1) })
+  encoder.add_rows(frame.pixels[top * frame_width..bottom * frame_width])
+  encoder
 }
 
-fn blank_frame() -> Canvas {
-  var frame = Canvas.new(frame_width, frame_height, palette.background)
+fn blank_frame(height: Int) -> Canvas {
+  var frame = Canvas.new(frame_width, frame_height - panel_height + height, palette.background)
   frame.fill(Rect { x: 40, y: 30, width: 214, height: 66 }, palette.drill_mark)
   frame.write("drill", 60, 42, 6, palette.black)
   draw_panel(
     edit frame,
-    intensity_panel,
+    Rect { ..intensity_panel, height },
     "expected intensity",
     Class.all.map(class => (class.label, palette.of_class(class))),
   )
   draw_panel(
     edit frame,
-    countdown_panel,
+    Rect { ..countdown_panel, height },
     "seconds to arrival",
     Band.all.map(band => (band.label, palette.of_band(band))),
   )
@@ -91,92 +154,178 @@ fn draw_panel(edit frame: Canvas, panel: Rect, title: Str, legend: [(Str, u8)]) 
   }
 }
 
-// `number` counts bulletins from 1, and `quake` is the estimate in the step's bulletin.
+// Returns the PNG file for a step whose estimate was in this lane of the zones' batch. `number`
+// counts bulletins from 1.
 pub fn Atlas.draw(
   self,
-  model: Model,
+  grid: Grid,
   number: Int,
   step: Step,
-  quake: Quake,
   zones: [Swept],
   lane: Lane,
-) -> Canvas {
-  var frame = @blank
-  frame.write("bulletin {number} at {step.bulletin}", 290, 52, 3, palette.white)
+) -> List<u8> {
+  quake = step.bulletin.quake() else panic("only an estimate has a lane")
+  var title = copy @blank.heading, is_listed = List.filled(grid.regions.size, false)
+  title.write("bulletin {number} at {step.bulletin}", heading.x, 0, 3, palette.white)
+  for listing in step.listed { is_listed[listing.region] = true }
 
-  @draw_cells(edit frame, zones, lane)
-  @draw_outline(edit frame, model, step)
-  if @view.epicenter(model.grid, quake) is some((x, y)) {
-    for panel in [intensity_panel, countdown_panel] {
-      draw_cross(edit frame, panel.x + x, panel.y + y)
-    }
-  }
-
-  frame
+  var picture = copy @blank.above_heading
+  picture.add_rows(title.pixels)
+  picture.append(@blank.above_panels)
+  @draw_panels(
+    edit picture,
+    zones,
+    lane,
+    Outline.new(@tiling, is_listed),
+    @view.epicenter(grid, quake),
+  )
+  picture.append(@blank.legends)
+  picture.finish(palette.colors)
 }
 
-fn Atlas.draw_cells(self, edit frame: Canvas, zones: [Swept], lane: Lane) {
-  for z, zone in @tiling.zones {
-    for belt in zone.belts {
-      for k, shade in zones[z].shades_of(zone, belt, lane) {
-        if shade == 0 { continue }
-        class = palette.of_class(scale.class_of((i32(shade & 15) - 1) * sweep.level_hundredths))
-        band = palette.of_band(Band.all[(shade >> 4) - 1])
-        x = belt.left + k
-        for y in belt.top..belt.bottom {
-          for (panel, color) in [(intensity_panel, class), (countdown_panel, band)] {
-            is_border = @is_border[y * panel_width + x]
-            frame.set(
-              panel.x + x,
-              panel.y + y,
-              if is_border { palette.darker(color) } else { color },
-            )
-          }
-        }
+// Some pixels of a row, that go over the land and the sea.
+data Stroke { left: Int, right: Int, color: u8 }
+
+simd fn Atlas.draw_panels(
+  self,
+  edit picture: Encoder,
+  zones: [Swept],
+  lane: Lane,
+  listed: Outline,
+  epicenter: (Int, Int)?,
+) {
+  simd512.enable()
+  var row = [u8(0); frame_width], strokes = List<Stroke>(), drawn_above = (0, 0)
+  for y, place in @land {
+    strokes.clear()
+    listed.each_stroke(y, (left, right) => strokes.push(Stroke {
+      left,
+      right,
+      color: palette.outline,
+    }))
+
+    if epicenter is some((x, middle)) and cross.get(y - middle + cross_reach) is some(pieces) {
+      for piece in pieces {
+        strokes.push(Stroke { ..piece, left: x + piece.left, right: x + piece.right })
       }
     }
-  }
-}
 
-// The outline goes around the listed regions and never over them, however small they are.
-fn Atlas.draw_outline(self, edit frame: Canvas, model: Model, step: Step) {
-  listed = Set.of(step.listed.map(listing => listing.region))
-  var is_inside = List.filled(panel_width * panel_height, false)
-  for strip in model.grid.strips {
-    if listed.has(strip.region) { @view.fill(strip, edit is_inside, true) }
-  }
+    var shades: [Shade] = [], shading: [u8] = [], coast = (panel_width, 0)
+    if place is some(land) {
+      zone = @tiling.zones[land.zone]
+      belt = zone.belts[land.belt]
+      (shades, shading) = (zones[land.zone].shades_of(zone, belt, lane), land.shading[..])
+      coast = (belt.left, belt.left + belt.width)
+    }
 
-  for at, is_near in widen(widen(is_inside, 1), panel_width) {
-    if not is_near or is_inside[at] { continue }
-    for panel in [intensity_panel, countdown_panel] {
-      frame.set(panel.x + at % panel_width, panel.y + at / panel_width, palette.outline)
+    // A row can differ from the one above only where something is drawn in either of them, or at
+    // the panels' edges.
+    var drawn = coast
+    for stroke in strokes { drawn = covering(drawn, (stroke.left, stroke.right)) }
+    if y == 0 or y == panel_height { drawn_above = covering(drawn_above, (0, panel_width)) }
+    (left, right) = covering(drawn, drawn_above)
+    drawn_above = drawn
+    picture.begin_row()
+    if left >= right { continue }
+
+    ground = if y < panel_height { @blank.panels_row[..] } else { @blank.gap_row[..] }
+    width = (right - left).round_up(block)
+    for panel in panels {
+      edit pixels = row[panel.x..]
+      copy_blocks(ground[panel.x + left..][..width], edit pixels[left..][..width])
+      paint_land(panel, shades, shading, edit pixels[coast.0..])
+      for stroke in strokes { pixels[stroke.left..stroke.right].fill(stroke.color) }
+    }
+
+    for panel in panels {
+      picture.change(panel.x + left, row[panel.x + left..][..width])
     }
   }
 }
 
-// Spreads each pixel by the outline's width in both directions, where the next is `stride` away.
-// The view's margin keeps it from wrapping into another row.
-simd fn widen(pixels: [Bool], stride: Size) -> List<Bool> {
-  var wide = copy pixels
-  for distance in 1..=outline_width {
-    shift = distance * stride
-    for at in 0..pixels.size - shift { wide[at] = wide[at] | pixels[at + shift] }
-    for at in 0..pixels.size - shift { wide[at + shift] = wide[at + shift] | pixels[at] }
-  }
+inline fn covering(a: (Int, Int), b: (Int, Int)) -> (Int, Int) { (min(a.0, b.0), max(a.1, b.1)) }
 
-  wide
+// A panel shows four bits of each shade.
+data Panel { x: Size, is_high_half: Bool, colors: [u8; 16] }
+
+const panels = [
+  Panel {
+    x: intensity_panel.x,
+    is_high_half: false,
+    colors: arrays.filled_by(n => if n == 0 {
+      palette.sea
+    } else {
+      palette.of_class(scale.class_of(i32((n - 1) * sweep.level_hundredths)))
+    }),
+  },
+  Panel {
+    x: countdown_panel.x,
+    is_high_half: true,
+    colors: arrays.filled_by(n => if Band.all.get(n - 1) is some(band) {
+      palette.of_band(band)
+    } else {
+      palette.sea
+    }),
+  },
+]
+
+inline fn copy_blocks(from: [u8], edit to: [u8]) {
+  require from.size == to.size
+
+  var at: Size = 0
+  while at + block <= from.size {
+    for k in 0..block { to[at + k] = from[at + k] }
+    at += block
+  }
 }
 
-// Marks the epicenter in white on black, which shows on any color. It's thin, to hide few cells.
-fn draw_cross(edit frame: Canvas, x: Int, y: Int) {
+inline fn paint_land(panel: Panel, shades: [Shade], shading: [u8], edit pixels: [u8]) {
+  require shades.size >= shading.size, pixels.size >= shading.size
+
+  var colors = [u8(0); 16], at: Size = 0
+  for k in 0..16 { colors[k] = panel.colors[k] }
+  while at + block <= shading.size {
+    var halves = [u8(0); block]
+    for k in 0..block { halves[k] = shades[at + k] }
+    if panel.is_high_half {
+      for k in 0..block { halves[k] >>= 4 }
+    }
+
+    for k in 0..block {
+      color = colors[halves[k] & 15] +% shading[at + k]
+      pixels[at + k] = if shading[at + k] == past_belt { pixels[at + k] } else { color }
+    }
+
+    at += block
+  }
+}
+
+// The strokes in each row of the epicenter's mark, from its center.
+const cross_reach = 10
+const cross: List<List<Stroke>> = draw_cross()
+
+// It's white on black, which shows on any color, and thin, to hide few cells.
+fn draw_cross() -> List<List<Stroke>> {
+  var mark = Canvas.new(2 * cross_reach + 1, 2 * cross_reach + 1, palette.sea)
   for (reach, color) in [(2, palette.black), (1, palette.white)] {
+    (corner, size) = (cross_reach - reach, 2 * reach + 1)
     for k in -8..=8 {
       for dy in [k, -k] {
-        frame.fill(
-          Rect { x: x + k - reach, y: y + dy - reach, width: 2 * reach + 1, height: 2 * reach + 1 },
-          color,
-        )
+        mark.fill(Rect { x: corner + k, y: corner + dy, width: size, height: size }, color)
       }
     }
   }
+
+  List.filled_by(mark.height, y => {
+    var strokes = List<Stroke>(), left = -cross_reach
+    for run in mark.row(y).chunks_by(color => color) {
+      if run[0] != palette.sea {
+        strokes.push(Stroke { left, right: left + run.size, color: run[0] })
+      }
+
+      left += run.size
+    }
+
+    strokes
+  })
 }

@@ -1,25 +1,42 @@
 import ./bulletins { Bulletin }
 import ./config
-import ./grid
+import ./plain_maps
+import ./plain_png
 import ./reference
+import ./shaking { Model }
 
 const demo_config: Str = embed "../demo/config.json"
 
 // The two cells are a degree apart, from north to south.
 const two_cells = "row,column,softness,region\n0,0,1,near\n24,0,1,far"
 
-fn draw_two_cells(number: Int, time: bulletins.IssueTime, quake: Quake) -> Canvas {
-  drill = config.parse(demo_config)
-  model = Model.new(drill, grid.parse(two_cells, drill.grid))
-  steps = alert.rehearse(
-    [Bulletin { time, news: :estimate(quake) }],
-    [reference.forecast(model, quake)],
-    450,
-  )
-  atlas = Atlas.new(model, [quake])
-  terms = batch.Batch.new(model, atlas.tiling.columns, [steps[0].bulletin])
+// Returns a map's pixels as the plain version draws them, having checked that the file has those.
+fn draw(
+  model: Model,
+  in_view: [Quake],
+  number: Int,
+  time: bulletins.IssueTime,
+  quake: Quake,
+) -> Canvas {
+  script = [Bulletin { time, news: :estimate(quake) }]
+  steps = alert.rehearse(script, [reference.forecast(model, quake)], 450)
+  frame = plain_maps.Atlas.new(model, in_view).draw(model, number, steps[0], quake)
+
+  atlas = Atlas.new(model.grid, in_view)
+  terms = batch.Batch.new(model, atlas.tiling.columns, script)
   zones = atlas.tiling.zones.map(zone => sweep.zone(model, atlas.tiling.columns, zone, terms))
-  atlas.draw(model, number, steps[0], quake, zones, 0)
+  expect atlas.draw(model.grid, number, steps[0], zones, 0)
+    == plain_png.encode(frame.width, frame.pixels, palette.colors)
+  frame
+}
+
+fn model_of(cells: Str) -> Model {
+  drill = config.parse(demo_config)
+  Model.new(drill, grid.parse(cells, drill.grid))
+}
+
+fn draw_two_cells(number: Int, time: bulletins.IssueTime, quake: Quake) -> Canvas {
+  draw(model_of(two_cells), [quake], number, time, quake)
 }
 
 // Returns the colors that a line down the middle of a panel passes through, a little off center.
@@ -76,9 +93,38 @@ test "the longest heading fits, with an epicenter that's out of view" {
 }
 
 test "a border is where two regions meet, and not at the coast" {
-  drill = config.parse(demo_config)
-  model = Model.new(drill, grid.parse("row,column,softness,region\n0,0,1,a\n1,0,1,b", drill.grid))
-  is_border = Atlas.new(model, []).is_border
-  expect List.filled_by(panel_height, y => y).filter(y => is_border[y * panel_width + 450])
-    == [399, 400]
+  ground = model_of("row,column,softness,region\n0,0,1,a\n1,0,1,b").grid
+  panel = View.new(ground, [], panel_width, panel_height)
+  rows = borders.map_rows(ground, panel, (y, is_border) => (y, is_border[450]))
+  expect rows.filter(row => row.1).map(row => row.0) == [399, 400]
+}
+
+const demo_grid: Str = embed "../demo/grid.csv"
+
+test "the demo's island is drawn as the plain version draws it" {
+  quake = Quake {
+    origin_time: 0,
+    latitude: 34.05,
+    longitude: 137.7,
+    depth_km: 20.0,
+    magnitude: 7.4,
+  }
+
+  expect draw(model_of(demo_grid), [quake], 3, 9000, quake).pixels
+    .has(palette.darker(palette.of_class(:four)))
+}
+
+test "a cross can be in a panel's very corner, and reach out of it" {
+  // The one cell is 760 pixels high, and 742.6 wide.
+  (x, y) = each((10, 10), (890, 790))
+  quake = Quake {
+    origin_time: 0,
+    latitude: 35.5 - F64(y - 20) / 760.0 / 24.0,
+    longitude: 136.025 + F64(x - 450) / 742.6 / 20.0,
+    depth_km: 10.0,
+    magnitude: 7.0,
+  }
+
+  frame = draw(model_of("row,column,softness,region\n0,0,1,a"), [], 1, 0, quake)
+  expect frame.row(countdown_panel.y + y + 10)[countdown_panel.x + x + 10] == palette.black
 }

@@ -296,9 +296,3 @@ fn code_of(symbol: Int) -> Code {
   // Unlike other numbers in the stream, a code begins with its highest bit.
   Code { bits: u16(code).reverse_bits() >> (16 - size), size }
 }
-
-pub fn encode(width: Size, pixels: [u8], palette: [u32]) -> List<u8> {
-  var encoder = Encoder.below(List.filled(width, 0))
-  encoder.add_rows(pixels)
-  encoder.finish(palette)
-}

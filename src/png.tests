@@ -1,6 +1,12 @@
 import cursor/low_bits
 import ./plain_png
 
+fn encode(width: Size, pixels: [u8], palette: [u32]) -> List<u8> {
+  var encoder = Encoder.below(List.filled(width, 0))
+  encoder.add_rows(pixels)
+  encoder.finish(palette)
+}
+
 fn compress(bytes: [u8]) -> List<u8> {
   var stream = Stream {}, padded = concat([[0], bytes, [0; 64]])
   stream.make_room(bytes.size)

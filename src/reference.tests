@@ -182,3 +182,11 @@ pub fn gather(panel: View, model: Model, quake: Quake) -> List<Worst> {
 
   pixels
 }
+
+// Sets the pixels of a strip's cells, in a list that has an item for each of the panel's pixels.
+pub fn fill<T: Plain>(panel: View, strip: Strip, edit pixels: [T], value: T) {
+  (top, bottom) = panel.row_span(strip.row)
+  (left, right) =
+    (panel.column_span(strip.column).0, panel.column_span(strip.column + strip.size - 1).1)
+  for y in top..bottom { pixels[y * panel.width..][left..right].fill(value) }
+}

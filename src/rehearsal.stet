@@ -6,8 +6,6 @@ import ./alert { Step }
 import ./batch { Batch, lanes }
 import ./bulletins { Bulletin }
 import ./maps { Atlas }
-import ./palette
-import ./png
 import ./shaking { Model }
 import ./sweep
 
@@ -18,7 +16,7 @@ pub fn run(
   script: [Bulletin],
   save: concurrent fn(Int, [u8]) fails io.Error,
 ) -> (List<Step>, io.Error?) {
-  atlas = Atlas.new(model, script.filter_map(Bulletin.quake))
+  atlas = Atlas.new(model.grid, script.filter_map(Bulletin.quake))
   var steps = List<Step>(), unsaved: io.Error? = none
   for bulletins in in_batches(script, lanes) {
     first = steps.size
@@ -41,8 +39,8 @@ pub fn run(
     if unsaved is not none { continue }
     failures = cores.map(List.filled_by(estimates.size, lane => lane), lane => {
       i = first + estimates[lane]
-      frame = atlas.draw(model, i + 1, steps[i], try script[i].quake(), zones, lane)
-      save(i + 1, png.encode(frame.width, frame.pixels, palette.colors)) catch e { return some(e) }
+      file = atlas.draw(model.grid, i + 1, steps[i], zones, lane)
+      save(i + 1, file) catch e { return some(e) }
       none
     })
 

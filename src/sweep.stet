@@ -32,14 +32,16 @@ inline fn level_of(hundredths: F32) -> F32 {
 // The results for one zone.
 pub type Swept { regions: List<Worst>, shades: List<u8> }
 
-// Returns the shades of a belt's pixels, from its left.
+// Returns the shades of a belt's pixels, from its left, and then at least `spare` other bytes.
 pub fn Swept.shades_of(self, zone: Zone, belt: Belt, lane: Lane) -> [Shade] {
-  @shades[start_of(zone, belt, lane)..][..belt.width]
+  @shades[start_of(zone, belt, lane)..]
 }
 
-// Shades are stored four at a time, so each lane's are followed by room for three more.
+// Shades are stored and read several at a time, so each lane's are followed by some room.
+const spare = 32
+
 fn start_of(zone: Zone, belt: Belt, lane: Int) -> Int {
-  lane * (zone.pixels + 3) + belt.first_pixel
+  lane * (zone.pixels + spare) + belt.first_pixel
 }
 
 // Returns a forecast for each of the grid's regions, given the results for all the zones.
@@ -86,7 +88,7 @@ pub fn zone(model: Model, columns: [Bin], area: Zone, terms: Batch) -> Swept {
     doubts: [],
   }
 
-  var shades = List.filled(terms.count * (area.pixels + 3), u8(0))
+  var shades = List.filled(terms.count * (area.pixels + spare), u8(0))
   rows = area.belts.map(
     belt => belt.rows.map(row => terms.row_terms(model.grid.latitude_at(F64(row) + 0.5)))
   )
@@ -107,7 +109,7 @@ pub fn zone(model: Model, columns: [Bin], area: Zone, terms: Batch) -> Swept {
       :floats(_) => scene.sweep(belt, at, model.softness_terms, term => term, edit found)
     }
 
-    store_shades(bins, edit found.bins, terms, area.pixels + 3, edit shades[belt.first_pixel..])
+    store_shades(bins, edit found.bins, terms, area.pixels + spare, edit shades[belt.first_pixel..])
   }
 
   // Most doubts about a region have been settled by a stronger patch since.

@@ -27,7 +27,7 @@ fn expect_reference_answers(model: Model, script: [Bulletin], panel_size: Size, 
       for belt in area.belts {
         for y in belt.top..belt.bottom {
           shades[y * panel_size + belt.left..][..belt.width].copy_from(
-            zones[z].shades_of(area, belt, lane)
+            zones[z].shades_of(area, belt, lane)[..belt.width]
           )
         }
       }

@@ -45,8 +45,7 @@ pub fn Tiling.new(grid: Grid, view: View, zone_cells: Int) -> Tiling {
   columns = view.column_bins()
   var zones = List<List<(Bin, [Strip])>>(), cells = zone_cells
   for bin in view.row_bins() {
-    from = grid.strips.partition_point(strip => strip.row < bin.first_cell)
-    strips = grid.strips[from..grid.strips.partition_point(strip => strip.row < bin.end_cell)]
+    strips = grid.strips_in(bin.first_cell, bin.end_cell)
     last = strips.last() else continue
     if cells >= zone_cells {
       zones.push([])

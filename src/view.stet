@@ -3,7 +3,7 @@
 // A cell always gets at least one pixel, and a pixel that several cells share shows the worst of
 // them, so shrinking a large grid never hides a cell in danger.
 import ./bulletins { Quake }
-import ./grid { Extent, Grid, Strip }
+import ./grid { Extent, Grid }
 
 // The pixels around the edge that are kept clear, so that a mark or an outline has room.
 pub const margin = 20
@@ -117,10 +117,3 @@ pub fn View.column_span(self, column: Int) -> (Int, Int) { @across.span(column) 
 
 pub fn View.row_bins(self) -> List<Bin> { @down.bins() }
 pub fn View.column_bins(self) -> List<Bin> { @across.bins() }
-
-// Sets the pixels of a strip's cells, in a list that has an item for each of the panel's pixels.
-pub fn View.fill<T: Plain>(self, strip: Strip, edit pixels: [T], value: T) {
-  (top, bottom) = @down.span(strip.row)
-  (left, right) = (@across.span(strip.column).0, @across.span(strip.column + strip.size - 1).1)
-  for y in top..bottom { pixels[y * @width..][left..right].fill(value) }
-}

@@ -81,7 +81,7 @@ test "any grid and epicenter fit, and a strip fills the pixels of its cells" (
 
   view = View.new(model.grid, [quake], 60, 50)
   var is_land = List.filled(60 * 50, false)
-  for strip in model.grid.strips { view.fill(strip, edit is_land, true) }
+  for strip in model.grid.strips { reference.fill(view, strip, edit is_land, true) }
   expect is_land.has(true)
   expect reference.gather(view, model, quake).map(pixel => pixel != reference.no_cells) == is_land
   for at, is_filled in is_land {
