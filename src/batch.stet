@@ -170,25 +170,25 @@ pub const unbounded = F32(1e7)
 // halfway up that gap.
 pub inline fn Batch.line_for(self, squares: Bounds) -> Line {
   (per_doubling, per_km) = (@sources[0].per_doubling, @sources[0].per_km)
-  var line = Line { intercept: [0.0; lanes], slope: [0.0; lanes], error: [0.0; lanes] }
-  for k in 0..lanes {
-    (least, most) = (greater(squares.least[k], 1.0), greater(squares.most[k], 1.0))
-    (middle, reach) = (0.5 * (least + most), 0.5 * (most - least))
-    km = middle.sqrt()
-    spread_km = km + @near_km[k]
-    fading = per_doubling * fast_log2(spread_km) + per_km * km
-    steepness = (per_doubling * 1.442695 + per_km * spread_km) / (2.0 * km * spread_km)
-    half_gap = steepness * reach * reach / (4.0 * least)
-    drop = steepness * middle
-    line.slope[k] = -steepness
-    line.intercept[k] = @base[k] - fading + drop + half_gap
+  least = by_lane(k => greater(squares.least[k], 1.0))
+  reach = by_lane(k => 0.5 * (greater(squares.most[k], 1.0) - least[k]))
+  middle = by_lane(k => least[k] + reach[k])
+  km = by_lane(k => middle[k].sqrt())
+  spread_km = by_lane(k => km[k] + @near_km[k])
+  doublings = by_lane(k => fast_log2(spread_km[k]))
+  fading = by_lane(k => per_doubling * doublings[k] + per_km * km[k])
+  slope =
+    by_lane(k => (per_doubling * 1.442695 + per_km * spread_km[k]) / (-2.0 * km[k] * spread_km[k]))
+  half_gap = by_lane(k => -0.25 * slope[k] * reach[k] * reach[k] / least[k])
+  rise = by_lane(k => half_gap[k] - slope[k] * middle[k])
 
-    // This allows for 25 roundings of the largest sum, here and in the formula, and for the error
-    // of both logarithms.
-    largest = @base[k].abs() + @largest_softness_term + fading + drop + half_gap
-    error = half_gap + 1.5e-6 * largest + 3e-5 * per_doubling + 1e-4
-    line.error[k] = if squares.least[k] < 1.0 { unbounded } else { error }
+  // The error allows for 25 roundings of the largest sum, here and in the formula, and for that of
+  // both logarithms.
+  fixed_error = 1.5e-6 * @largest_softness_term + 3e-5 * per_doubling + 1e-4
+  error = by_lane(k => half_gap[k] + 1.5e-6 * (@base[k].abs() + fading[k] + rise[k]) + fixed_error)
+  Line {
+    intercept: by_lane(k => @base[k] - fading[k] + rise[k]),
+    slope,
+    error: by_lane(k => if squares.least[k] < 1.0 { unbounded } else { error[k] }),
   }
-
-  line
 }

@@ -5,6 +5,7 @@
 // intensity comes from a line that's fitted to the formula for the few pixels around it. Where the
 // line's error could change what's reported, the patch is done again with the formula itself, so
 // the results are always exactly the formula's.
+import hint
 import masks
 import cpu/simd512
 import ./batch { Batch, Bounds, Lane, Lanes, Line, RowTerms, by_lane, greater, lanes, lesser }
@@ -167,6 +168,7 @@ simd fn Scene.sweep<T: Plain>(
     scales.take_in(row.scale, row.scale)
   }
 
+  var patches = [no_cells; bins_per_line]
   in_use = u32((1 << @terms.count) - 1)
   for at, block in belt.blocks {
     var region = found.regions[block.region], first = block.first_bin, count = bins_per_line
@@ -193,8 +195,19 @@ simd fn Scene.sweep<T: Plain>(
 
       below = by_lane(k => line.intercept[k] + 0.5 - error[k])
       above = by_lane(k => line.intercept[k] + 0.5 + error[k])
+      estimate_patches(
+        block.spans,
+        @columns[first..end],
+        @rows,
+        @terms.columns,
+        u32(@first_column),
+        line.slope,
+        cells,
+        term_of,
+        edit patches,
+      )
       for bin in first..end {
-        patch = @estimate_patch(block.spans, @columns[bin], line.slope, cells, term_of)
+        patch = patches[bin - first]
         sure = by_lane(k => (patch.intensity[k] + below[k]).floor())
         limit = by_lane(k => patch.intensity[k] + above[k])
         level = by_lane(k => level_of(patch.intensity[k] + below[k]))
@@ -232,34 +245,47 @@ inline fn Worst.take_in(edit self, intensity: Lanes, square: Lanes) {
   for k in 0..lanes { @square[k] = lesser(@square[k], square[k]) }
 }
 
-// This is the loop over every cell. The intensity that it returns lacks the line's intercept.
-inline fn Scene.estimate_patch<T: Plain>(
-  self,
+// This is the loop over every cell. The intensities that it finds lack the line's intercept.
+simd fn estimate_patches<T: Plain>(
   spans: [Span],
-  bin: Bin,
+  bins: [Bin],
+  rows: [RowTerms],
+  columns: [Lanes],
+  first_column: u32,
   slope: Lanes,
   cells: [T],
   term_of: fn(T) -> F32,
-) -> Worst {
-  var intensity = no_cells.intensity, nearest = no_cells.square
-  for span in spans {
-    (from, to) = (max(Int(span.column), bin.first_cell), min(Int(span.end), bin.end_cell))
-    if from >= to { continue }
-    row = @rows[span.row]
-    (offset, scale) = (by_lane(k => row.offset[k]), by_lane(k => row.scale[k]))
-    across = @terms.columns[from - @first_column..to - @first_column]
-    ground = cells[span.first_cell + from - span.column..][..across.size]
-    for at in 0..across.size {
-      softness_term = term_of(ground[at])
-      for k in 0..lanes {
-        square = offset[k] + scale[k] * across[at][k]
-        nearest[k] = lesser(nearest[k], square)
-        intensity[k] = greater(intensity[k], slope[k].mul_add(square, softness_term))
+  edit patches: [Worst],
+) {
+  require patches.size >= bins.size
+
+  // Its caller has too few registers left for it.
+  hint.no_inline()
+  simd512.enable()
+  for number, bin in bins {
+    var intensity = no_cells.intensity, nearest = no_cells.square
+    for span in spans {
+      (from, to) = (max(Int(span.column), bin.first_cell), min(Int(span.end), bin.end_cell))
+      if from >= to { continue }
+      row = rows[span.row]
+      var offset = [F32(0); lanes], scale = [F32(0); lanes], steep = [F32(0); lanes]
+      for k in 0..lanes { offset[k] = row.offset[k] }
+      for k in 0..lanes { scale[k] = row.scale[k] }
+      for k in 0..lanes { steep[k] = slope[k] }
+      across = columns[from - first_column..to - first_column]
+      ground = cells[span.first_cell + from - span.column..][..across.size]
+      for at in 0..across.size {
+        softness_term = term_of(ground[at])
+        for k in 0..lanes {
+          square = offset[k] + scale[k] * across[at][k]
+          nearest[k] = lesser(nearest[k], square)
+          intensity[k] = greater(intensity[k], steep[k].mul_add(square, softness_term))
+        }
       }
     }
-  }
 
-  Worst { intensity, square: nearest }
+    patches[number] = Worst { intensity, square: nearest }
+  }
 }
 
 // Writes a belt's shades for each lane, `stride` apart, and clears `found` for the next belt.
