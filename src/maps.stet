@@ -107,7 +107,7 @@ fn Blank.new() -> Blank {
 }
 
 fn encode_rows(frame: Canvas, top: Int, bottom: Int) -> Encoder {
-  var encoder = Encoder.below(if top == 0 { [u8(0); frame_width][..] } else { frame.row(top - 1) })
+  var encoder = if top == 0 { Encoder.new(frame_width) } else { Encoder.below(frame.row(top - 1)) }
   encoder.add_rows(frame.pixels[top * frame_width..bottom * frame_width])
   encoder
 }

@@ -5,6 +5,7 @@
 // gives only the parts of a row that may differ from the one above, so no whole picture is needed.
 import arrays
 import crc
+import hint
 import masks
 import cpu/simd512
 
@@ -16,7 +17,12 @@ pub type Encoder {
   stream: Stream,
 }
 
-// The first row of a picture has zeros above it.
+// Begins a picture, whose first row has zeros above it.
+pub fn Encoder.new(width: Size) -> Encoder {
+  Encoder { ..Encoder.below(List.filled(width, 0)), stream: Stream.with_header() }
+}
+
+// Begins some rows that will be appended to a picture.
 pub fn Encoder.below(above: [u8]) -> Encoder {
   Encoder { row: above, rows: 0, differences: List.filled(above.size + 65, 0), stream: Stream {} }
 }
@@ -24,11 +30,10 @@ pub fn Encoder.below(above: [u8]) -> Encoder {
 const up_filter = 2
 
 // Begins a row, which is the same as the one above until it's changed.
-pub simd fn Encoder.begin_row(edit self) {
+pub fn Encoder.begin_row(edit self) {
   @stream.make_room(2 * @row.size + 2)
-  start = @rows * (@row.size + 1)
-  @stream.repeat_until(start, 0)
-  @stream.repeat_until(start + 1, up_filter)
+  @stream.add_zeros_until(@rows * (@row.size + 1))
+  @stream.add_byte(up_filter)
   @rows += 1
 }
 
@@ -40,7 +45,7 @@ pub simd fn Encoder.change(edit self, x: Size, pixels: [u8]) {
   require @rows > 0, x + pixels.size <= @row.size
 
   simd512.enable()
-  @stream.repeat_until((@rows - 1) * (@row.size + 1) + 1 + x, 0)
+  @stream.add_zeros_until((@rows - 1) * (@row.size + 1) + 1 + x)
   subtract(pixels, edit @row[x..][..pixels.size], edit @differences[1..][..pixels.size])
   @stream.add(edit @differences, pixels.size)
 }
@@ -57,7 +62,7 @@ pub fn Encoder.append(edit self, later: Encoder) {
   require later.row.size == @row.size
 
   @stream.make_room(@row.size)
-  @stream.repeat_until(@rows * (@row.size + 1), 0)
+  @stream.add_zeros_until(@rows * (@row.size + 1))
   @stream.append(later.stream)
   @row.copy_from(later.row)
   @rows += later.rows
@@ -76,8 +81,8 @@ pub fn Encoder.finish(take self, palette: [u32]) -> List<u8> {
   for color in palette { colors.extend(color.be_bytes()[1..]) }
 
   @stream.make_room(@row.size)
-  @stream.repeat_until(@rows * (@row.size + 1), 0)
-  compressed = @stream.zlib()
+  @stream.add_zeros_until(@rows * (@row.size + 1))
+  compressed = @stream.finish()
 
   var file: List<u8> = [0x89, 'P', 'N', 'G', '\r', '\n', 0x1a, '\n']
   file.reserve(header.size + colors.size + compressed.size + 4 * 12)
@@ -121,14 +126,22 @@ data Stream {
   codes: List<u8> = [],  // This has spare room after the codes.
   pen: Pen = Pen {},
 
-  // Adler-32 is worked out from these. Wherever a run ends, at position p, and the next byte is
-  // smaller by d, they gain d * p and d * p².
-  moment: Int = 0,
-  second_moment: Int = 0,
+  // Adler-32 is worked out from the sum of the bytes, and that of each times its position.
+  sum: Int = 0,
+  weighted_sum: Int = 0,
+}
+
+// Begins a zlib stream.
+fn Stream.with_header() -> Stream {
+  var stream = Stream {}
+  stream.make_room(0)
+  stream.pen.put(edit stream.codes, 0x0178, 16)
+  stream.pen.put(edit stream.codes, 0b011, 3)  // This is the last block, and has the fixed codes.
+  stream
 }
 
 // Where the next code goes: after `used` bits of the byte at `at`, which are also in `bits`.
-data Pen { at: Size = 0, bits: u64 = 0, used: BitsUsed = 0 }
+data Pen { at: Int = 0, bits: u64 = 0, used: BitsUsed = 0 }
 type BitsUsed = Int where 0 <= it < 8
 type CodeSize = Int where 0 <= it <= 56
 
@@ -144,48 +157,101 @@ inline fn Stream.make_room(edit self, count: Size) {
   if needed > @codes.size { @codes.grow_to(needed + 8192, 0) }
 }
 
-inline fn Stream.repeat_until(edit self, size: Size, byte: u8) {
+inline fn Stream.add_zeros_until(edit self, size: Size) {
   require size >= @size
 
-  if size > @size and byte != @run_byte { @begin_run(byte) }
+  if size > @size and @run_byte != 0 { @begin_run(0) }
   @size = size
 }
 
+inline fn Stream.add_byte(edit self, byte: u8) {
+  if byte != @run_byte { @begin_run(byte) }
+  @count_in(1, byte, 0)
+}
+
+// Accounts for more bytes, whose weighted sum is by their own positions.
+inline fn Stream.count_in(edit self, size: Size, sum: Int, weighted_sum: Int) {
+  @weighted_sum += weighted_sum + sum * @size
+  @sum += sum
+  @size += size
+}
+
 inline fn Stream.begin_run(edit self, byte: u8) {
-  var pen = @pen
-  pen.put_run(edit @codes, @run_byte, @size - @run_start)
-  fall = (Int(@run_byte) - byte) * @size
-  @moment += fall
-  @second_moment += fall * @size
-  (@pen, @run_start, @run_byte) = (pen, @size, byte)
+  @pen.put_run(edit @codes, @run_byte, @size - @run_start)
+  (@run_start, @run_byte) = (@size, byte)
 }
 
 // Adds `count` bytes. `padded` has a spare byte before them, and 64 after.
 inline fn Stream.add(edit self, edit padded: [u8], count: Size) {
   padded[0] = @run_byte
-  edit codes = @codes[..]
-  var pen = @pen, start = @run_start, moment = @moment, second_moment = @second_moment
-  for at in 0..count by 64 {
-    (bytes, first) = (padded[at..][..65], @size + at)
+  last_run = put_runs(edit @pen, edit @codes, padded, count, @run_start - @size)
+  (@run_start, @run_byte) = (@size + last_run, padded[count])
+  for part in padded[1..][..count].chunks(most_summed) {
+    (sum, weighted_sum) = sums_of(part)
+    @count_in(part.size, sum, weighted_sum)
+  }
+}
+
+// Writes each run that ends among the bytes. Given where the first began, it returns where the last
+// does.
+simd fn put_runs(
+  edit from: Pen,
+  edit codes: [u8],
+  padded: [u8],
+  count: Size,
+  first_run: Int,
+) -> Int {
+  hint.no_inline()
+  simd512.enable()
+  var pen = from, start = first_run, at: Size = 0
+  while at < count {
+    bytes = padded[at..][..65]
     var ends = masks.bitmask_x64(k => bytes[k] != bytes[k + 1])
       & (u64.max_value() >> max(at + 64 - count, 0))
     while ends != 0 {
-      k = masks.first_set_bit(ends)
+      end = masks.first_set_bit(ends)
       ends = masks.clear_first_set_bit(ends)
-      (byte, end) = (bytes[k], first + k)
-      fall = (Int(byte) - bytes[k + 1]) * end
-      pen.put_run(edit codes, byte, end - start)
-      (moment, second_moment, start) = (moment + fall, second_moment + fall * end, end)
+      pen.put_run(edit codes, bytes[end], end - start)
+      start = end
     }
+
+    (at, start) = (at + 64, start - 64)
   }
 
-  (@pen, @run_start, @moment, @second_moment) = (pen, start, moment, second_moment)
-  @run_byte = padded[count]
-  @size += count
+  from = pen
+  at + start
+}
+
+// The weighted sum of this many bytes is under 2 ^ 31, so nothing in `sums_of` wraps.
+const most_summed = 4096
+
+inline fn sums_of(bytes: [u8]) -> (u32, u32) {
+  require bytes.size <= most_summed
+
+  // A byte is counted in `earlier` once for each later block.
+  var sums = [u32(0); 16], earlier = [u32(0); 16], at: Size = 0
+  while at + 16 <= bytes.size {
+    for k in 0..16 { earlier[k] = earlier[k] +% sums[k] }
+    for k in 0..16 { sums[k] = sums[k] +% u32(bytes[at + k]) }
+    at += 16
+  }
+
+  last_block = u32.wrap(at - 16)
+  var sum: u32 = 0, weighted: u32 = 0
+  for k in 0..16 { sum = sum +% sums[k] }
+  for k in 0..16 {
+    weighted = weighted +% (sums[k] *% (last_block +% u32(k)) -% (earlier[k] <<% 4))
+  }
+
+  for k in at..bytes.size {
+    (sum, weighted) = (sum + bytes[k], weighted + u32(k) * bytes[k])
+  }
+
+  (sum, weighted)
 }
 
 // No run goes on from one stream into the other.
-simd fn Stream.append(edit self, later: Stream) {
+fn Stream.append(edit self, later: Stream) {
   @make_room(later.pen.at)
   @begin_run(0)
   var pen = @pen, at = 0
@@ -196,93 +262,70 @@ simd fn Stream.append(edit self, later: Stream) {
 
   for byte in later.codes[at..later.pen.at] { pen.put(edit @codes, byte, 8) }
   pen.put(edit @codes, later.pen.bits, later.pen.used)
-
-  // The later stream's falls add up to minus its last byte, and each is now @size further on.
-  shift = -Int(later.run_byte) * @size
-  @second_moment += later.second_moment + (2 * later.moment + shift) * @size
-  @moment += later.moment + shift
   (@pen, @run_start, @run_byte) = (pen, @size + later.run_start, later.run_byte)
-  @size += later.size
+  @count_in(later.size, later.sum, later.weighted_sum)
 }
 
 const end_of_block = 256
 const adler_modulus = 65_521
 
-fn Stream.zlib(self) -> List<u8> {
-  var whole = Stream {}
-  whole.make_room(@pen.at + @size - @run_start)
-  whole.pen.put(edit whole.codes, 0x0178, 16)
-  whole.pen.put(edit whole.codes, 0b011, 3)  // This is the last block, and it uses the fixed codes.
-  whole.append(self)
-  whole.begin_run(0)
+fn Stream.finish(edit self) -> List<u8> {
+  @make_room(0)
+  @begin_run(0)
   last = code_of(end_of_block)
-  whole.pen.put(edit whole.codes, last.bits, last.size)
-
-  // The moments now give the sum of the bytes, and the sum of each times its position.
-  (sum, weighted) = (whole.moment, (whole.second_moment - whole.moment) / 2)
-  whole.codes.truncate(whole.pen.at + Int(whole.pen.used > 0))
-  whole.codes.put_be16(u16((@size * (sum + 1) - weighted) % adler_modulus))
-  whole.codes.put_be16(u16((sum + 1) % adler_modulus))
-  whole.codes
+  @pen.put(edit @codes, last.bits, last.size)
+  @codes.truncate(@pen.at + Int(@pen.used > 0))
+  @codes.put_be16(u16((@size * (@sum + 1) - @weighted_sum) % adler_modulus))
+  @codes.put_be16(u16((@sum + 1) % adler_modulus))
+  @codes.take()
 }
 
 // The most bytes that a literal and one match can stand for.
 const longest_run = 259
 
-inline fn Pen.put_run(edit self, edit codes: [u8], byte: u8, size: Size) {
-  literal = literals[byte]
+inline fn Pen.put_run(edit self, edit codes: [u8], byte: u8, size: Int) {
   var left = size
   while left > longest_run {
-    longest = runs[longest_run][literal.extra_bit]
-    @put(edit codes, u64(literal.bits) * longest.copies + longest.rest, longest.size)
+    @put_packed(edit codes, runs[byte][longest_run])
     left -= longest_run
   }
 
-  run = runs[left][literal.extra_bit]
-  @put(edit codes, u64(literal.bits) * run.copies + run.rest, run.size)
+  @put_packed(edit codes, runs[byte][left])
 }
 
-// A byte's code has eight bits or nine.
-data Literal { bits: u16, extra_bit: Bit }
-type Bit = u8 where it <= 1
-
-// A run's codes are its byte's times `copies`, plus `rest`, so that writing one takes no branch.
-data Run { copies: u32, rest: u32, size: CodeSize }
-
-const literals: [Literal; 256] = arrays.filled_by(byte => {
-  code = code_of(byte)
-  Literal { bits: u16(code.bits), extra_bit: u8(code.size - 8) }
-})
-
-const runs: [[Run; 2]; longest_run + 1] =
-  arrays.filled_by(count => [Run.new(count, 8), Run.new(count, 9)])
-
-fn Run.new(count: Int, literal_size: Int) -> Run {
-  if count > 3 {
-    repeat = repeat_code(count - 1)
-    return Run { copies: 1, rest: repeat.bits << literal_size, size: literal_size + repeat.size }
-  }
-
-  var copies: u32 = 0
-  for k in 0..count { copies |= u32(1) << (k * literal_size) }
-  Run { copies, rest: 0, size: count * literal_size }
+inline fn Pen.put_packed(edit self, edit codes: [u8], packed: u32) {
+  @put(edit codes, packed >> 5, packed & 31)
 }
+
+// The codes for each byte and size of run, with how many bits they have in the low five.
+const runs: [[u32; longest_run + 1]; 256] = arrays.filled_by(byte => arrays.filled_by(count => {
+  code = run_code(byte, count)
+  (code.bits << 5) | u32(code.size)
+}))
 
 data Code { bits: u32, size: Int }
+
+fn Code.then(self, next: Code) -> Code {
+  Code { bits: @bits | (next.bits << @size), size: @size + next.size }
+}
+
+fn run_code(byte: Int, count: Int) -> Code {
+  if count > 3 { return code_of(byte).then(repeat_code(count - 1)) }
+  var code = Code { bits: 0, size: 0 }
+  for _ in 0..count { code = code.then(code_of(byte)) }
+  code
+}
 
 // Repeats the last byte. Symbols come in groups of four, and each group has one more extra bit.
 fn repeat_code(count: Int) -> Code {
   require 3 <= count < longest_run
 
+  distance_of_one = Code { bits: 0, size: 5 }
+  if count == 258 { return code_of(285).then(distance_of_one) }
   over = count - 3
-  extra_bits = if count == 258 { 0 } else { max(u8(over).bit_width() - 3, 0) }
-  code = code_of(if count == 258 { 285 } else { 257 + 4 * extra_bits + (over >> extra_bits) })
-
-  // Five zeros follow, which are the code for a distance of 1.
-  Code {
-    bits: code.bits | (u32(over % (1 << extra_bits)) << code.size),
-    size: code.size + extra_bits + 5,
-  }
+  extra_bits = max(u8(over).bit_width() - 3, 0)
+  extra = Code { bits: u32(over % (1 << extra_bits)), size: extra_bits }
+  code_of(257 + 4 * extra_bits + (over >> extra_bits)).then(extra).then(distance_of_one)
 }
 
 fn code_of(symbol: Int) -> Code {

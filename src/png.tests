@@ -2,16 +2,16 @@ import cursor/low_bits
 import ./plain_png
 
 fn encode(width: Size, pixels: [u8], palette: [u32]) -> List<u8> {
-  var encoder = Encoder.below(List.filled(width, 0))
+  var encoder = Encoder.new(width)
   encoder.add_rows(pixels)
   encoder.finish(palette)
 }
 
 fn compress(bytes: [u8]) -> List<u8> {
-  var stream = Stream {}, padded = concat([[0], bytes, [0; 64]])
+  var stream = Stream.with_header(), padded = concat([[0], bytes, [0; 64]])
   stream.make_room(bytes.size)
   stream.add(edit padded, bytes.size)
-  stream.zlib()
+  stream.finish()
 }
 
 // A plain reader of what `compress` writes, with the tables from RFC 1951.
@@ -85,7 +85,7 @@ test "rows that are changed in places give the plain encoder's file" (
   rows: [List<(u8, u8, Color)>; 4],
 ) {
   var row = List.filled(700, u8(0)), pixels = List<u8>()
-  var encoder = Encoder.below(row)
+  var encoder = Encoder.new(700)
   for changes in rows {
     encoder.begin_row()
     var x = 0
@@ -108,7 +108,7 @@ test "noise, which grows when it's encoded, gives the plain encoder's file" {
 }
 
 test "rows that were encoded apart read back as one picture" (rows: [[Color; 5]; 4], cut: Color) {
-  var upper = Encoder.below([0; 5]), lower = Encoder.below(rows[cut]), filtered = List<u8>()
+  var upper = Encoder.new(5), lower = Encoder.below(rows[cut]), filtered = List<u8>()
   for y, row in rows {
     if y <= cut { upper.add_rows(row) } else { lower.add_rows(row) }
     filtered.push(2)
