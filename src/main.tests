@@ -178,3 +178,25 @@ test "a map that can't be saved is reported, and the captions are still this dri
     expect (read_file("out/captions.vtt") else "").ends_with("the alert is canceled\n")
   })
 }
+
+test "a drill with no estimate has no maps" with scenarios {
+  with_tool(() => {
+    write_file("bulletins.csv", header + "1,end,,,,,")
+    expect run_command(command).stdout
+      .ends_with("Bulletin 1 at 1 s: ended\n  nothing to announce\n")
+    expect saved_maps() == []
+  })
+}
+
+test "a region stays listed from one batch of estimates to the next" with scenarios {
+  var script = header + "0,cancel,,,,,\n1,estimate,0,35,135,0,4.5\n"
+  for time in 2..=33 {
+    script.add("{time},estimate,0,35,135,0,4.{time.zero_pad(2)}\n")
+  }
+
+  with_tool(() => {
+    write_file("bulletins.csv", script)
+    expect run_command(command).stdout.ends_with("0 km deep\n       4  (4.33)  arrived  北\n")
+    for number in 2..=34 { expect read_file_bytes("out/{map_name(number)}") is not none }
+  })
+}

@@ -30,8 +30,8 @@ const heading = Rect { x: 290, y: 52, width: frame_width - 290, height: 21 }
 // A cross can reach one row below the panels, and the row after that is then different from it.
 const drawn_rows = panel_height + 2
 
-// This makes a few dozen jobs of a national grid.
-const zone_cells = 150_000
+// This makes about 70 jobs of a national grid, so that no core waits long for the last.
+const zone_cells = 80_000
 
 // What all of a drill's maps share.
 pub type Atlas {

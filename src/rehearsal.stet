@@ -3,11 +3,11 @@ import cores
 import io
 import parallel
 import ./alert { Step }
-import ./batch { Batch, lanes }
+import ./batch { Batch, Lane, lanes }
 import ./bulletins { Bulletin }
 import ./maps { Atlas }
-import ./shaking { Model }
-import ./sweep
+import ./shaking { Forecast, Model }
+import ./sweep { Swept }
 
 // Passes each map to `save`, with its bulletin's number. Returns all of the drill's steps, and the
 // first failure to save, after which later batches get no maps.
@@ -16,15 +16,19 @@ pub fn run(
   script: [Bulletin],
   save: concurrent fn(Int, [u8]) fails io.Error,
 ) -> (List<Step>, io.Error?) {
-  atlas = Atlas.new(model.grid, script.filter_map(Bulletin.quake))
+  quakes = script.filter_map(Bulletin.quake)
+  atlas = Atlas.new(model.grid, quakes)
+  batches = in_batches(script, lanes)
   var steps = List<Step>(), unsaved: io.Error? = none
-  for bulletins in in_batches(script, lanes) {
-    first = steps.size
-    estimates = List.filled_by(bulletins.size, k => k).filter(k => bulletins[k].quake() is not none)
-    var forecasts = List.filled(bulletins.size, List<shaking.Forecast>())
-    var zones = List<sweep.Swept>()
-    if not estimates.is_empty() {
-      terms = Batch.new(model, atlas.tiling.columns, bulletins)
+  var prepared: Batch? = none
+  if not quakes.is_empty() {
+    prepared = Batch.new(model, atlas.tiling.columns, batches[0])
+  }
+
+  for at, part in batches {
+    estimates = List.filled_by(part.size, k => k).filter(k => part[k].quake() is not none)
+    var forecasts = List.filled(part.size, List<Forecast>()), zones = List<Swept>()
+    if prepared.take() is some(terms) {
       zones = parallel.map(
         atlas.tiling.zones,
         zone => sweep.zone(model, atlas.tiling.columns, zone, terms),
@@ -34,21 +38,42 @@ pub fn run(
       }
     }
 
+    first = steps.size
     standing = steps.last()?.listed else []
-    steps.append(alert.rehearse(bulletins, forecasts, model.config.threshold.units, standing))
-    if unsaved is not none { continue }
-    failures = cores.map(List.filled_by(estimates.size, lane => lane), lane => {
-      i = first + estimates[lane]
-      file = atlas.draw(model.grid, i + 1, steps[i], zones, lane)
-      save(i + 1, file) catch e { return some(e) }
-      none
+    steps.append(alert.rehearse(part, forecasts, model.config.threshold.units, standing))
+
+    var jobs = List<Job>()
+    if at + 1 < batches.size { jobs.push(:prepare_next) }
+    if unsaved is none {
+      for lane, k in estimates { jobs.push(:draw(first + k, lane)) }
+    }
+
+    outcomes = cores.map(jobs, job => match job {
+      :prepare_next => Outcome.prepared(Batch.new(model, atlas.tiling.columns, batches[at + 1]))
+      :draw(i, lane) => {
+        save(i + 1, atlas.draw(model.grid, i + 1, steps[i], zones, lane)) catch e {
+          return Outcome.unsaved(e)
+        }
+
+        Outcome.saved
+      }
     })
 
-    for failure in failures { unsaved = unsaved else failure }
+    for outcome in take outcomes {
+      match take outcome {
+        :prepared(terms) => prepared = terms
+        :unsaved(error) => unsaved = unsaved else error
+        :saved => {}
+      }
+    }
   }
 
   (steps, unsaved)
 }
+
+// One core prepares the next batch while the others begin on this one's maps.
+type Job = prepare_next | draw(step: Size, lane: Lane)
+type Outcome = prepared(Batch) | saved | unsaved(io.Error)
 
 // Cuts the script before each estimate that wouldn't fit in a batch.
 fn in_batches(script: [Bulletin], room: Int) -> List<[Bulletin]> {
