@@ -2,6 +2,7 @@
 //
 // Every term is the very number that reference.tests gets for one estimate by itself.
 import masks
+import parallel
 import cpu/simd512
 import ./bulletins { Bulletin }
 import ./countdown
@@ -65,11 +66,16 @@ pub fn Batch.new(model: Model, bins: [Bin], script: [Bulletin]) -> Batch {
     starts = by_lane(k => first_square_after(band, issued[k].0, sources[k]))
   }
 
-  columns = column_terms(model, Angles.new(by_lane(k => F64(quakes[k].longitude))))
+  longitudes = Angles.new(by_lane(k => F64(quakes[k].longitude)))
+  west = model.grid.columns.first
+  columns = parallel.filled_by(model.grid.columns.last + 1 - west, k => {
+    column_terms(longitudes, model.grid.longitude_at(F64(west + k) + 0.5))
+  })
+
   Batch {
     count: estimates.size,
     sources,
-    bins: bounds_of(bins, columns, model.grid.columns.first),
+    bins: parallel.map(bins, bin => bounds_of(columns[bin.first_cell - west..bin.end_cell - west])),
     columns,
     band_starts,
     base: by_lane(k => sources[k].base),
@@ -121,29 +127,15 @@ inline fn Angles.terms(self, degrees: F64, term: fn(Lane, F64) -> F32) -> Lanes 
   by_lane(k => term(k, haversine(degrees - @degrees[k])))
 }
 
-simd fn column_terms(model: Model, longitudes: Angles) -> List<Lanes> {
+simd fn column_terms(longitudes: Angles, longitude: F64) -> Lanes {
   simd512.enable()
-  extent = model.grid.columns
-  var terms = List<Lanes>()
-  terms.reserve_exact(extent.last + 1 - extent.first)
-  for column in extent.first..=extent.last {
-    terms.push(
-      longitudes.terms(model.grid.longitude_at(F64(column) + 0.5), (_, across) => F32(across))
-    )
-  }
-
-  terms
+  longitudes.terms(longitude, (_, across) => F32(across))
 }
 
-simd fn bounds_of(bins: [Bin], columns: [Lanes], first_column: Int) -> List<Bounds> {
-  bins.map(bin => {
-    var bounds = no_bounds
-    for terms in columns[bin.first_cell - first_column..bin.end_cell - first_column] {
-      bounds.take_in(terms, terms)
-    }
-
-    bounds
-  })
+simd fn bounds_of(columns: [Lanes]) -> Bounds {
+  var bounds = no_bounds
+  for terms in columns { bounds.take_in(terms, terms) }
+  bounds
 }
 
 pub simd fn Batch.row_terms(self, latitude: F64) -> RowTerms {

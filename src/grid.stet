@@ -69,6 +69,15 @@ pub fn Cells.new() -> Cells {
   Cells { regions: Map(), strips: [], softness: Softnesses.new() }
 }
 
+// Room that's never used takes no memory, but a list that grows is held twice while it's moved.
+pub fn Cells.with_room(cells: Size) -> Cells {
+  var strips = List<Strip>()
+  strips.reserve_exact(cells / usual_strip)
+  Cells { regions: Map(), strips, softness: Softnesses.new(cells) }
+}
+
+const usual_strip = 128
+
 pub fn Cells.region_named(edit self, spelling: Str) -> u32 {
   name = unicode.trim(spelling)
   @regions.get(name) else {

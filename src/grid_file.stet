@@ -5,7 +5,11 @@ import ./grid { Cells }
 import ./scanner { Layout, Unusual }
 
 // A core takes a part at a time, and reads it through a buffer that stays in its cache.
-pub data Sizes { part: Size = 1 << 20, buffer: Size = 1 << 17 }
+pub data Sizes { part: Size = 1 << 19, buffer: Size = 1 << 16 }
+
+// That's "0,0,1,a" and its line break.
+const shortest_line = 8
+const usual_line = 24
 
 // Returns none if it's anything but a readable file of usual lines. Reading it whole tells why.
 pub fn scan_file(path: Path, sizes: Sizes = Sizes {}) -> Cells? {
@@ -34,7 +38,7 @@ fn scan_parts(file: io.File, sizes: Sizes) -> Cells {
   cores.fold(
     List.filled_by(size.ceil_div(sizes.part), k => k * sizes.part),
     :in_order,
-    Cells.new(),
+    Cells.with_room(size / shortest_line),
     from => scan_part(file, layout, from, min(from + sizes.part, size), sizes.buffer),
     (edit cells, take part) => cells.append(part),
   )
@@ -44,7 +48,7 @@ fn scan_parts(file: io.File, sizes: Sizes) -> Cells {
 fn scan_part(file: io.File, layout: Layout, from: Int, to: Int, buffer_size: Size) -> Cells {
   var at = end_of_line(file, from)
   end = end_of_line(file, to)
-  var cells = Cells.new(), buffer = List<u8>()
+  var cells = Cells.with_room((to - from) / usual_line), buffer = List<u8>()
   while at < end {
     size = min(buffer_size, end - at)
     buffer.grow_to(size, 0)

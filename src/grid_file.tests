@@ -79,8 +79,9 @@ test "generated files of usual lines are read as the plain reader reads them" (s
 test "whatever byte of a line is damaged, the scanner gives up or agrees" {
   set_time_limit(120s)
   var text = copy header.bytes
-  for column in 100..112 { text.extend("7,{column},0.10,北\n") }
-  at = header.size + each(0..30)
+  ground = each("0.10", "0.1", "10.25")
+  for column in 100..112 { text.extend("7,{column},{ground},北\n") }
+  at = header.size + each(0..32)
   for byte in concat(["019/:.,\"-+e \t\r\n", [0, 0x80, 0xb0, 0xff]]) {
     var changed = text, longer = text
     changed[at] = byte

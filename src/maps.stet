@@ -107,7 +107,7 @@ fn Blank.new() -> Blank {
 }
 
 fn encode_rows(frame: Canvas, top: Int, bottom: Int) -> Encoder {
-  var encoder = if top == 0 { Encoder.new(frame_width) } else { Encoder.below(frame.row(top - 1)) }
+  var encoder = Encoder.below(if top == 0 { [u8(0); frame_width][..] } else { frame.row(top - 1) })
   encoder.add_rows(frame.pixels[top * frame_width..bottom * frame_width])
   encoder
 }
@@ -169,7 +169,8 @@ pub fn Atlas.draw(
   title.write("bulletin {number} at {step.bulletin}", heading.x, 0, 3, palette.white)
   for listing in step.listed { is_listed[listing.region] = true }
 
-  var picture = copy @blank.above_heading
+  var picture = Encoder.new(frame_width)
+  picture.append(@blank.above_heading)
   picture.add_rows(title.pixels)
   picture.append(@blank.above_panels)
   @draw_panels(

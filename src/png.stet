@@ -82,22 +82,27 @@ pub fn Encoder.finish(take self, palette: [u32]) -> List<u8> {
 
   @stream.make_room(@row.size)
   @stream.add_zeros_until(@rows * (@row.size + 1))
-  compressed = @stream.finish()
+  var file = @stream.finish()
 
-  var file: List<u8> = [0x89, 'P', 'N', 'G', '\r', '\n', 0x1a, '\n']
-  file.reserve(header.size + colors.size + compressed.size + 4 * 12)
-  add_chunk(edit file, "IHDR", header)
-  add_chunk(edit file, "PLTE", colors)
-  add_chunk(edit file, "IDAT", compressed)
+  // The file is built around the compressed bytes, in their own list.
+  var start: List<u8> = [0x89, 'P', 'N', 'G', '\r', '\n', 0x1a, '\n']
+  add_chunk(edit start, "IHDR", header)
+  add_chunk(edit start, "PLTE", colors)
+  start.put_be32(u32(file.size))
+  start.extend("IDAT")
+  file.put_be32(checksum("IDAT", file))
+  file.replace_range(0, 0, start)
   add_chunk(edit file, "IEND", [])
   file
 }
+
+fn checksum(name: [u8], body: [u8]) -> u32 { crc.crc32(crc.crc32(0, name), body) }
 
 fn add_chunk(edit file: List<u8>, name: [u8], body: [u8]) {
   file.put_be32(u32(body.size))
   file.extend(name)
   file.extend(body)
-  file.put_be32(crc.crc32(crc.crc32(0, name), body))
+  file.put_be32(checksum(name, body))
 }
 
 // Finds the pixels' differences from those above, which they then replace.
@@ -131,9 +136,13 @@ data Stream {
   weighted_sum: Int = 0,
 }
 
+// Most maps fit in this, and so never have to be moved.
+const usual_file_size = 1 << 17
+
 // Begins a zlib stream.
 fn Stream.with_header() -> Stream {
   var stream = Stream {}
+  stream.codes.reserve_exact(usual_file_size)
   stream.make_room(0)
   stream.pen.put(edit stream.codes, 0x0178, 16)
   stream.pen.put(edit stream.codes, 0b011, 3)  // This is the last block, and has the fixed codes.

@@ -1,9 +1,8 @@
 // Runs a drill on all cores, a batch of bulletins at a time, so that little of it is in memory.
 import cores
 import io
-import parallel
 import ./alert { Step }
-import ./batch { Batch, Lane, lanes }
+import ./batch { Batch, lanes }
 import ./bulletins { Bulletin }
 import ./maps { Atlas }
 import ./shaking { Forecast, Model }
@@ -16,64 +15,47 @@ pub fn run(
   script: [Bulletin],
   save: concurrent fn(Int, [u8]) fails io.Error,
 ) -> (List<Step>, io.Error?) {
-  quakes = script.filter_map(Bulletin.quake)
-  atlas = Atlas.new(model.grid, quakes)
-  batches = in_batches(script, lanes)
+  atlas = Atlas.new(model.grid, script.filter_map(Bulletin.quake))
+  tiles = atlas.tiling
+  var zones = List.filled(tiles.zones.size, Swept.empty())
   var steps = List<Step>(), unsaved: io.Error? = none
-  var prepared: Batch? = none
-  if not quakes.is_empty() {
-    prepared = Batch.new(model, atlas.tiling.columns, batches[0])
-  }
-
-  for at, part in batches {
+  for part in in_batches(script, lanes) {
+    // For each lane, which of the part's bulletins is in it.
     estimates = List.filled_by(part.size, k => k).filter(k => part[k].quake() is not none)
-    var forecasts = List.filled(part.size, List<Forecast>()), zones = List<Swept>()
-    if prepared.take() is some(terms) {
-      zones = parallel.map(
-        atlas.tiling.zones,
-        zone => sweep.zone(model, atlas.tiling.columns, zone, terms),
-      )
+    var forecasts = List.filled(part.size, List<Forecast>())
+    if not estimates.is_empty() {
+      terms = Batch.new(model, tiles.columns, part)
+      zones.parallel_each((z, edit swept) => {
+        swept = sweep.zone(
+          model,
+          tiles.columns,
+          tiles.zones[z],
+          terms,
+          replace(edit swept, Swept.empty()),
+        )
+      })
+
       for lane, k in estimates {
-        forecasts[k] = sweep.forecasts(model, atlas.tiling, terms, zones, lane)
+        forecasts[k] = sweep.forecasts(model, tiles, terms, zones, lane)
       }
     }
 
     first = steps.size
     standing = steps.last()?.listed else []
     steps.append(alert.rehearse(part, forecasts, model.config.threshold.units, standing))
+    if unsaved is not none { continue }
 
-    var jobs = List<Job>()
-    if at + 1 < batches.size { jobs.push(:prepare_next) }
-    if unsaved is none {
-      for lane, k in estimates { jobs.push(:draw(first + k, lane)) }
-    }
-
-    outcomes = cores.map(jobs, job => match job {
-      :prepare_next => Outcome.prepared(Batch.new(model, atlas.tiling.columns, batches[at + 1]))
-      :draw(i, lane) => {
-        save(i + 1, atlas.draw(model.grid, i + 1, steps[i], zones, lane)) catch e {
-          return Outcome.unsaved(e)
-        }
-
-        Outcome.saved
-      }
+    failures = cores.map(List.filled_by(estimates.size, lane => lane), lane => {
+      i = first + estimates[lane]
+      save(i + 1, atlas.draw(model.grid, i + 1, steps[i], zones, lane)) catch e { return some(e) }
+      none
     })
 
-    for outcome in take outcomes {
-      match take outcome {
-        :prepared(terms) => prepared = terms
-        :unsaved(error) => unsaved = unsaved else error
-        :saved => {}
-      }
-    }
+    for failure in failures { unsaved = unsaved else failure }
   }
 
   (steps, unsaved)
 }
-
-// One core prepares the next batch while the others begin on this one's maps.
-type Job = prepare_next | draw(step: Size, lane: Lane)
-type Outcome = prepared(Batch) | saved | unsaved(io.Error)
 
 // Cuts the script before each estimate that wouldn't fit in a batch.
 fn in_batches(script: [Bulletin], room: Int) -> List<[Bulletin]> {

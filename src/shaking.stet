@@ -28,13 +28,19 @@ pub fn Model.new(config: Config, take grid: Grid) -> Model {
   var terms = match grid.softness {
     :narrow(narrow) =>
       List.filled_by(256, byte => softness.of_hundredths(narrow.hundredths_of(u8(byte))))
-    :hundredths(values) => List.filled_by(Int(values.max() else 0) + 1, softness.of_hundredths)
+    :hundredths(values) => List.filled_by(Int(highest(values)) + 1, softness.of_hundredths)
     :floats(values) => copy values
   }
 
   weight = F32(100.0 * config.fading.softness)
   for edit term in terms { term = weight * term.log10() }
   Model { config, grid, softness_terms: terms }
+}
+
+simd fn highest(values: [u16]) -> u16 {
+  var found: u16 = 0
+  for value in values { found = max(found, value) }
+  found
 }
 
 pub inline fn Model.softness_term(self, cell: Int) -> F32 {

@@ -16,8 +16,10 @@ pub fn Narrow.hundredths_of(self, low_byte: u8) -> Int {
 // This is the very number that reading its decimals gives.
 pub fn of_hundredths(hundredths: Int) -> F32 { F32(F64(hundredths) / 100.0) }
 
-pub fn Softnesses.new() -> Softnesses {
-  :narrow(Narrow { lowest: u16.max_value(), highest: 0, low_bytes: [] })
+pub fn Softnesses.new(room: Size = 0) -> Softnesses {
+  var low_bytes = List<u8>()
+  low_bytes.reserve_exact(room)
+  :narrow(Narrow { lowest: u16.max_value(), highest: 0, low_bytes })
 }
 
 pub fn Softnesses.count(self) -> Size {

@@ -33,6 +33,8 @@ inline fn level_of(hundredths: F32) -> F32 {
 // The results for one zone.
 pub type Swept { regions: List<Worst>, shades: List<u8> }
 
+pub fn Swept.empty() -> Swept { Swept { regions: [], shades: [] } }
+
 // Returns the shades of a belt's pixels, from its left, and then at least `spare` other bytes.
 pub fn Swept.shades_of(self, zone: Zone, belt: Belt, lane: Lane) -> [Shade] {
   @shades[start_of(zone, belt, lane)..]
@@ -81,7 +83,14 @@ data Findings {
   doubts: List<Doubt>,
 }
 
-pub fn zone(model: Model, columns: [Bin], area: Zone, terms: Batch) -> Swept {
+// This reuses the memory of the zone's results for an earlier batch, if it's given them.
+pub fn zone(
+  model: Model,
+  columns: [Bin],
+  area: Zone,
+  terms: Batch,
+  take earlier: Swept = Swept.empty(),
+) -> Swept {
   var found = Findings {
     regions: List.filled(area.regions.size, no_cells),
     bins: [],
@@ -89,7 +98,8 @@ pub fn zone(model: Model, columns: [Bin], area: Zone, terms: Batch) -> Swept {
     doubts: [],
   }
 
-  var shades = List.filled(terms.count * (area.pixels + spare), u8(0))
+  var shades = take earlier.shades
+  shades.grow_to(terms.count * (area.pixels + spare), 0)
   rows = area.belts.map(
     belt => belt.rows.map(row => terms.row_terms(model.grid.latitude_at(F64(row) + 0.5)))
   )

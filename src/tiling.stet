@@ -117,5 +117,6 @@ fn in_blocks(
     }
   }
 
+  for edit block in blocks { block.spans.shrink_to_fit() }
   blocks
 }
