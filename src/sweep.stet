@@ -5,10 +5,12 @@
 // intensity comes from a line that's fitted to the formula for the few pixels around it. Where the
 // line's error could change what's reported, the patch is done again with the formula itself, so
 // the results are always exactly the formula's.
+import arrays
 import hint
 import masks
 import cpu/simd512
 import ./batch { Batch, Bounds, Lane, Lanes, Line, RowTerms, by_lane, greater, lanes, lesser }
+import ./grid { Position }
 import ./shaking { Forecast, Model }
 import ./tiling { Belt, Block, Span, Tiling, Zone }
 import ./view { Bin }
@@ -78,7 +80,7 @@ data Doubt { belt: u32, block: u32, bin: u16, lane: u8, is_level_in_doubt: Bool,
 // What's been found so far. Intensities here are whole, and never more than the true ones.
 data Findings {
   regions: List<Worst>,
-  bins: List<Worst>,  // For each column bin of the current belt, from its first.
+  bins: List<Worst>,  // For each of the belt's column bins, with its intensity as a level.
   first_bin: Size,
   doubts: List<Doubt>,
 }
@@ -112,7 +114,7 @@ pub fn zone(
     scene = Scene { terms, rows: rows[at], columns, first_column: model.grid.columns.first }
     match model.grid.softness {
       :narrow(narrow) => {
-        by_byte = model.softness_terms[..256]
+        by_byte: [F32; 256] = arrays.filled_by(byte => model.softness_terms[byte])
         scene.sweep(belt, at, narrow.low_bytes, byte => by_byte[byte], edit found)
       }
       :hundredths(values) =>
@@ -123,12 +125,28 @@ pub fn zone(
     store_shades(bins, edit found.bins, terms, area.pixels + spare, edit shades[belt.first_pixel..])
   }
 
-  // Most doubts about a region have been settled by a stronger patch since.
+  var swept = Swept { regions: take found.regions, shades }
+  swept.settle(found.doubts, model, columns, area, terms, rows)
+  swept
+}
+
+// Estimates the doubtful patches again, by the formula itself.
+fn Swept.settle(
+  edit self,
+  doubts: [Doubt],
+  model: Model,
+  columns: [Bin],
+  area: Zone,
+  terms: Batch,
+  rows: [List<RowTerms>],
+) {
   var squares = List<F32>(), softness_terms = List<F32>()
-  for doubt in reverse found.doubts {
+  for doubt in reverse doubts {
     belt = area.belts[doubt.belt]
     block = belt.blocks[doubt.block]
-    edit highest = found.regions[block.region].intensity[doubt.lane]
+    edit highest = @regions[block.region].intensity[doubt.lane]
+
+    // Most doubts about a region have been settled by a stronger patch since.
     if not doubt.is_level_in_doubt and doubt.limit < highest + 1.0 { continue }
 
     bin = columns[doubt.bin]
@@ -146,18 +164,15 @@ pub fn zone(
     intensity = terms.sources[doubt.lane].strongest(squares, softness_terms)
     highest = greater(highest, F32(intensity))
     level = u8((Int(intensity) / level_hundredths).clamp(0, top_level) + 1)
-    for edit shade in shades[start_of(area, belt, doubt.lane)..][
-      bin.first_pixel - belt.left..bin.end_pixel - belt.left
-    ] {
+    edit shades = @shades[start_of(area, belt, doubt.lane)..]
+    for edit shade in shades[bin.first_pixel - belt.left..bin.end_pixel - belt.left] {
       shade = max(shade, (shade & 0xf0) | level)
     }
   }
-
-  Swept { regions: found.regions, shades }
 }
 
 // What the patches of one belt are estimated from.
-data Scene { terms: read Batch, rows: [RowTerms], columns: [Bin], first_column: Int }
+data Scene { terms: read Batch, rows: [RowTerms], columns: [Bin], first_column: Position }
 
 // One line serves this many column bins, if that keeps its error within tolerance.
 const bins_per_line = 4
@@ -205,17 +220,7 @@ simd fn Scene.sweep<T: Plain>(
 
       below = by_lane(k => line.intercept[k] + 0.5 - error[k])
       above = by_lane(k => line.intercept[k] + 0.5 + error[k])
-      estimate_patches(
-        block.spans,
-        @columns[first..end],
-        @rows,
-        @terms.columns,
-        u32(@first_column),
-        line.slope,
-        cells,
-        term_of,
-        edit patches,
-      )
+      @estimate_patches(block.spans, @columns[first..end], line.slope, cells, term_of, edit patches)
       for bin in first..end {
         patch = patches[bin - first]
         sure = by_lane(k => (patch.intensity[k] + below[k]).floor())
@@ -256,13 +261,11 @@ inline fn Worst.take_in(edit self, intensity: Lanes, square: Lanes) {
 }
 
 // This is the loop over every cell. The intensities that it finds lack the line's intercept.
-simd fn estimate_patches<T: Plain>(
+simd fn Scene.estimate_patches<T: Plain>(
+  self,
   spans: [Span],
   bins: [Bin],
-  rows: [RowTerms],
-  columns: [Lanes],
-  first_column: u32,
-  slope: Lanes,
+  line_slope: Lanes,
   cells: [T],
   term_of: fn(T) -> F32,
   edit patches: [Worst],
@@ -272,24 +275,25 @@ simd fn estimate_patches<T: Plain>(
   // Its caller has too few registers left for it.
   hint.no_inline()
   simd512.enable()
+  (rows, columns, west, slope) =
+    (@rows, @terms.columns[..], @first_column, by_lane(k => line_slope[k]))
   for number, bin in bins {
     var intensity = no_cells.intensity, nearest = no_cells.square
     for span in spans {
       (from, to) = (max(Int(span.column), bin.first_cell), min(Int(span.end), bin.end_cell))
       if from >= to { continue }
       row = rows[span.row]
-      var offset = [F32(0); lanes], scale = [F32(0); lanes], steep = [F32(0); lanes]
-      for k in 0..lanes { offset[k] = row.offset[k] }
-      for k in 0..lanes { scale[k] = row.scale[k] }
-      for k in 0..lanes { steep[k] = slope[k] }
-      across = columns[from - first_column..to - first_column]
-      ground = cells[span.first_cell + from - span.column..][..across.size]
+      (offset, scale) = (by_lane(k => row.offset[k]), by_lane(k => row.scale[k]))
+      across = columns[from - west..to - west]
+      first_cell = span.first_cell + from - span.column
+      ground = cells[first_cell..][..across.size]
+      cells.prefetch(first_cell + 128)
       for at in 0..across.size {
         softness_term = term_of(ground[at])
         for k in 0..lanes {
           square = offset[k] + scale[k] * across[at][k]
           nearest[k] = lesser(nearest[k], square)
-          intensity[k] = greater(intensity[k], steep[k].mul_add(square, softness_term))
+          intensity[k] = greater(intensity[k], slope[k].mul_add(square, softness_term))
         }
       }
     }
