@@ -148,6 +148,17 @@ pub simd fn Batch.row_terms(self, latitude: F64) -> RowTerms {
   }
 }
 
+// Returns a cell's intensity by the formula itself, to the nearest hundredth.
+pub inline fn Batch.intensities(self, squares: Lanes, softness_term: F32) -> Lanes {
+  (per_doubling, per_km) = (@sources[0].per_doubling, @sources[0].per_km)
+  km = by_lane(k => squares[k].sqrt())
+  spread_km = by_lane(k => greater(km[k] + @near_km[k], 1.0))
+  doublings = by_lane(k => fast_log2(spread_km[k]))
+  by_lane(
+    k => (@base[k] + softness_term - per_doubling * doublings[k] - per_km * km[k]).round_half_even()
+  )
+}
+
 // Over a short range of distances, a cell's intensity is within `error` of
 // `intercept + slope * X² + softness_term`. All are in hundredths.
 pub data Line { intercept: Lanes, slope: Lanes, error: Lanes }

@@ -9,7 +9,9 @@ import arrays
 import hint
 import masks
 import cpu/simd512
-import ./batch { Batch, Bounds, Lane, Lanes, Line, RowTerms, by_lane, greater, lanes, lesser }
+import ./batch {
+  Batch, Bounds, Lane, Lanes, Line, RowTerms, by_lane, greater, lanes, lesser, unbounded,
+}
 import ./grid { Position }
 import ./shaking { Forecast, Model }
 import ./tiling { Belt, Block, Span, Tiling, Zone }
@@ -178,6 +180,9 @@ data Scene { terms: read Batch, rows: [RowTerms], columns: [Bin], first_column: 
 const bins_per_line = 4
 const tolerance_hundredths = F32(0.5)
 
+// If no line is good enough in this many lanes, using the formula in all is quicker than doubting.
+const lanes_worth_the_formula = 6
+
 simd fn Scene.sweep<T: Plain>(
   self,
   belt: Belt,
@@ -206,21 +211,31 @@ simd fn Scene.sweep<T: Plain>(
         most: by_lane(k => offsets.most[k] + scales.most[k] * across.most[k]),
       })
 
-      if count > 1 and masks.bitmask_x32(k => line.error[k] > tolerance_hundredths) != 0 {
+      too_rough = masks.bitmask_x32(k => line.error[k] > tolerance_hundredths) & in_use
+      if count > 1 and too_rough != 0 {
         count /= 2
         continue
       }
 
-      // Adding a half makes rounding down the same as rounding to the nearest.
-      error = by_lane(k => if line.error[k] > tolerance_hundredths {
-        batch.unbounded
+      // These are added to a patch's intensity to bound it. The half makes rounding down the same
+      // as rounding to the nearest.
+      var below = [F32(0.5); lanes], above = [F32(0.5); lanes]
+      bins = @columns[first..end]
+      if too_rough.count_ones() >= lanes_worth_the_formula {
+        @estimate_patches(block.spans, bins, cells, edit patches, (squares, cell) => {
+          @terms.intensities(squares, term_of(cell))
+        })
       } else {
-        line.error[k]
-      })
+        error =
+          by_lane(k => if line.error[k] > tolerance_hundredths { unbounded } else { line.error[k] })
+        below = by_lane(k => line.intercept[k] + 0.5 - error[k])
+        above = by_lane(k => line.intercept[k] + 0.5 + error[k])
+        @estimate_patches(block.spans, bins, cells, edit patches, (squares, cell) => {
+          softness_term = term_of(cell)
+          by_lane(k => line.slope[k].mul_add(squares[k], softness_term))
+        })
+      }
 
-      below = by_lane(k => line.intercept[k] + 0.5 - error[k])
-      above = by_lane(k => line.intercept[k] + 0.5 + error[k])
-      @estimate_patches(block.spans, @columns[first..end], line.slope, cells, term_of, edit patches)
       for bin in first..end {
         patch = patches[bin - first]
         sure = by_lane(k => (patch.intensity[k] + below[k]).floor())
@@ -260,23 +275,21 @@ inline fn Worst.take_in(edit self, intensity: Lanes, square: Lanes) {
   for k in 0..lanes { @square[k] = lesser(@square[k], square[k]) }
 }
 
-// This is the loop over every cell. The intensities that it finds lack the line's intercept.
+// This is the loop over every cell. `intensities` is given a cell's X² and its softness.
 simd fn Scene.estimate_patches<T: Plain>(
   self,
   spans: [Span],
   bins: [Bin],
-  line_slope: Lanes,
   cells: [T],
-  term_of: fn(T) -> F32,
   edit patches: [Worst],
+  intensities: fn(Lanes, T) -> Lanes,
 ) {
   require patches.size >= bins.size
 
   // Its caller has too few registers left for it.
   hint.no_inline()
   simd512.enable()
-  (rows, columns, west, slope) =
-    (@rows, @terms.columns[..], @first_column, by_lane(k => line_slope[k]))
+  (rows, columns, west) = (@rows, @terms.columns[..], @first_column)
   for number, bin in bins {
     var intensity = no_cells.intensity, nearest = no_cells.square
     for span in spans {
@@ -289,12 +302,10 @@ simd fn Scene.estimate_patches<T: Plain>(
       ground = cells[first_cell..][..across.size]
       cells.prefetch(first_cell + 128)
       for at in 0..across.size {
-        softness_term = term_of(ground[at])
-        for k in 0..lanes {
-          square = offset[k] + scale[k] * across[at][k]
-          nearest[k] = lesser(nearest[k], square)
-          intensity[k] = greater(intensity[k], slope[k].mul_add(square, softness_term))
-        }
+        squares = by_lane(k => offset[k] + scale[k] * across[at][k])
+        for k in 0..lanes { nearest[k] = lesser(nearest[k], squares[k]) }
+        here = intensities(squares, ground[at])
+        for k in 0..lanes { intensity[k] = greater(intensity[k], here[k]) }
       }
     }
 

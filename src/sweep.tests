@@ -95,3 +95,28 @@ test "any coefficients and earthquakes have the reference's answers" (
   script = quakes.map(quake => Bulletin { time: max(quake.origin_time, 0), news: :estimate(quake) })
   expect_reference_answers(model, script, sim.one_of([45, 70]), 100)
 }
+
+test "next to the hypocenter, where no line will do, in few lanes or in many" {
+  placement = Placement {
+    north: 35.0,
+    west: 137.0,
+    cell_height_arcsec: 7.5,
+    cell_width_arcsec: 7.5,
+  }
+
+  drill = Config { ..config.parse(demo_config), grid: placement }
+  quake = Quake {
+    origin_time: 0,
+    latitude: 34.97,
+    longitude: 137.05,
+    depth_km: 0.0,
+    magnitude: 4.0,
+  }
+
+  script = List.filled_by(each(2, 9), i => Bulletin {
+    time: 100 * i,
+    news: :estimate(Quake { ..quake, magnitude: 4.0 + F64(i) / 7.0 }),
+  })
+
+  expect_reference_answers(Model.new(drill, grid.parse(demo_grid, placement)), script, 60, 300)
+}
