@@ -7,3 +7,9 @@ demo=$(dirname "$0")/../demo
 grep -q "NEW .* 潮見半島" list
 grep -q "the alert has ended" drill/captions.vtt
 "$PROGRAM" --help | grep -q usage
+
+# A grid can come from a pipe, which can only be read once.
+mkfifo pipe.csv
+cat "$demo/grid.csv" > pipe.csv &
+"$PROGRAM" "$demo/config.json" pipe.csv "$demo/bulletins.csv" --out piped | cmp - list
+diff -r drill piped
