@@ -90,7 +90,7 @@ pub fn rehearse(
 
   claim result.size == bulletins.size
   claim every i, step in result { step.bulletin == bulletins[i] }
-  tested claim if has_no_repeats(standing) {
+  claim if has_no_repeats(standing) {
     every i, step in result {
       follows(step, list_before(standing, result, i), forecasts[i], threshold)
     }
