@@ -8,6 +8,9 @@ SPEC.md is a short brief, so these are guesses that the owner should confirm.
   and counts the rest, so a region may be on the desk's list and never be named on screen.
 - **Should captions be in Japanese?** Region names are shown as given, and the few other words
   are English, apart from the mark 訓練 (drill).
+- **May a cell be skipped if it can't change any output?** SPEC.md says that SIMD calculates every
+  cell for each bulletin, so none is, though that's about 40% of the time. It's taken to allow a
+  cheaper form of the formula at each cell, as long as the outputs are the same.
 
 ## Rules that must always hold
 1. A region is announced by the first bulletin that brings any of its cells to the threshold, and
@@ -36,6 +39,7 @@ SPEC.md is a short brief, so these are guesses that the owner should confirm.
 - A pixel that several cells share shows their highest intensity and their earliest arrival.
 - All of a drill's maps have the same view, which widens to show epicenters near the grid. One that's
   out of view is only given in the heading. Maps don't name regions.
+- The captions are saved after the maps, even if a map can't be. Some later maps may be saved too.
 - Regions are the same only if their names are spelled alike, apart from spaces around them.
 - These are refused before anything is written: a cell given twice or off the Earth, a region's name
   that's empty or has a control character, an origin after its bulletin, and a file with no rows.
