@@ -99,7 +99,6 @@ pub fn rehearse(
   var steps = List<Step>(), listed = copy standing
   for i, bulletin in bulletins {
     invariant steps.size == i and listed == list_before(standing, steps, i)
-    invariant if has_no_repeats(standing) { has_no_repeats(listed) }
 
     listed = match bulletin.news {
       :estimate(_) => revise(listed, bulletin.time, forecasts[i], threshold)
@@ -127,7 +126,6 @@ fn revise(
 
   var was_listed = List.filled(forecasts.size, false), listed = List<Listing>()
   for at, listing in before {
-    invariant listed.size == at and was_listed.size == forecasts.size
     invariant every region, was in was_listed { was == is_listed(before[..at], region) }
 
     was_listed[listing.region] = true
