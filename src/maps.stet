@@ -2,7 +2,6 @@
 // left when the bulletin is issued on the right.
 //
 // Only what differs between maps is drawn, a row at a time, and it goes straight to the encoder.
-import arrays
 import parallel
 import cpu/simd512
 import ./alert { Step }
@@ -249,26 +248,20 @@ inline fn covering(a: (Int, Int), b: (Int, Int)) -> (Int, Int) { (min(a.0, b.0),
 // A panel shows four bits of each shade.
 data Panel { x: Size, is_high_half: Bool, colors: [u8; 16] }
 
-const panels = [
-  Panel {
-    x: intensity_panel.x,
-    is_high_half: false,
-    colors: arrays.filled_by(n => if n == 0 {
-      palette.sea
-    } else {
-      palette.of_class(scale.class_of(i32((n - 1) * sweep.level_hundredths)))
-    }),
-  },
-  Panel {
-    x: countdown_panel.x,
-    is_high_half: true,
-    colors: arrays.filled_by(n => if Band.all.get(n - 1) is some(band) {
-      palette.of_band(band)
-    } else {
-      palette.sea
-    }),
-  },
-]
+const panels = both_panels()
+
+fn both_panels() -> [Panel; 2] {
+  var levels = [palette.sea; 16], bands = [palette.sea; 16]
+  for level in 0..15 {
+    levels[level + 1] = palette.of_class(scale.class_of(i32(level * sweep.level_hundredths)))
+  }
+
+  for band in Band.all { bands[Int(band) + 1] = palette.of_band(band) }
+  [
+    Panel { x: intensity_panel.x, is_high_half: false, colors: levels },
+    Panel { x: countdown_panel.x, is_high_half: true, colors: bands },
+  ]
+}
 
 inline fn copy_blocks(from: [u8], edit to: [u8]) {
   require from.size == to.size

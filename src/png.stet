@@ -3,9 +3,7 @@
 // A map is mostly flat color, so each row is stored as its difference from the row above, and the
 // only compression is of runs of one byte, in DEFLATE's fixed codes (RFC 1951, 3.2.6). The caller
 // gives only the parts of a row that may differ from the one above, so no whole picture is needed.
-import arrays
 import crc
-import hint
 import masks
 import cpu/simd512
 
@@ -210,7 +208,6 @@ simd fn put_runs(
   count: Size,
   first_run: Int,
 ) -> Int {
-  hint.no_inline()
   simd512.enable()
   var pen = from, start = first_run, at: Size = 0
   while at < count {
@@ -307,10 +304,19 @@ inline fn Pen.put_packed(edit self, edit codes: [u8], packed: u32) {
 }
 
 // The codes for each byte and size of run, with how many bits they have in the low five.
-const runs: [[u32; longest_run + 1]; 256] = arrays.filled_by(byte => arrays.filled_by(count => {
-  code = run_code(byte, count)
-  (code.bits << 5) | u32(code.size)
-}))
+const runs = tabulate_runs()
+
+fn tabulate_runs() -> [[u32; longest_run + 1]; 256] {
+  var packed = [[u32(0); longest_run + 1]; 256]
+  for byte in 0..256 {
+    for count in 0..=longest_run {
+      code = run_code(byte, count)
+      packed[byte][count] = (code.bits << 5) | u32(code.size)
+    }
+  }
+
+  packed
+}
 
 data Code { bits: u32, size: Int }
 

@@ -5,8 +5,6 @@
 // intensity comes from a line that's fitted to the formula for the few pixels around it. Where the
 // line's error could change what's reported, the patch is done again with the formula itself, so
 // the results are always exactly the formula's.
-import arrays
-import hint
 import masks
 import cpu/simd512
 import ./batch {
@@ -116,7 +114,9 @@ pub fn zone(
     scene = Scene { terms, rows: rows[at], columns, first_column: model.grid.columns.first }
     match model.grid.softness {
       :narrow(narrow) => {
-        by_byte: [F32; 256] = arrays.filled_by(byte => model.softness_terms[byte])
+        // An array of this size needs no guard in the loop over cells.
+        var by_byte = [F32(0); 256]
+        by_byte.copy_from(model.softness_terms)
         scene.sweep(belt, at, narrow.low_bytes, byte => by_byte[byte], edit found)
       }
       :hundredths(values) =>
@@ -286,8 +286,6 @@ simd fn Scene.estimate_patches<T: Plain>(
 ) {
   require patches.size >= bins.size
 
-  // Its caller has too few registers left for it.
-  hint.no_inline()
   simd512.enable()
   (rows, columns, west) = (@rows, @terms.columns[..], @first_column)
   for number, bin in bins {
