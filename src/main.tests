@@ -1,5 +1,9 @@
 // These tests run the real main on a simulated machine.
 import server/scenarios { CommandResult, read_file, read_file_bytes, run_command, write_file }
+import ./palette
+import ./plain_drill
+import ./plain_maps
+import ./plain_png
 
 // Cells are a degree apart, and the intensity is M - X / 100 + log10(S), to be checked by hand.
 const simple_config = `
@@ -198,5 +202,63 @@ test "a region stays listed from one batch of estimates to the next" with scenar
     write_file("bulletins.csv", script)
     expect run_command(command).stdout.ends_with("0 km deep\n       4  (4.33)  arrived  北\n")
     for number in 2..=34 { expect read_file_bytes("out/{map_name(number)}") is not none }
+  })
+}
+
+const demo_config: Str = embed "../demo/config.json"
+const demo_grid: Str = embed "../demo/grid.csv"
+
+// These make three batches, which begin at bulletins 1, 35 and 68. An alert runs on into the
+// second, and one is ended just before the third. Each estimate has its own size, place and
+// countdowns.
+fn long_script() -> Text {
+  var script = "{header}"
+  for n in 1..=70 {
+    place = "{F64(3420 + n * 37 % 90) / 100.0},{F64(13_660 + n * 53 % 130) / 100.0},{10 + n % 20}"
+    magnitude = if n is 12 | 35 | 70 { 40 } else { 55 + n * 5 % 12 }
+    script.add(match n {
+      10 | 67 => "{n},end,,,,,\n"
+      30 => "{n},cancel,,,,,\n"
+      else => "{n},estimate,{n - n % 13},{place},{F64(magnitude) / 10.0}\n"
+    })
+  }
+
+  script
+}
+
+test "a long drill's saved maps and lists are the plain version's" with scenarios {
+  set_time_limit(120s)
+  drill = config.parse(demo_config)
+  model = Model.new(drill, grid.parse(demo_grid, drill.grid))
+  script = bulletins.parse(long_script())
+  steps = plain_drill.steps(model, script)
+
+  // These maps outline regions that are all below the threshold by now,
+  for number in [12, 35, 70] {
+    listed = steps[number - 1].listed
+    expect 0 < listed.size < model.grid.regions.size
+    expect listed.all(listing => listing.forecast.intensity < 450)
+  }
+
+  // and these have lost some outlines to an end or a cancellation.
+  for number in [11, 31, 68] {
+    expect steps[number - 1].listed.size < steps[number - 3].listed.size
+  }
+
+  atlas = plain_maps.Atlas.new(model, script.filter_map(Bulletin.quake))
+  with_tool(() => {
+    write_file("config.json", demo_config)
+    write_file("grid.csv", demo_grid)
+    write_file("bulletins.csv", long_script())
+    outcome = run_command(command)
+    expect outcome.exit_code == 0 and outcome.stdout == desk.report(steps, model.grid.regions)
+
+    for i, step in steps {
+      saved = read_file_bytes("out/map-{(i + 1).zero_pad(3)}.png")
+      expect saved == step.bulletin.quake().map(quake => {
+        frame = atlas.draw(model, i + 1, step, quake)
+        plain_png.encode(frame.width, frame.pixels, palette.colors)
+      })
+    }
   })
 }
