@@ -53,9 +53,21 @@ spec fn has_no_repeats(listed: [Listing]) -> Bool {
   }
 }
 
-pub spec fn is_newest_first(listed: [Listing]) -> Bool {
+// The newer goes first. Of two that were announced together, the sooner does, then the stronger,
+// and then the first in the grid's file.
+pub spec fn outranks(a: Listing, b: Listing) -> Bool {
+  if a.announced_at != b.announced_at { return a.announced_at > b.announced_at }
+  if a.forecast.arrival != b.forecast.arrival { return a.forecast.arrival < b.forecast.arrival }
+  if a.forecast.intensity != b.forecast.intensity {
+    return a.forecast.intensity > b.forecast.intensity
+  }
+
+  a.region < b.region
+}
+
+pub spec fn is_ranked(listed: [Listing]) -> Bool {
   every j in 0..listed.size {
-    every i in 0..j { listed[i].announced_at >= listed[j].announced_at }
+    every i in 0..j { not outranks(listed[j], listed[i]) }
   }
 }
 
@@ -64,7 +76,7 @@ spec fn follows(step: Step, before: [Listing], forecasts: [Forecast], threshold:
   match step.bulletin.news {
     :estimate(_) => misses_nobody(step.listed, forecasts, threshold)
       and drops_nobody(before, step.listed)
-      and is_newest_first(step.listed)
+      and is_ranked(step.listed)
       and has_no_repeats(step.listed)
       and every listing in step.listed {
         has_cause(listing, before, step.bulletin.time, forecasts, threshold)
@@ -121,7 +133,7 @@ fn revise(
   claim misses_nobody(result, forecasts, threshold)
   claim drops_nobody(before, result)
   claim every listing in result { has_cause(listing, before, time, forecasts, threshold) }
-  claim is_newest_first(result)
+  claim is_ranked(result)
   claim if has_no_repeats(before) { has_no_repeats(result) }
 
   var was_listed = List.filled(forecasts.size, false), listed = List<Listing>()

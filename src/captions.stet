@@ -39,10 +39,16 @@ pub fn write<E>(steps: [Step], regions: [Text], lines: Lines, add: fn([u8]) fail
 fn on_screen(listed: [Listing], lines: Lines) -> [Listing] {
   claim result == listed[..min(lines, listed.size)]
 
-  // No region takes a line from one that was threatened more recently.
-  claim if alert.is_newest_first(listed) {
+  // No region takes a line from one that was threatened more recently, or from one that was
+  // announced with it and has less time.
+  claim if alert.is_ranked(listed) {
     every shown in result {
-      every hidden in listed[result.size..] { shown.announced_at >= hidden.announced_at }
+      every hidden in listed[result.size..] {
+        shown.announced_at >= hidden.announced_at
+          and if shown.announced_at == hidden.announced_at {
+            shown.forecast.arrival <= hidden.forecast.arrival
+          }
+      }
     }
   }
 
