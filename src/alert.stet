@@ -85,42 +85,86 @@ spec fn follows(step: Step, before: [Listing], forecasts: [Forecast], threshold:
   }
 }
 
-spec fn list_before(standing: [Listing], steps: [Step], i: Int) -> [Listing] {
-  if 0 < i <= steps.size { steps[i - 1].listed } else { standing }
+spec fn list_before(steps: [Step], i: Int) -> [Listing] {
+  if 0 < i <= steps.size { steps[i - 1].listed } else { [] }
 }
 
-// `forecasts[i][region]` is what bulletin i expects there, and isn't read for an end or a
-// cancellation. `threshold` is in hundredths. To go on with a drill, pass its last list as
-// `standing`.
-pub fn rehearse(
-  bulletins: [Bulletin],
-  forecasts: [List<Forecast>],
-  threshold: Int,
-  standing: [Listing] = [],
-) -> List<Step> {
-  require forecasts.size == bulletins.size
-
-  claim result.size == bulletins.size
-  claim every i, step in result { step.bulletin == bulletins[i] }
-  claim if has_no_repeats(standing) {
-    every i, step in result {
-      follows(step, list_before(standing, result, i), forecasts[i], threshold)
-    }
+// A drill's steps so far. Other modules can only add a bulletin, so none can lose or swap a list.
+pub type History {
+  pub readonly threshold: Int,  // In hundredths.
+  pub readonly steps: List<Step>,
+  pub readonly forecasts: ProofOnly<List<List<Forecast>>>,  // Those that each step was given.
+}
+  claim @forecasts.size == @steps.size
+  claim every i, step in @steps {
+    follows(step, list_before(@steps, i), @forecasts[i], @threshold)
   }
 
-  var steps = List<Step>(), listed = copy standing
-  for i, bulletin in bulletins {
-    invariant steps.size == i and listed == list_before(standing, steps, i)
+pub fn History.new(threshold: Int) -> History {
+  History { threshold, steps: [], forecasts: proof_only([]) }
+}
 
-    listed = match bulletin.news {
-      :estimate(_) => revise(listed, bulletin.time, forecasts[i], threshold)
-      :end | :cancel => []
-    }
+// `forecasts` has what the bulletin expects in each region, and isn't read for an end or a
+// cancellation.
+pub fn History.add(edit self, bulletin: Bulletin, forecasts: [Forecast]) {
+  claim @threshold == old @threshold and @forecasts == old @forecasts + [forecasts]
+  claim @steps.size == old @steps.size + 1 and identical(@steps[..old @steps.size], old @steps)
+  claim identical(@steps[old @steps.size].bulletin, bulletin)
 
-    steps.push(Step { bulletin, listed })
+  listed = match bulletin.news {
+    :estimate(_) => revise(@steps.last()?.listed else [], bulletin.time, forecasts, @threshold)
+    :end | :cancel => []
   }
 
-  steps
+  @steps.push(Step { bulletin, listed })
+  @forecasts = proof_only(@forecasts + [forecasts])
+}
+
+// Whether step `then` brought the region to the threshold, in an alert that's still on at step
+// `now`.
+spec fn History.threatened(self, region: Int, then: Int, now: Int) -> Bool {
+  0 <= then <= now < @steps.size
+    and @forecasts[then].get(region) is some(forecast)
+    and forecast.intensity >= @threshold
+    and every i in then..now + 1 { @steps[i].bulletin.news is :estimate(_) }
+}
+
+// Nobody who has been in danger is left off the list, or dropped from it, until the alert is over.
+pub proof fn stays_listed(history: History, region: Int, then: Int, now: Int) {
+  require history.threatened(region, then, now)
+  decreases now
+  claim is_listed(history.steps[now].listed, region)
+
+  if then < now { stays_listed(history, region, then, now - 1) }
+}
+
+// Nobody is alarmed without cause. A listing dates from the first bulletin of this alert that
+// brought its region to the threshold.
+pub proof fn is_no_false_alarm(history: History, listing: Listing, now: Int) {
+  require 0 <= now < history.steps.size and history.steps[now].listed.has(listing)
+  decreases now
+  claim any then in 0..now + 1 {
+    history.threatened(listing.region, then, now)
+      and listing.announced_at == history.steps[then].bulletin.time
+      and every earlier in 0..then { not history.threatened(listing.region, earlier, now) }
+  }
+
+  before = list_before(history.steps, now)
+  prove has_cause(
+    listing,
+    before,
+    history.steps[now].bulletin.time,
+    history.forecasts[now],
+    history.threshold,
+  )
+  if before.first_where(earlier => earlier.region == listing.region) is some(earlier) {
+    is_no_false_alarm(history, earlier, now - 1)
+  } else {
+    prove history.threatened(listing.region, now, now)
+    prove every then in 0..now { not history.threatened(listing.region, then, now) } by {
+      stays_listed(history, listing.region, then, now - 1)
+    }
+  }
 }
 
 // Returns the list after an estimate that's issued at `time`.

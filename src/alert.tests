@@ -10,14 +10,13 @@ const quake = Quake {
 
 // Rehearses a bulletin each second at a threshold of 4.50. A forecast is (intensity, arrival).
 fn steps_for(script: [(News, List<(i32, Int)>)]) -> List<Step> {
-  rehearse(
-    List.filled_by(script.size, i => Bulletin { time: 1000 * i, news: script[i].0 }),
-    script.map(((_, pairs)) => pairs.map(((intensity, arrival)) => Forecast {
-      intensity,
-      arrival,
-    })),
-    450,
-  )
+  var history = History.new(450)
+  for i, (news, pairs) in script {
+    forecasts = pairs.map(((intensity, arrival)) => Forecast { intensity, arrival })
+    history.add(Bulletin { time: 1000 * i, news }, forecasts)
+  }
+
+  history.steps
 }
 
 fn regions_in(step: Step) -> List<Int> { step.listed.map(listing => Int(listing.region)) }
@@ -83,16 +82,4 @@ test "each list matches a search of the whole history" (
 
     expect regions_in(steps[now]) == expected
   }
-}
-
-test "a drill that's rehearsed in two goes has the same steps" (
-  script: List<(News, [NearThreshold; 3])>,
-  cut: u8,
-) {
-  all = List.filled_by(script.size, i => Bulletin { time: 1000 * i, news: script[i].0 })
-  forecasts = script.map(((_, peaks)) => peaks.map(intensity => Forecast { intensity, arrival: 0 }))
-  at = Int(cut) % (script.size + 1)
-  first = rehearse(all[..at], forecasts[..at], 450)
-  rest = rehearse(all[at..], forecasts[at..], 450, first.last()?.listed else [])
-  expect first + rest == rehearse(all, forecasts, 450)
 }

@@ -37,10 +37,12 @@ fn cues_for(steps: [Step], regions: [Text], lines: Lines) -> List<Cue> {
 
 // Rehearses bulletins for one region, which every estimate threatens at 2.5 s.
 fn cues_for_one(name: Str, script: [(Int, News)]) -> List<Cue> {
-  forecasts: List<List<Forecast>> =
-    List.filled(script.size, [Forecast { intensity: 500, arrival: 2500 }])
-  steps = alert.rehearse(script.map(((time, news)) => Bulletin { time, news }), forecasts, 450)
-  cues_for(steps, ["{name}"], 4)
+  var history = alert.History.new(450)
+  for (time, news) in script {
+    history.add(Bulletin { time, news }, [Forecast { intensity: 500, arrival: 2500 }])
+  }
+
+  cues_for(history.steps, ["{name}"], 4)
 }
 
 test "an alert that's never ended counts down, and then stays up" {
@@ -84,17 +86,17 @@ test "the screen is right at both ends of every cue, with no gaps" (
   room: Bool,
 ) {
   lines = if room { 3 } else { 2 }
-  var script = List<Bulletin>(), forecasts = List<List<Forecast>>(), time = 0
+  var history = alert.History.new(450), time = 0
   for entry in entries {
     time += entry.gap
-    script.push(Bulletin { time, news: if entry.is_end { :end } else { :estimate(quake) } })
-    forecasts.push(entry.regions.map(((is_strong, lead)) => Forecast {
+    bulletin = Bulletin { time, news: if entry.is_end { :end } else { :estimate(quake) } }
+    history.add(bulletin, entry.regions.map(((is_strong, lead)) => Forecast {
       intensity: if is_strong { 700 } else { 400 },
       arrival: time + lead,
     }))
   }
 
-  steps = alert.rehearse(script, forecasts, 450)
+  steps = history.steps
   cues = cues_for(steps, names, lines)
   for i, cue in cues {
     expect cue.start < cue.end and (i == 0 or cues[i - 1].end <= cue.start)

@@ -2,7 +2,7 @@
 import cli
 import io
 import system
-import ./alert { Step }
+import ./alert { History }
 import ./bulletins { Bulletin }
 import ./captions
 import ./config { Placement }
@@ -63,33 +63,33 @@ fn remove_old_maps(folder: Path) {
 }
 
 // Writes all the results, and returns the drill's steps.
-fn rehearse(model: Model, script: [Bulletin], options: Options) -> List<Step> {
+fn rehearse(model: Model, script: [Bulletin], options: Options) -> History {
   folder = options.out.path()
   io.make_folders(folder)
   remove_old_maps(folder)
-  (steps, unsaved) = rehearsal.run(model, script, (number, file) => {
+  (history, unsaved) = rehearsal.run(model, script, (number, file) => {
     io.save("{folder}/{map_name(number)}", file, durable: false)
   })
 
   // An earlier drill's captions are replaced even if a map couldn't be saved.
   io.save_with("{folder}/captions.vtt", fill: add => {
-    captions.write(steps, model.grid.regions, options.lines, add)
+    captions.write(history.steps, model.grid.regions, options.lines, add)
   })
 
   if unsaved is some(error) { fail error }
-  io.write_stdout(desk.report(steps, model.grid.regions))
-  steps
+  io.write_stdout(desk.report(history.steps, model.grid.regions))
+  history
 }
 
 fn run(options: Options) {
   drill = read_input(options.config, text => config.parse(text))
   script = read_input(options.bulletins, bulletins.parse)
   model = Model.new(drill, read_grid(options.grid, drill.grid))
-  steps = rehearse(model, script, options) catch e {
+  history = rehearse(model, script, options) catch e {
     fail Failure { exit_code: 3, message: e.unquoted() }
   }
 
-  if steps.last() is some(last) and not last.listed.is_empty() {
+  if history.steps.last() is some(last) and not last.listed.is_empty() {
     io.print_error("quakedrill: no bulletin ends or cancels the alert, so its caption stays up")
   }
 }

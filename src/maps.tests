@@ -1,8 +1,8 @@
 import ./bulletins { Bulletin }
 import ./config
+import ./plain_drill
 import ./plain_maps
 import ./plain_png
-import ./reference
 import ./shaking { Model }
 
 const demo_config: Str = embed "../demo/config.json"
@@ -19,7 +19,7 @@ fn draw(
   quake: Quake,
 ) -> Canvas {
   script = [Bulletin { time, news: :estimate(quake) }]
-  steps = alert.rehearse(script, [reference.forecast(model, quake)], 450)
+  steps = plain_drill.steps(model, script)
   frame = plain_maps.Atlas.new(model, in_view).draw(model, number, steps[0], quake)
 
   atlas = Atlas.new(model.grid, in_view)

@@ -1,12 +1,13 @@
 // Runs a drill on all cores, a batch of bulletins at a time, so that little of it is in memory.
 import cores
 import io
-import ./alert { Step }
+import ./alert { History }
 import ./batch { Batch, lanes }
 import ./bulletins { Bulletin }
 import ./maps { Atlas }
 import ./shaking { Forecast, Model }
 import ./sweep { Swept }
+import ./tiling { Tiling }
 
 // Passes each map to `save`, with its bulletin's number. Returns all of the drill's steps, and the
 // first failure to save, after which later batches get no maps.
@@ -14,71 +15,100 @@ pub fn run(
   model: Model,
   script: [Bulletin],
   save: concurrent fn(Int, [u8]) fails io.Error,
-) -> (List<Step>, io.Error?) {
+) -> (History, io.Error?) {
+  // Each bulletin has its step, in order, whether or not the maps are saved. History's own claims
+  // say what each step lists.
+  spec drill = result.0
+  claim drill.threshold == model.config.threshold.units and drill.steps.size == script.size
+  claim every i, step in drill.steps { identical(step.bulletin, script[i]) }
+
   atlas = Atlas.new(model.grid, script.filter_map(Bulletin.quake))
-  tiles = atlas.tiling
-  var zones = List.filled(tiles.zones.size, Swept.empty())
-  var steps = List<Step>(), unsaved: io.Error? = none
-  for part in in_batches(script, lanes) {
-    // For each lane, which of the part's bulletins is in it.
-    estimates = List.filled_by(part.size, k => k).filter(k => part[k].quake() is not none)
-    var forecasts = List.filled(part.size, List<Forecast>())
-    if not estimates.is_empty() {
-      terms = Batch.new(model, tiles.columns, part)
-      zones.parallel_each((z, edit swept) => {
-        swept = sweep.zone(
-          model,
-          tiles.columns,
-          tiles.zones[z],
-          terms,
-          replace(edit swept, Swept.empty()),
-        )
-      })
+  var zones = List.filled(atlas.tiling.zones.size, Swept.empty())
+  var history = History.new(model.config.threshold.units), unsaved: io.Error? = none
+  while history.steps.size < script.size {
+    invariant history.threshold == model.config.threshold.units
+    invariant history.steps.size <= script.size
+    invariant every i, step in history.steps { identical(step.bulletin, script[i]) }
 
-      for lane, k in estimates {
-        forecasts[k] = sweep.forecasts(model, tiles, terms, zones, lane)
-      }
-    }
-
-    first = steps.size
-    standing = steps.last()?.listed else []
-    steps.append(alert.rehearse(part, forecasts, model.config.threshold.units, standing))
+    first = history.steps.size
+    part = first_batch(script[first..], lanes)
+    add_batch(edit history, model, atlas.tiling, part, edit zones)
     if unsaved is not none { continue }
 
+    // For each lane, which of the script's bulletins is in it.
+    estimates = List.filled_by(part.size, k => first + k).filter(i => script[i].quake() is not none)
     failures = cores.map(List.filled_by(estimates.size, lane => lane), lane => {
-      i = first + estimates[lane]
-      save(i + 1, atlas.draw(model.grid, i + 1, steps[i], zones, lane)) catch e { return some(e) }
+      i = estimates[lane]
+      file = atlas.draw(model.grid, i + 1, history.steps[i], zones, lane)
+      save(i + 1, file) catch e { return some(e) }
       none
     })
 
     for failure in failures { unsaved = unsaved else failure }
   }
 
-  (steps, unsaved)
+  (history, unsaved)
 }
 
-// Cuts the script before each estimate that wouldn't fit in a batch.
-fn in_batches(script: [Bulletin], room: Int) -> List<[Bulletin]> {
-  var batches = List<[Bulletin]>(), start = 0, estimates = 0
+// Adds a step for each bulletin, and leaves what their maps need in `zones`.
+fn add_batch(
+  edit history: History,
+  model: Model,
+  tiles: Tiling,
+  part: [Bulletin],
+  edit zones: [Swept],
+) {
+  spec first = old history.steps.size
+  claim history.threshold == old history.threshold and history.steps.size == first + part.size
+  claim every i in 0..first { identical(history.steps[i], (old history.steps)[i]) }
+  claim every i in first..history.steps.size {
+    identical(history.steps[i].bulletin, part[i - first])
+  }
+
+  if part.all(bulletin => bulletin.quake() is none) {
+    for bulletin in part { history.add(bulletin, []) }
+    return
+  }
+
+  terms = Batch.new(model, tiles.columns, part)
+  zones.parallel_each((z, edit swept) => {
+    earlier = replace(edit swept, Swept.empty())
+    swept = sweep.zone(model, tiles.columns, tiles.zones[z], terms, earlier)
+  })
+
+  var lane = 0
+  for bulletin in part {
+    if bulletin.quake() is none {
+      history.add(bulletin, [])
+    } else {
+      history.add(bulletin, sweep.forecasts(model, tiles, terms, zones, lane))
+      lane += 1
+    }
+  }
+}
+
+// Cuts the script before the first estimate that wouldn't fit in a batch.
+fn first_batch(script: [Bulletin], room: Int) -> [Bulletin] {
+  claim result.size <= script.size and identical(result, script[..result.size])
+
+  var estimates = 0
   for i, bulletin in script {
     if bulletin.quake() is none { continue }
-    if estimates == room {
-      batches.push(script[start..i])
-      (start, estimates) = (i, 0)
-    }
-
+    if estimates == room { return script[..i] }
     estimates += 1
   }
 
-  batches.push(script[start..])
-  batches
+  script
 }
 
 test "the batches have every bulletin, and all but the last are full" (script: List<Bulletin>) {
-  batches = in_batches(script, 3)
-  expect batches.flat_map(batch => batch.list()) == script
-  for at, batch in batches {
+  var taken = List<Bulletin>()
+  while taken.size < script.size {
+    batch = first_batch(script[taken.size..], 3)
+    taken.extend(batch)
     estimates = batch.count(bulletin => bulletin.quake() is not none)
-    expect estimates == 3 or (estimates < 3 and at == batches.size - 1)
+    expect estimates == 3 or (estimates < 3 and taken.size == script.size)
   }
+
+  expect taken == script
 }
