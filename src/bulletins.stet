@@ -61,9 +61,19 @@ data Row {
 
 Row is csv.Csv
 
+pub spec fn is_in_order(script: [Bulletin]) -> Bool {
+  every j in 0..script.size {
+    every i in 0..j { script[i].time < script[j].time }
+  }
+}
+
 pub fn parse(text: Str) -> List<Bulletin> {
+  claim if succeeds { is_in_order(result) }
+
   var bulletins = List<Bulletin>()
   input.each_row<Row>(text, (take row, line) => {
+    invariant is_in_order(bulletins)
+
     time = row.time.units
 
     // A bulletin that shared its time with the next one would never be on the air.

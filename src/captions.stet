@@ -2,8 +2,8 @@
 //
 // A new cue begins at the very millisecond that any countdown on the screen changes. If they all
 // ticked together once a second, each would promise too much time until the next tick.
-import ./alert { Listing, Step }
-import ./countdown
+import ./alert { History, Listing, Step }
+import ./countdown { Countdown }
 import ./scale
 
 pub type Lines = Int where it >= 1, "must be at least 1"
@@ -14,25 +14,144 @@ const closing_ms = 5000
 // A cue has to end. This is 999 hours, which is later than any bulletin or arrival.
 const end_of_time = 999 * 3_600_000
 
+// What's on the screen from `start` until just before `end`.
+data Cue { start: Int, end: Int, screen: Screen }
+type Screen = alert(shown: List<Line>, listed: Size) | ended | canceled
+data Line { region: Size, is_new: Bool, intensity: i32, left: Countdown }
+
+spec fn is_in_order(steps: [Step]) -> Bool {
+  every j in 0..steps.size {
+    every i in 0..j { steps[i].bulletin.time < steps[j].bulletin.time }
+  }
+}
+
+// When step i's list is replaced.
+spec fn end_of(steps: [Step], i: Int) -> Int {
+  if 0 <= i + 1 < steps.size { steps[i + 1].bulletin.time } else { end_of_time }
+}
+
+// A line has the time that's left at this moment, rounded down to whole seconds.
+spec fn Line.counts_down(self, now: Int, arrival: Int) -> Bool {
+  match @left {
+    :seconds(n) => now < arrival and now + 1000 * n <= arrival < now + 1000 * (n + 1)
+    :arrived => arrival <= now
+  }
+}
+
+// The cue has as many regions as fit from the top of the list, and is right in every millisecond.
+spec fn Cue.shows(self, step: Step, lines: Int) -> Bool {
+  @screen is :alert(shown, listed)
+    and listed == step.listed.size
+    and 0 < shown.size == min(lines, listed)
+    and every at, line in shown {
+      listing = step.listed[at]
+      line.region == listing.region
+        and line.intensity == listing.forecast.intensity
+        and line.is_new == (listing.announced_at == step.bulletin.time)
+        and every now in @start..@end { line.counts_down(now, listing.forecast.arrival) }
+    }
+}
+
+// The cue says what bulletin i does, at its time.
+spec fn Cue.is_from(self, steps: [Step], i: Int, lines: Int) -> Bool {
+  steps.get(i) is some(step) and match @screen {
+    :alert(_, _) =>
+      step.bulletin.time <= @start and @end <= end_of(steps, i) and @shows(step, lines)
+    :ended => step.bulletin.news is :end and @start == step.bulletin.time
+    :canceled => step.bulletin.news is :cancel and @start == step.bulletin.time
+  }
+}
+
+spec fn all_cues_end_by(time: Int) -> Bool {
+  every add_cue(cue, _, _) returned _ { cue.end <= time }
+}
+
+spec fn is_captioned(step: Step, lines: Int, from: Int, until: Int) -> Bool {
+  every now in from..until {
+    any add_cue(cue, _, _) returned _ { cue.start <= now < cue.end and cue.shows(step, lines) }
+  }
+}
+
+spec fn has_no_gaps(steps: [Step], count: Int, lines: Int) -> Bool {
+  every i, step in steps {
+    if i < count and not step.listed.is_empty() {
+      is_captioned(step, lines, step.bulletin.time, end_of(steps, i))
+    }
+  }
+}
+
 pub fn write<E>(steps: [Step], regions: [Text], lines: Lines, add: fn([u8]) fails E) {
+  proved require is_in_order(steps)
+  proved require every step in steps {
+    step.bulletin.news is :estimate(_) or step.listed.is_empty()
+  }
+
+  // The cues are in order, and none is empty or overlaps another.
+  claim before add_cue(cue, _, _) { cue.start < cue.end and all_cues_end_by(cue.start) }
+
+  // No cue says anything that isn't so.
+  claim before add_cue(cue, _, _) {
+    any i in 0..steps.size { cue.is_from(steps, i, lines) }
+  }
+
+  // There's no gap while any region is listed.
+  claim if succeeds { has_no_gaps(steps, steps.size, lines) }
+
   add("WEBVTT\n")
   for i, step in steps {
-    if step.listed.is_empty() { continue }
-    until = steps.get(i + 1)?.bulletin.time else end_of_time
-    shown = on_screen(step.listed, lines)
-    var now = Int(step.bulletin.time)
-    while now < until {
-      var end = Int(until)
-      for listing in shown {
-        end = min(end, countdown.next_change(now, listing.forecast.arrival) else end)
-      }
-
-      add(cue(now, end, alert_text(step, shown, regions, now)))
-      now = end
+    invariant every later in i..steps.size {
+      steps[later].listed.is_empty() or all_cues_end_by(steps[later].bulletin.time)
     }
 
-    if closing_cue(steps[i + 1..]) is some(closing) { add(closing) }
+    invariant has_no_gaps(steps, i, lines)
+
+    if step.listed.is_empty() { continue }
+    until = steps.get(i + 1)?.bulletin.time else end_of_time
+    var now = Int(step.bulletin.time)
+    while now < until {
+      invariant step.bulletin.time <= now <= until and all_cues_end_by(now)
+      invariant is_captioned(step, lines, step.bulletin.time, now)
+      invariant has_no_gaps(steps, i, lines)
+
+      cue = alert_cue(step, lines, now, until)
+      prove cue.is_from(steps, i, lines)
+      add_cue(cue, regions, add)
+      now = cue.end
+    }
+
+    if closing_cue(steps[i + 1..]) is some(cue) {
+      prove cue.is_from(steps, i + 1, lines)
+      add_cue(cue, regions, add)
+    }
   }
+}
+
+// Returns the cue that begins now, and lasts until one of its countdowns changes.
+fn alert_cue(step: Step, lines: Lines, now: Int, until: Int) -> Cue {
+  proved require now < until and not step.listed.is_empty()
+  claim result.start == now and now < result.end <= until and result.shows(step, lines)
+
+  var shown = List<Line>(), end = until
+  for at, listing in on_screen(step.listed, lines) {
+    invariant now < end <= until and shown.size == at
+    invariant every k, line in shown {
+      line.region == step.listed[k].region
+        and line.intensity == step.listed[k].forecast.intensity
+        and line.is_new == (step.listed[k].announced_at == step.bulletin.time)
+        and line.counts_down(now, step.listed[k].forecast.arrival)
+        and line.counts_down(end - 1, step.listed[k].forecast.arrival)
+    }
+
+    end = min(end, countdown.next_change(now, listing.forecast.arrival) else end)
+    shown.push(Line {
+      region: listing.region,
+      is_new: step.is_new(listing),
+      intensity: listing.forecast.intensity,
+      left: countdown.at(now, listing.forecast.arrival),
+    })
+  }
+
+  Cue { start: now, end, screen: :alert(shown, step.listed.size) }
 }
 
 // The list is already in order of priority.
@@ -55,35 +174,39 @@ fn on_screen(listed: [Listing], lines: Lines) -> [Listing] {
   listed.first_items(lines)
 }
 
-fn alert_text(step: Step, shown: [Listing], regions: [Text], now: Int) -> Text {
-  var text = "earthquake alert"
-  if shown.size < step.listed.size { text.add(" ({shown.size} of {step.listed.size} regions)") }
-  for listing in shown {
-    text.add(if step.is_new(listing) { "\nNEW " } else { "\n" })
-    class = scale.class_of(listing.forecast.intensity)
-    left = countdown.at(now, listing.forecast.arrival)
-    text.add("{escape(regions[listing.region])}  {class.label}  {left}")
-  }
-
-  text
-}
-
 // Returns the cue that says the alert is over, if the first of the later steps ends or cancels it.
-fn closing_cue(later: [Step]) -> Text? {
+fn closing_cue(later: [Step]) -> Cue? {
   bulletin = (try later.first()).bulletin
-  text = match bulletin.news {
-    :end => "the alert has ended"
-    :cancel => "the alert is canceled"
+  screen: Screen = match bulletin.news {
+    :end => :ended
+    :cancel => :canceled
     :estimate(_) => return none
   }
 
   next_alert = later.first_where(step => not step.listed.is_empty())?.bulletin.time else end_of_time
-  cue(bulletin.time, min(bulletin.time + closing_ms, next_alert), text)
+  Cue { start: bulletin.time, end: min(bulletin.time + closing_ms, next_alert), screen }
 }
 
-// Every cue is made here, so that none can lack the mark of a drill.
-fn cue(start: Int, end: Int, text: Str) -> Text {
-  "\n{timestamp(start)} --> {timestamp(end)}\n訓練 DRILL: {text}\n"
+// Every cue is written here, so that `write`'s claims cover it, and it has the mark of a drill.
+fn add_cue<E>(cue: Cue, regions: [Text], add: fn([u8]) fails E) {
+  text = match cue.screen {
+    :alert(shown, listed) => alert_text(shown, listed, regions)
+    :ended => "the alert has ended"
+    :canceled => "the alert is canceled"
+  }
+
+  add("\n{timestamp(cue.start)} --> {timestamp(cue.end)}\n訓練 DRILL: {text}\n")
+}
+
+fn alert_text(shown: [Line], listed: Size, regions: [Text]) -> Text {
+  var text = "earthquake alert"
+  if shown.size < listed { text.add(" ({shown.size} of {listed} regions)") }
+  for line in shown {
+    text.add(if line.is_new { "\nNEW " } else { "\n" })
+    text.add("{escape(regions[line.region])}  {scale.class_of(line.intensity).label}  {line.left}")
+  }
+
+  text
 }
 
 fn timestamp(ms: Int) -> Text {

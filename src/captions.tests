@@ -11,7 +11,7 @@ const quake = Quake {
 
 const names: List<Text> = ["a", "b", "c"]
 
-data Cue { start: Int, end: Int, lines: List<Text> }
+data WrittenCue { start: Int, end: Int, lines: List<Text> }
 
 fn read_time(stamp: Str) -> Int {
   [hours, minutes, ms] = stamp.replace(".", "")
@@ -22,7 +22,7 @@ fn read_time(stamp: Str) -> Int {
 }
 
 // Writes the captions, and reads them back as a player would.
-fn cues_for(steps: [Step], regions: [Text], lines: Lines) -> List<Cue> {
+fn cues_for(steps: [Step], regions: [Text], lines: Lines) -> List<WrittenCue> {
   var bytes = List<u8>()
   write(steps, regions, lines, piece => bytes.extend(piece))
   file = bytes.into_text() else panic("the file is UTF-8")
@@ -31,12 +31,16 @@ fn cues_for(steps: [Step], regions: [Text], lines: Lines) -> List<Cue> {
   blocks[1..].map(block => {
     rows = block.lines()
     (start, some(end)) = rows[0].cut_text(" --> ") else panic("a cue begins with its times")
-    Cue { start: read_time(start), end: read_time(end), lines: rows[1..].map(row => "{row}") }
+    WrittenCue {
+      start: read_time(start),
+      end: read_time(end),
+      lines: rows[1..].map(row => "{row}"),
+    }
   })
 }
 
 // Rehearses bulletins for one region, which every estimate threatens at 2.5 s.
-fn cues_for_one(name: Str, script: [(Int, News)]) -> List<Cue> {
+fn cues_for_one(name: Str, script: [(Int, News)]) -> List<WrittenCue> {
   var history = alert.History.new(450)
   for (time, news) in script {
     history.add(Bulletin { time, news }, [Forecast { intensity: 500, arrival: 2500 }])

@@ -64,6 +64,8 @@ fn remove_old_maps(folder: Path) {
 
 // Writes all the results, and returns the drill's steps.
 fn rehearse(model: Model, script: [Bulletin], options: Options) -> History {
+  proved require bulletins.is_in_order(script)
+
   folder = options.out.path()
   io.make_folders(folder)
   remove_old_maps(folder)
