@@ -13,7 +13,7 @@ pub type Position = Int where 0 <= it < 1_000_000
 // Cells of one region that are side by side in a row, from west to east.
 pub data Strip {
   row: i32,
-  column: i32,
+  column: i32 where 0 <= it < 1_000_000,
   size: i32,
   region: u32,       // This is an index into Grid.regions.
   first_cell: Size,  // This is an index into Grid.softness.
@@ -21,6 +21,25 @@ pub data Strip {
 
 // Returns the column after its last.
 pub fn Strip.end(self) -> Int { Int(@column) + @size }
+
+// Claims speak of single cells, though none is stored. `index` is into Grid.softness.
+pub spec data Cell { row: i32, column: Int, index: Int }
+
+pub spec fn Strip.has(self, cell: Cell) -> Bool {
+  cell.row == @row
+    and @column <= cell.column < @column + @size
+    and cell.index == @first_cell + cell.column - @column
+}
+
+pub spec fn is_in_region(strips: [Strip], region: Int, cell: Cell) -> Bool {
+  any strip in strips { strip.region == region and strip.has(cell) }
+}
+
+pub spec fn is_north_to_south(strips: [Strip]) -> Bool {
+  every j in 0..strips.size {
+    every i in 0..j { strips[i].row <= strips[j].row }
+  }
+}
 
 // The rows or the columns that have cells, from the first to the last.
 pub data Extent { first: Position, last: Position }
@@ -33,6 +52,16 @@ pub type Grid {
   pub readonly rows: Extent,
   pub readonly columns: Extent,
 }
+  claim is_north_to_south(@strips)
+  claim every strip in @strips {
+    @rows.first <= strip.row <= @rows.last and strip.is_within(@columns)
+  }
+
+pub spec fn Strip.is_within(self, columns: Extent) -> Bool {
+  columns.first <= @column and @column + @size <= columns.last + 1
+}
+
+pub spec fn Grid.has(self, region: Int, cell: Cell) -> Bool { is_in_region(@strips, region, cell) }
 
 // Returns the latitude that is `row` cells south of the grid's corner. A cell's center is at + 0.5.
 pub fn Grid.latitude_at(self, row: F64) -> F64 {
@@ -45,6 +74,12 @@ pub fn Grid.longitude_at(self, column: F64) -> F64 {
 }
 
 pub fn Grid.strips_in(self, first_row: Int, end_row: Int) -> [Strip] {
+  claim is_north_to_south(result)
+  claim every strip in result { @strips.has(strip) and first_row <= strip.row < end_row }
+  claim every strip in @strips {
+    if first_row <= strip.row < end_row { result.has(strip) }
+  }
+
   from = @strips.partition_point(strip => strip.row < first_row)
   @strips[from..@strips.partition_point(strip => strip.row < end_row)]
 }
@@ -129,11 +164,22 @@ fn Cells.add_strip(edit self, row: Int, column: Int, size: Int, region: u32, fir
 
 // Returns the cells from north to south, and then from west to east.
 fn Cells.sorted(take self) -> Cells {
+  claim is_north_to_south(result.strips)
+
   if @strips.is_sorted_by(place_of) { return self }
   @strips.sort_by_int(place_of)
+  spec in_order = @strips
   var sorted = Cells { ..Cells.new(), regions: @regions }
-  for strip in @strips {
+  for at, strip in @strips {
+    invariant is_north_to_south(sorted.strips)
+    invariant every done in sorted.strips {
+      every later in in_order[at..] { done.row <= later.row }
+    }
+
     for k in 0..Int(strip.size) {
+      invariant is_north_to_south(sorted.strips)
+        and every done in sorted.strips { done.row <= strip.row }
+
       sorted.add(strip.row, strip.column + k, strip.region, @softness.at(strip.first_cell + k))
     }
   }
@@ -149,6 +195,8 @@ pub fn Grid.new(take cells: Cells, placement: Placement) -> Grid {
   rows = Extent { first: north.row, last: strips[strips.size - 1].row }
   var columns = Extent { first: north.column, last: north.column }
   for at, strip in strips {
+    invariant every i in 0..at { strips[i].is_within(columns) }
+
     if at > 0 and strips[at - 1].row == strip.row and strips[at - 1].end() > strip.column {
       fail Mistake { message: "the cell in row {strip.row}, column {strip.column} is given twice" }
     }

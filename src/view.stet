@@ -31,6 +31,44 @@ fn Axis.span(self, cell: Int) -> (Int, Int) {
 // Some pixels along an axis, and the rows or columns that each of them shows.
 pub data Bin { first_pixel: Size, end_pixel: Size, first_cell: Size, end_cell: Size }
 
+pub spec fn Bin.has(self, position: Int) -> Bool { @first_cell <= position < @end_cell }
+
+// The bins are in order, and leave out none of the rows or columns.
+pub spec fn covers(bins: [Bin], cells: Extent) -> Bool {
+  (every j in 0..bins.size {
+    every i in 0..j {
+      bins[i].first_cell <= bins[j].first_cell and bins[i].end_cell <= bins[j].end_cell
+    }
+  })
+    and every position in cells.first..cells.last + 1 {
+      any bin in bins { bin.has(position) }
+    }
+}
+
+// Bins are fitted in floats, and a cell that was in none would go unestimated.
+pub fn check_covers(bins: [Bin], cells: Extent) {
+  claim covers(bins, cells)
+
+  var first = 0, end = Int(cells.first)
+  for at, bin in bins {
+    invariant every j in 0..at { bins[j].first_cell <= first and bins[j].end_cell <= end }
+    invariant every j in 0..at {
+      every i in 0..j {
+        bins[i].first_cell <= bins[j].first_cell and bins[i].end_cell <= bins[j].end_cell
+      }
+    }
+
+    invariant every position in cells.first..end {
+      any other in bins { other.has(position) }
+    }
+
+    if not (first <= bin.first_cell <= end <= bin.end_cell) { panic("each bin follows the last") }
+    (first, end) = (bin.first_cell, bin.end_cell)
+  }
+
+  if end <= cells.last { panic("the bins reach the last cell") }
+}
+
 // No two bins share a pixel. They can share a cell, if it's almost exactly a pixel in size.
 fn Axis.bins(self) -> List<Bin> {
   var bins = List<Bin>()
