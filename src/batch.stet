@@ -149,6 +149,14 @@ pub simd fn Batch.row_terms(self, latitude: F64) -> RowTerms {
 }
 
 // Returns a cell's intensity by the formula itself, to the nearest hundredth.
+pub inline fn Batch.intensity(self, lane: Lane, square: F32, softness_term: F32) -> F32 {
+  (per_doubling, per_km) = (@sources[0].per_doubling, @sources[0].per_km)
+  km = square.sqrt()
+  doublings = fast_log2(greater(km + @near_km[lane], 1.0))
+  (@base[lane] + softness_term - per_doubling * doublings - per_km * km).round_half_even()
+}
+
+// This is the same in every lane at once.
 pub inline fn Batch.intensities(self, squares: Lanes, softness_term: F32) -> Lanes {
   (per_doubling, per_km) = (@sources[0].per_doubling, @sources[0].per_km)
   km = by_lane(k => squares[k].sqrt())
@@ -164,7 +172,7 @@ pub inline fn Batch.intensities(self, squares: Lanes, softness_term: F32) -> Lan
 pub data Line { intercept: Lanes, slope: Lanes, error: Lanes }
 
 // The error of a line that says nothing, as it's far more than any intensity.
-pub const unbounded = F32(1e7)
+const unbounded = F32(1e7)
 
 // Returns a line for any X² within the bounds.
 //
@@ -193,5 +201,38 @@ pub inline fn Batch.line_for(self, squares: Bounds) -> Line {
     intercept: by_lane(k => @base[k] - fading[k] + rise[k]),
     slope,
     error: by_lane(k => if squares.least[k] < 1.0 { unbounded } else { error[k] }),
+  }
+}
+
+// What's added to a quick estimate of an intensity, before rounding it down, to bound the
+// formula's.
+pub data Margins { below: Lanes, above: Lanes }
+
+pub inline fn Margins.least(self, lane: Lane, estimate: F32) -> F32 {
+  (estimate + @below[lane]).floor()
+}
+
+pub inline fn Margins.most(self, lane: Lane, estimate: F32) -> F32 {
+  (estimate + @above[lane]).floor()
+}
+
+// These are for an estimate that's the formula's own.
+pub const no_margins = Margins { below: [0.0; lanes], above: [0.0; lanes] }
+
+const tolerance_hundredths = F32(0.5)
+
+pub inline fn Line.fits(self, lane: Lane) -> Bool { @error[lane] <= tolerance_hundredths }
+
+// The intercept is left to the margins, so that it isn't added at each cell.
+pub inline fn Line.estimate(self, lane: Lane, square: F32, softness_term: F32) -> F32 {
+  @slope[lane].mul_add(square, softness_term)
+}
+
+// The half makes rounding down the same as rounding to the nearest.
+pub inline fn Line.margins(self) -> Margins {
+  error = by_lane(k => if @fits(k) { @error[k] } else { unbounded })
+  Margins {
+    below: by_lane(k => @intercept[k] + 0.5 - error[k]),
+    above: by_lane(k => @intercept[k] + 0.5 + error[k]),
   }
 }

@@ -82,30 +82,14 @@ pub fn Source.new(config: Config, quake: Quake) -> Source {
 
 // Returns when the wave reaches a cell whose X² is `square`, to the nearest millisecond.
 pub fn Source.arrival(self, square: F32) -> Int {
-  @origin_time + nearest_whole(square.sqrt() * @ms_per_km)
-}
-
-// Returns the highest intensity of some cells, to the nearest hundredth.
-pub simd fn Source.strongest(self, squares: [F32], softness_terms: [F32]) -> i32 {
-  require softness_terms.size == squares.size
-
-  var strongest = i32.min_value()
-  for k in 0..squares.size {
-    km = squares[k].sqrt()
-    spreading = @per_doubling * fast_log2(max(km + @near_km, 1.0))
-    strongest = max(strongest, nearest_whole(@base + softness_terms[k] - spreading - @per_km * km))
-  }
-
-  strongest
+  @origin_time + to_i32((square.sqrt() * @ms_per_km).round_half_even())
 }
 
 pub fn haversine(degrees: F64) -> F64 { (degrees / 2.0).to_radians().sin().powi(2) }
 
-// This conversion is the one that vectorizes. It never clamps: the inputs' ranges keep an intensity
+// This never clamps: the inputs' ranges keep an intensity
 // within 200,000 hundredths of zero, and a travel time under 130 million milliseconds.
-pub inline fn nearest_whole(x: F32) -> i32 {
-  i32(x.round_half_even().to_int_clamped(-(1 << 30), 1 << 30))
-}
+pub inline fn to_i32(whole: F32) -> i32 { i32(whole.to_int_clamped(-(1 << 30), 1 << 30)) }
 
 // Returns the base 2 logarithm of a finite number that's at least 1, to within 0.00001. With the
 // library's exact one, the whole loop takes more than twice as long.

@@ -120,3 +120,9 @@ test "next to the hypocenter, where no line will do, in few lanes or in many" {
 
   expect_reference_answers(Model.new(drill, grid.parse(demo_grid, placement)), script, 60, 300)
 }
+
+test "each level begins at its own hundredth, though 0.02 isn't exact" {
+  for hundredths in -100..1100 {
+    expect level_of(F32(hundredths)) == F32(hundredths.floor_div(50).clamp(0, top_level))
+  }
+}
