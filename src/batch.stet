@@ -6,6 +6,7 @@ import parallel
 import cpu/simd512
 import ./bulletins { Bulletin }
 import ./countdown
+import ./grid { Cell }
 import ./palette
 import ./shaking { Model, Source, earth_radius_km, fast_log2, haversine }
 import ./view { Bin }
@@ -31,9 +32,22 @@ pub inline fn greater(a: F32, b: F32) -> F32 {
 
 pub data Bounds { least: Lanes, most: Lanes }
 
-pub const no_bounds = Bounds { least: [F32.max_value(); lanes], most: [F32.min_value(); lanes] }
+// Bounds are only taken of terms that are never negative.
+pub const no_bounds = Bounds { least: [F32.max_value(); lanes], most: [0.0; lanes] }
+
+pub spec fn Bounds.has(self, k: Lane, value: F32) -> Bool { @least[k] <= value <= @most[k] }
+
+// The bounds are numbers, and are small enough to multiply.
+pub spec fn Bounds.is_from(self, k: Lane, lowest: F32) -> Bool {
+  lowest <= @least[k] and 0.0 <= @most[k] <= 1e9
+}
 
 pub inline fn Bounds.take_in(edit self, least: Lanes, most: Lanes) {
+  claim every k: Lane {
+    identical(@least[k], lesser((old self).least[k], least[k]))
+      and identical(@most[k], greater((old self).most[k], most[k]))
+  }
+
   for k in 0..lanes { @least[k] = lesser(@least[k], least[k]) }
   for k in 0..lanes { @most[k] = greater(@most[k], most[k]) }
 }
@@ -56,6 +70,8 @@ pub type Batch {
 }
 
 pub fn Batch.new(model: Model, bins: [Bin], script: [Bulletin]) -> Batch {
+  claim if result.is_sound(model) { result.has_bounds_of(model, bins) }
+
   estimates = script.filter_map(bulletin => (Int(bulletin.time), try bulletin.quake()))
   if not (1 <= estimates.size <= lanes) { panic("the script was cut into batches") }
   issued = by_lane(k => estimates[min(k, estimates.size - 1)])
@@ -133,8 +149,23 @@ simd fn column_terms(longitudes: Angles, longitude: F64) -> Lanes {
 }
 
 simd fn bounds_of(columns: [Lanes]) -> Bounds {
+  claim if are_fractions(columns) {
+    every k: Lane {
+      result.is_from(k, 0.0) and every terms in columns { result.has(k, terms[k]) }
+    }
+  }
+
   var bounds = no_bounds
-  for terms in columns { bounds.take_in(terms, terms) }
+  for at, terms in columns {
+    invariant if are_fractions(columns) {
+      every k: Lane {
+        bounds.is_from(k, 0.0) and every i in 0..at { bounds.has(k, columns[i][k]) }
+      }
+    }
+
+    bounds.take_in(terms, terms)
+  }
+
   bounds
 }
 
@@ -158,6 +189,10 @@ pub inline fn Batch.intensity(self, lane: Lane, square: F32, softness_term: F32)
 
 // This is the same in every lane at once.
 pub inline fn Batch.intensities(self, squares: Lanes, softness_term: F32) -> Lanes {
+  claim every k: Lane {
+    identical(result[k], @intensity(k, squares[k], softness_term))
+  }
+
   (per_doubling, per_km) = (@sources[0].per_doubling, @sources[0].per_km)
   km = by_lane(k => squares[k].sqrt())
   spread_km = by_lane(k => greater(km[k] + @near_km[k], 1.0))
@@ -230,9 +265,91 @@ pub inline fn Line.estimate(self, lane: Lane, square: F32, softness_term: F32) -
 
 // The half makes rounding down the same as rounding to the nearest.
 pub inline fn Line.margins(self) -> Margins {
-  error = by_lane(k => if @fits(k) { @error[k] } else { unbounded })
   Margins {
-    below: by_lane(k => @intercept[k] + 0.5 - error[k]),
-    above: by_lane(k => @intercept[k] + 0.5 + error[k]),
+    below: by_lane(k => if @fits(k) { @intercept[k] + 0.5 - @error[k] } else { -unbounded }),
+    above: by_lane(k => if @fits(k) { @intercept[k] + 0.5 + @error[k] } else { unbounded }),
+  }
+}
+
+pub spec fn Batch.row_at(self, model: Model, row: i32) -> RowTerms {
+  opaque
+  @row_terms(model.grid.latitude_at(F64(row) + 0.5))
+}
+
+pub spec fn Batch.column_at(self, model: Model, column: Int, k: Lane) -> F32 {
+  if @columns.get(column - model.grid.columns.first) is some(terms) { terms[k] } else { 0.0 }
+}
+
+// These two are a cell's X² and its intensity, wherever a claim speaks of them.
+pub spec fn Batch.square_at(self, model: Model, cell: Cell, k: Lane) -> F32 {
+  opaque
+  row = @row_at(model, cell.row)
+  row.offset[k] + row.scale[k] * @column_at(model, cell.column, k)
+}
+
+pub spec fn Batch.intensity_at(self, model: Model, cell: Cell, k: Lane) -> F32 {
+  opaque
+  @intensity(k, @square_at(model, cell, k), model.term_at(cell.index))
+}
+
+pub spec fn Margins.allow(self, k: Lane, estimate: F32, intensity: F32) -> Bool {
+  @least(k, estimate) <= intensity <= @most(k, estimate)
+}
+
+// The cell's intensity is within the margins of the line's estimate.
+pub spec fn Batch.is_near(self, line: Line, model: Model, cell: Cell, k: Lane) -> Bool {
+  estimate = line.estimate(k, @square_at(model, cell, k), model.term_at(cell.index))
+  line.margins().allow(k, estimate, @intensity_at(model, cell, k))
+}
+
+spec fn are_fractions(columns: [Lanes]) -> Bool {
+  every terms in columns {
+    every k: Lane { 0.0 <= terms[k] <= 1.0 }
+  }
+}
+
+// The proofs about forecasts assume this of the floats, and nothing else. It's only tested, since
+// the prover can't follow a sine or a logarithm.
+pub spec fn Batch.is_sound(self, model: Model) -> Bool {
+  opaque
+  @is_in_range(model) and @lines_hold(model)
+}
+
+// No term is NaN or huge, and rounding an intensity leaves a whole number.
+pub spec fn Batch.is_in_range(self, model: Model) -> Bool {
+  are_fractions(@columns)
+    and (every row: i32, k: Lane {
+      -1e9 <= @row_at(model, row).offset[k] <= 1e9 and -1e9 <= @row_at(model, row).scale[k] <= 1e9
+    })
+    and every cell: Cell, k: Lane {
+      if model.grid.has_cell(cell) {
+        intensity = @intensity_at(model, cell, k)
+        @row_at(model, cell.row).scale[k] >= 0.0 and no_margins.allow(k, intensity, intensity)
+      }
+    }
+}
+
+// The error that `line_for` works out is right, for any bounds that are too small to overflow it.
+pub spec fn Batch.lines_hold(self, model: Model) -> Bool {
+  every squares: Bounds, k: Lane {
+    if squares.most[k] <= 1e20 {
+      line = @line_for(squares)
+      line.margins().below[k] <= 1e9 and every cell: Cell {
+        if model.grid.has_cell(cell) and squares.has(k, @square_at(model, cell, k)) {
+          @is_near(line, model, cell, k)
+        }
+      }
+    }
+  }
+}
+
+pub spec fn Batch.has_bounds_of(self, model: Model, bins: [Bin]) -> Bool {
+  opaque
+  @bins.size == bins.size and every at, bin in bins {
+    every k: Lane {
+      @bins[at].is_from(k, 0.0) and every column in bin.first_cell..bin.end_cell {
+        @bins[at].has(k, @column_at(model, column, k))
+      }
+    }
   }
 }

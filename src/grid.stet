@@ -61,6 +61,10 @@ pub spec fn Strip.is_within(self, columns: Extent) -> Bool {
   columns.first <= @column and @column + @size <= columns.last + 1
 }
 
+pub spec fn Grid.has_cell(self, cell: Cell) -> Bool {
+  any strip in @strips { strip.has(cell) }
+}
+
 pub spec fn Grid.has(self, region: Int, cell: Cell) -> Bool { is_in_region(@strips, region, cell) }
 
 // Returns the latitude that is `row` cells south of the grid's corner. A cell's center is at + 0.5.

@@ -4,8 +4,9 @@ import cpu/simd512
 import ./batch {
   Batch, Bounds, Lane, Lanes, Line, Margins, RowTerms, by_lane, greater, lanes, lesser,
 }
+import ./grid { Cell }
 import ./shaking { Model }
-import ./tiling { Belt, Block }
+import ./tiling { Belt, Block, Span }
 import ./view { Bin }
 
 // The highest intensity, in hundredths, and the least X² of some cells.
@@ -14,6 +15,11 @@ pub data Worst { intensity: Lanes, square: Lanes }
 pub const no_cells = Worst { intensity: [F32.min_value(); lanes], square: [F32.max_value(); lanes] }
 
 pub inline fn Worst.take_in(edit self, intensity: Lanes, square: Lanes) {
+  claim every k: Lane {
+    identical(@intensity[k], greater(intensity[k], (old self).intensity[k]))
+      and identical(@square[k], lesser(square[k], (old self).square[k]))
+  }
+
   for k in 0..lanes { @intensity[k] = greater(intensity[k], @intensity[k]) }
   for k in 0..lanes { @square[k] = lesser(square[k], @square[k]) }
 }
@@ -28,12 +34,37 @@ pub type Scene {
   offsets: Bounds,
   scales: Bounds,
 }
+  claim @rows.size == @belt.rows.size
+  claim every at, row in @rows { identical(row, @terms.row_at(@model, @belt.rows[at])) }
+  claim if @terms.is_sound(@model) { are_bounds_of(@offsets, @scales, @rows) }
+
+spec fn are_bounds_of(offsets: Bounds, scales: Bounds, rows: [RowTerms]) -> Bool {
+  every k: Lane {
+    offsets.is_from(k, -1e9) and scales.is_from(k, -1e9) and every row in rows {
+      offsets.has(k, row.offset[k]) and scales.has(k, row.scale[k])
+    }
+  }
+}
+
+pub spec fn Scene.is_sound(self) -> Bool {
+  @terms.is_sound(@model) and @terms.has_bounds_of(@model, @columns)
+}
+
+spec fn Scene.square_at(self, cell: Cell, k: Lane) -> F32 { @terms.square_at(@model, cell, k) }
+
+// Whether the cell is in the patch that these spans have in the bin.
+pub spec fn Scene.has(self, spans: [Span], bin: Bin, cell: Cell) -> Bool {
+  bin.has(cell.column) and any span in spans { span.has(@belt.rows, cell) }
+}
 
 pub simd fn Scene.new(model: Model, terms: Batch, columns: [Bin], belt: Belt) -> Scene {
   simd512.enable()
   rows = belt.rows.map(row => terms.row_terms(model.grid.latitude_at(F64(row) + 0.5)))
+  prove every at, row in rows { identical(row, terms.row_at(model, belt.rows[at])) }
   var offsets = batch.no_bounds, scales = batch.no_bounds
-  for row in rows {
+  for at, row in rows {
+    invariant if terms.is_sound(model) { are_bounds_of(offsets, scales, rows[..at]) }
+
     offsets.take_in(row.offset, row.offset)
     scales.take_in(row.scale, row.scale)
   }
@@ -43,12 +74,93 @@ pub simd fn Scene.new(model: Model, terms: Batch, columns: [Bin], belt: Belt) ->
 
 // Returns a line for the belt's cells in some column bins.
 pub inline fn Scene.line_for(self, first: Size, end: Size) -> Line {
+  require end <= @terms.bins.size
+  claim if @is_sound() { @serves(result, first, end) }
+
   var across = batch.no_bounds
-  for bounds in @terms.bins[first..end] { across.take_in(bounds.least, bounds.most) }
-  @terms.line_for(Bounds {
+  for at in first..end {
+    invariant if @is_sound() {
+      every k: Lane {
+        across.is_from(k, 0.0) and every i in first..at {
+          across.least[k] <= @terms.bins[i].least[k] and @terms.bins[i].most[k] <= across.most[k]
+        }
+      }
+    }
+
+    across.take_in(@terms.bins[at].least, @terms.bins[at].most)
+  }
+
+  squares = Bounds {
     least: by_lane(k => @offsets.least[k] + @scales.least[k] * across.least[k]),
     most: by_lane(k => @offsets.most[k] + @scales.most[k] * across.most[k]),
-  })
+  }
+
+  prove every cell: Cell, k: Lane {
+    if @is_sound() and @is_in_run(cell, first, end) {
+      across.has(k, @terms.column_at(@model, cell.column, k))
+    }
+  }
+
+  prove every cell: Cell, k: Lane {
+    if @is_sound() and @is_in_run(cell, first, end) { squares.has(k, @square_at(cell, k)) }
+  } by {
+    square_is_within(
+      @offsets,
+      @scales,
+      across,
+      k,
+      @terms.row_at(@model, cell.row),
+      @terms.column_at(@model, cell.column, k),
+    )
+  }
+
+  prove every k: Lane {
+    if @is_sound() { squares.most[k] <= 1e20 }
+  } by {
+    square_is_small(@offsets, @scales, across, k)
+  }
+
+  @terms.line_for(squares)
+}
+
+spec fn Scene.is_in_run(self, cell: Cell, first: Int, end: Int) -> Bool {
+  @model.grid.has_cell(cell)
+    and @belt.rows.has(cell.row)
+    and any at, bin in @columns { first <= at < end and bin.has(cell.column) }
+}
+
+pub spec fn Scene.serves(self, line: Line, first: Int, end: Int) -> Bool {
+  opaque
+  every k: Lane {
+    line.margins().below[k] <= 1e9 and every cell: Cell {
+      if @is_in_run(cell, first, end) { @terms.is_near(line, @model, cell, k) }
+    }
+  }
+}
+
+proof fn square_is_small(offsets: Bounds, scales: Bounds, across: Bounds, k: Lane) {
+  require offsets.is_from(k, -1e9) and scales.is_from(k, -1e9) and across.is_from(k, 0.0)
+  claim offsets.most[k] + scales.most[k] * across.most[k] <= 1e20
+}
+
+// Rounding never reverses the order of two products or two sums.
+proof fn square_is_within(
+  offsets: Bounds,
+  scales: Bounds,
+  across: Bounds,
+  k: Lane,
+  row: RowTerms,
+  column: F32,
+) {
+  require offsets.is_from(k, -1e9) and offsets.has(k, row.offset[k])
+  require scales.is_from(k, -1e9) and scales.has(k, row.scale[k]) and row.scale[k] >= 0.0
+  require across.is_from(k, 0.0) and across.has(k, column)
+  claim offsets.least[k] + scales.least[k] * across.least[k]
+    <= row.offset[k] + row.scale[k] * column
+  claim row.offset[k] + row.scale[k] * column <= offsets.most[k] + scales.most[k] * across.most[k]
+
+  prove scales.least[k] * across.least[k] <= row.scale[k] * across.least[k] <= row.scale[k] * column
+  prove row.scale[k] * column <= scales.most[k] * across.most[k]
 }
 
 // Counts the lanes that have an estimate, and where the line isn't good enough.

@@ -43,7 +43,19 @@ simd fn highest(values: [u16]) -> u16 {
   found
 }
 
+pub spec fn Model.term_at(self, cell: Int) -> F32 {
+  number = match @grid.softness {
+    :narrow(narrow) => Int(narrow.low_bytes.get(cell) else 0)
+    :hundredths(values) => Int(values.get(cell) else 0)
+    :floats(_) => cell
+  }
+
+  @softness_terms.get(number) else 0.0
+}
+
 pub inline fn Model.softness_term(self, cell: Int) -> F32 {
+  claim identical(result, @term_at(cell))
+
   match @grid.softness {
     :narrow(narrow) => @softness_terms[narrow.low_bytes[cell]]
     :hundredths(values) => @softness_terms[values[cell]]

@@ -190,3 +190,11 @@ test "the fast logarithm is within 0.00001" {
     x *= 1.001
   }
 }
+
+test "the fast logarithm is that close for every mantissa" {
+  set_time_limit(120s)
+  for bits in F32(1).bits()..F32(2).bits() {
+    x = F32.from_bits(bits)
+    expect (F64(fast_log2(x)) - F64(x).log2()).abs() <= 1e-5
+  }
+}

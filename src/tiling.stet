@@ -93,10 +93,8 @@ pub spec fn Zone.is_binned(self, columns: [Bin]) -> Bool {
 // Each of the grid's cells is in a patch of its own region, with its own place and softness, and no
 // patch has any other cell.
 pub spec fn Tiling.is_of(self, grid: Grid) -> Bool {
-  (every zone in @zones { zone.is_binned(@columns) }) and every region: u32 {
-    every cell: Cell {
-      grid.has(region, cell) == any zone in @zones { zone.has(region, cell) }
-    }
+  (every zone in @zones { zone.is_binned(@columns) }) and every region: u32, cell: Cell {
+    grid.has(region, cell) == any zone in @zones { zone.has(region, cell) }
   }
 }
 
@@ -126,10 +124,8 @@ spec fn has_row(bins: [Bin], row: Int) -> Bool {
 }
 
 spec fn Zone.is_of(self, grid: Grid, rows: [Bin]) -> Bool {
-  every region: u32 {
-    every cell: Cell {
-      @has(region, cell) == (grid.has(region, cell) and has_row(rows, cell.row))
-    }
+  every region: u32, cell: Cell {
+    @has(region, cell) == (grid.has(region, cell) and has_row(rows, cell.row))
   }
 }
 
@@ -177,27 +173,21 @@ fn Zone.new(grid: Grid, rows: [Bin], columns: [Bin]) -> Zone {
       every block in belt.blocks { block.region < regions.all.size }
     }
 
-    invariant every region: u32 {
-      every cell: Cell {
-        is_in_belts(belts, regions.all, region, cell)
-          == (grid.has(region, cell) and has_row(rows[..at], cell.row))
-      }
+    invariant every region: u32, cell: Cell {
+      is_in_belts(belts, regions.all, region, cell)
+        == (grid.has(region, cell) and has_row(rows[..at], cell.row))
     }
 
     strips = grid.strips_in(bin.first_cell, bin.end_cell)
     numbers = rows_of(strips)
     spec earlier = regions.all
     blocks = in_blocks(strips, numbers, columns, proof_only(grid.columns), edit regions)
-    prove every region: u32 {
-      every cell: Cell {
-        is_in_belts(belts, regions.all, region, cell) == is_in_belts(belts, earlier, region, cell)
-      }
+    prove every region: u32, cell: Cell {
+      is_in_belts(belts, regions.all, region, cell) == is_in_belts(belts, earlier, region, cell)
     }
 
-    prove every region: u32 {
-      every cell: Cell {
-        is_in_region(strips, region, cell) == (grid.has(region, cell) and bin.has(cell.row))
-      }
+    prove every region: u32, cell: Cell {
+      is_in_region(strips, region, cell) == (grid.has(region, cell) and bin.has(cell.row))
     }
 
     var left = Int.max_value(), right = 0
@@ -266,10 +256,8 @@ fn in_blocks(
     every block in result { block.is_binned(columns) }
   }
 
-  claim every region: u32 {
-    every cell: Cell {
-      is_in_blocks(result, rows, regions.all, region, cell) == is_in_region(strips, region, cell)
-    }
+  claim every region: u32, cell: Cell {
+    is_in_blocks(result, rows, regions.all, region, cell) == is_in_region(strips, region, cell)
   }
 
   var blocks = List<Block>()
@@ -283,19 +271,15 @@ fn in_blocks(
       every block in blocks { block.is_binned(columns) }
     }
 
-    invariant every region: u32 {
-      every cell: Cell {
-        is_in_blocks(blocks, rows, regions.all, region, cell)
-          == is_in_region(sorted[..at], region, cell)
-      }
+    invariant every region: u32, cell: Cell {
+      is_in_blocks(blocks, rows, regions.all, region, cell)
+        == is_in_region(sorted[..at], region, cell)
     }
 
     number = regions.number_of(strip.region)
-    prove every region: u32 {
-      every cell: Cell {
-        is_in_blocks(blocks, rows, regions.all, region, cell)
-          == is_in_region(sorted[..at], region, cell)
-      }
+    prove every region: u32, cell: Cell {
+      is_in_blocks(blocks, rows, regions.all, region, cell)
+        == is_in_region(sorted[..at], region, cell)
     }
 
     first_bin = columns.partition_point(bin => bin.end_cell <= strip.column)
