@@ -161,6 +161,8 @@ simd fn sweep_belt<T: Plain>(
   term_of: fn(T) -> F32,
   edit found: Findings,
 ) {
+  proved require patches.are_terms_of(scene.model, cells, term_of)
+
   simd512.enable()
   var worst = [no_cells; bins_per_line]
   for at, block in scene.belt.blocks {
@@ -173,7 +175,7 @@ simd fn sweep_belt<T: Plain>(
         continue
       }
 
-      margins = scene.estimate(block, scene.columns[first..end], line, cells, term_of, edit worst)
+      margins = scene.estimate(block, first, end, line, cells, term_of, edit worst)
       for bin in first..end {
         patch = Patch { belt: u32(belt), block: u32(at), bin: u16(bin) }
         edit pixel = found.bins[bin - found.first_bin]
