@@ -185,7 +185,9 @@ pub spec fn Scene.reaches(self, block: Block, bin: Bin, intensity: F32, k: Lane)
 
 pub spec fn Scene.has_square(self, block: Block, bin: Bin, square: F32, k: Lane) -> Bool {
   identical(square, F32.max_value()) or any cell: Cell {
-    @has(block.spans, bin, cell) and identical(square, @square_at(cell, k))
+    @has(block.spans, bin, cell)
+      and identical(square, @square_at(cell, k))
+      and square <= F32.max_value()
   }
 }
 

@@ -8,10 +8,13 @@
 import masks
 import cpu/simd512
 import ./batch { Batch, Lane, Margins, by_lane, greater, lanes, lesser }
+import ./grid { Cell }
 import ./patches { Gathered, Scene, Worst, no_cells }
 import ./shaking { Forecast, Model }
-import ./tiling { Belt, Tiling, Zone }
+import ./tiling { Belt, Block, Tiling, Zone }
 import ./view { Bin }
+
+part proofs/sweep
 
 // What a pixel shows. Its high four bits are its band of countdowns, and its low four are its
 // level, both counted from 1. A pixel with no cells is 0.
@@ -79,6 +82,19 @@ data Findings {
   doubts: List<Doubt>,
 }
 
+// In each lane that has an estimate, each region's result covers all of its cells in the zone.
+pub spec fn Swept.is_worst_of(self, model: Model, terms: Batch, area: Zone) -> Bool {
+  opaque
+  are_founded(model, terms, area.regions, @regions) and every region: u32, cell: Cell, k: Lane {
+    if area.has(region, cell) and k < terms.count {
+      any at, worst in @regions {
+        area.regions[at] == region
+          and is_covered(model, terms, k, cell, worst.intensity[k], worst.square[k])
+      }
+    }
+  }
+}
+
 // This reuses the memory of the zone's results for an earlier batch, if it's given them.
 pub fn zone(
   model: Model,
@@ -87,6 +103,11 @@ pub fn zone(
   terms: Batch,
   take earlier: Swept = Swept.empty(),
 ) -> Swept {
+  spec is_sound = terms.is_sound(model)
+    and terms.has_bounds_of(model, columns)
+    and area.is_part_of(model.grid, columns)
+  claim if is_sound { result.is_worst_of(model, terms, area) }
+
   var found = Findings {
     regions: List.filled(area.regions.size, no_cells),
     bins: [],
@@ -97,53 +118,113 @@ pub fn zone(
   var shades = take earlier.shades
   shades.grow_to(terms.count * (area.pixels + spare), 0)
   scenes = area.belts.map(belt => Scene.new(model, terms, columns, belt))
+  prove every at, scene in scenes { scene.is_of(model, terms, columns, area.belts[at]) }
+  prove if is_sound {
+    every scene in scenes { can_sweep(scene, area.regions) }
+  }
+
   for at, belt in area.belts {
+    invariant if is_sound { are_founded(model, terms, area.regions, found.regions) }
+    invariant if is_sound {
+      are_all_accounted_for(scenes, at, found.regions, found.doubts)
+    }
+
+    spec before = found
     found.first_bin = columns.partition_point(bin => bin.first_pixel < belt.left)
     bins = columns[
       found.first_bin..columns.partition_point(bin => bin.first_pixel < belt.left + belt.width)
     ]
     found.bins.grow_to(bins.size, no_cells)
-    scene = scenes[at]
-    match model.grid.softness {
-      :narrow(narrow) => {
-        // An array of this size needs no guard in the loop over cells.
-        var by_byte = [F32(0); 256]
-        by_byte.copy_from(model.softness_terms)
-        sweep_belt(scene, at, narrow.low_bytes, byte => by_byte[byte], edit found)
-      }
-      :hundredths(values) =>
-        sweep_belt(scene, at, values, value => model.softness_terms[value], edit found)
-      :floats(_) => sweep_belt(scene, at, model.softness_terms, term => term, edit found)
-    }
-
+    sweep_belt(scenes[at], at, proof_only(area.regions), edit found)
     store_shades(bins, edit found.bins, terms, area.pixels + spare, edit shades[belt.first_pixel..])
+    prove every done in 0..at {
+      if is_sound {
+        are_accounted_for(
+          scenes[done],
+          done,
+          scenes[done].belt.blocks.size,
+          found.regions,
+          found.doubts,
+        )
+      }
+    } by {
+      stay_accounted_for(scenes[done], done, scenes[done].belt.blocks.size, before, found)
+    }
   }
 
   var swept = Swept { regions: take found.regions, shades }
-  swept.settle(found.doubts, area, scenes)
+  swept.settle(found.doubts, proof_only(model), proof_only(terms), area, scenes)
+  prove if is_sound { swept.is_worst_of(model, terms, area) } by {
+    no_doubt_is_left(swept, model, terms, columns, area, scenes)
+  }
+
   swept
 }
 
 // Estimates the doubtful patches again, by the formula itself.
-fn Swept.settle(edit self, doubts: [Doubt], area: Zone, scenes: [Scene]) {
-  var scratch = Gathered.new()
-  for doubt in reverse doubts {
-    scene = scenes[doubt.patch.belt]
-    block = scene.belt.blocks[doubt.patch.block]
-    edit highest = @regions[block.region].intensity[doubt.lane]
-
-    // Most doubts about a region have been settled by a stronger patch since.
-    if not doubt.is_level_in_doubt and doubt.most <= highest { continue }
-
-    bin = scene.columns[doubt.patch.bin]
-    intensity = scene.strongest(block, bin, doubt.lane, edit scratch)
-    highest = greater(intensity, highest)
-    edit shades = @shades[start_of(area, scene.belt, doubt.lane)..]
-    raise_levels(
-      edit shades[bin.first_pixel - scene.belt.left..bin.end_pixel - scene.belt.left],
-      intensity,
-    )
+fn Swept.settle(
+  edit self,
+  doubts: [Doubt],
+  model: ProofOnly<Model>,
+  terms: ProofOnly<Batch>,
+  area: Zone,
+  scenes: [Scene],
+) {
+  spec was_founded = are_founded(model, terms, area.regions, old @regions)
+  spec was_accounted_for = are_all_accounted_for(scenes, scenes.size, old @regions, doubts)
+  spec is_sound = every scene in scenes {
+    can_sweep(scene, area.regions)
+      and identical(scene.model, model)
+      and identical(scene.terms, terms)
   }
+
+  claim if is_sound and was_founded { are_founded(model, terms, area.regions, @regions) }
+  claim if was_accounted_for { are_all_accounted_for(scenes, scenes.size, @regions, []) }
+
+  var scratch = Gathered.new()
+  for at, doubt in reverse doubts {
+    invariant if is_sound and was_founded { are_founded(model, terms, area.regions, @regions) }
+    invariant if was_accounted_for {
+      are_all_accounted_for(scenes, scenes.size, @regions, doubts[..at])
+    }
+
+    spec before = @regions
+    @settle_one(doubt, area, scenes[doubt.patch.belt], edit scratch)
+    prove every belt, scene in scenes {
+      if was_accounted_for {
+        are_accounted_for(scene, belt, scene.belt.blocks.size, @regions, doubts[..at])
+      }
+    } by {
+      settled_doubt_can_go(scene, belt, before, @regions, doubts, at)
+    }
+  }
+}
+
+inline fn Swept.settle_one(
+  edit self,
+  doubt: Doubt,
+  area: Zone,
+  scene: Scene,
+  edit scratch: Gathered,
+) {
+  claim have_worsened(old @regions, @regions) and doubt.is_settled(scene, @regions)
+  claim if can_sweep(scene, area.regions)
+      and are_founded(scene.model, scene.terms, area.regions, old @regions) {
+    are_founded(scene.model, scene.terms, area.regions, @regions)
+  }
+
+  block = scene.belt.blocks[doubt.patch.block]
+  lane = Lane(doubt.lane)
+  edit highest = @regions[block.region].intensity[lane]
+
+  // Most doubts about a region have been settled by a stronger patch since.
+  if not doubt.is_level_in_doubt and doubt.most <= highest { return }
+
+  bin = scene.columns[doubt.patch.bin]
+  intensity = scene.strongest(block, bin, lane, edit scratch)
+  highest = greater(intensity, highest)
+  start = start_of(area, scene.belt, lane) - scene.belt.left
+  raise_levels(edit @shades[start + bin.first_pixel..start + bin.end_pixel], intensity)
 }
 
 fn raise_levels(edit shades: [Shade], intensity: F32) {
@@ -154,20 +235,53 @@ fn raise_levels(edit shades: [Shade], intensity: F32) {
 // One line serves this many column bins, if that keeps its error within tolerance.
 const bins_per_line = 4
 
-simd fn sweep_belt<T: Plain>(
+// `regions` has the grid's number for each of the zone's regions.
+fn sweep_belt(scene: Scene, belt: Int, regions: ProofOnly<List<u32>>, edit found: Findings) {
+  claim found.adds_belt(old found, scene, belt, regions)
+
+  model = scene.model
+  match model.grid.softness {
+    :narrow(narrow) => {
+      // An array of this size needs no guard in the loop over cells.
+      var by_byte = [F32(0); 256]
+      by_byte.copy_from(model.softness_terms)
+      sweep_blocks(scene, belt, regions, narrow.low_bytes, byte => by_byte[byte], edit found)
+    }
+    :hundredths(values) =>
+      sweep_blocks(scene, belt, regions, values, value => model.softness_terms[value], edit found)
+    :floats(_) => sweep_blocks(scene, belt, regions, model.softness_terms, term => term, edit found)
+  }
+}
+
+simd fn sweep_blocks<T: Plain>(
   scene: Scene,
   belt: Int,
+  regions: ProofOnly<List<u32>>,
   cells: [T],
   term_of: fn(T) -> F32,
   edit found: Findings,
 ) {
   proved require patches.are_terms_of(scene.model, cells, term_of)
+  claim found.adds_belt(old found, scene, belt, regions)
 
   simd512.enable()
   var worst = [no_cells; bins_per_line]
   for at, block in scene.belt.blocks {
+    invariant found.adds_blocks(old found, scene, belt, at, regions)
+
+    spec before = found
+    spec number = regions.get(block.region) else 0
+    spec is_sound = can_sweep_block(scene, block, number)
+    prove if can_sweep(scene, regions) { is_sound }
+    prove if is_sound { scene.is_in_grid(block) }
     var region = found.regions[block.region], first = block.first_bin, count = bins_per_line
+    spec start = Tally { region, doubts: found.doubts }
     while first < block.end_bin {
+      invariant identical(found.regions, before.regions)
+      invariant Tally { region, doubts: found.doubts }.adds_bins(
+        start, scene, belt, at, number, first,
+      )
+
       end = min(first + count, block.end_bin)
       line = scene.line_for(first, end)
       if count > 1 and scene.rough_lanes(line) > 0 {
@@ -177,6 +291,12 @@ simd fn sweep_belt<T: Plain>(
 
       margins = scene.estimate(block, first, end, line, cells, term_of, edit worst)
       for bin in first..end {
+        invariant identical(found.regions, before.regions)
+        invariant Tally { region, doubts: found.doubts }.adds_bins(
+          start, scene, belt, at, number, bin,
+        )
+
+        spec so_far = Tally { region, doubts: found.doubts }
         patch = Patch { belt: u32(belt), block: u32(at), bin: u16(bin) }
         edit pixel = found.bins[bin - found.first_bin]
         record(
@@ -188,12 +308,24 @@ simd fn sweep_belt<T: Plain>(
           edit pixel,
           edit found.doubts,
         )
+        proof adds_one_more(
+          scene,
+          patch,
+          number,
+          worst[bin - first],
+          margins,
+          start,
+          so_far,
+          Tally { region, doubts: found.doubts },
+        )
       }
 
       (first, count) = (end, min(2 * count, bins_per_line))
     }
 
+    spec tally = Tally { region, doubts: found.doubts }
     found.regions[block.region] = region
+    proof adds_whole_block(scene, belt, at, regions, first, tally, old found, before, found)
   }
 }
 
@@ -208,6 +340,14 @@ inline fn record(
   edit pixel: Worst,
   edit doubts: List<Doubt>,
 ) {
+  claim Tally { region, doubts }.records(
+    Tally { region: old region, doubts: old doubts },
+    patch,
+    worst,
+    margins,
+    count,
+  )
+
   least = by_lane(k => margins.least(k, worst.intensity[k]))
   most = by_lane(k => margins.most(k, worst.intensity[k]))
   level = by_lane(k => level_of(least[k]))
@@ -216,8 +356,15 @@ inline fn record(
 
   for_level = masks.bitmask_x32(k => lesser(most[k] * 0.02, F32(top_level)) >= level[k] + 1.0)
   for_region = masks.bitmask_x32(k => most[k] > region.intensity[k])
-  var doubted = u64(for_level | for_region)
+  var doubted = u64(for_level) | u64(for_region)
   while masks.first_set_bit(doubted) < count {
+    invariant are_kept(old doubts, doubts)
+    invariant every k: Lane {
+      if most[k] > region.intensity[k] {
+        has_bit(doubted, k) or has_doubt(doubts, patch, k, most[k])
+      }
+    }
+
     lane = masks.first_set_bit(doubted)
     is_level_in_doubt = (for_level >> lane) & 1 == 1
     doubts.push(Doubt { patch, lane: u8(lane), is_level_in_doubt, most: most[lane] })

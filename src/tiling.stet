@@ -90,6 +90,12 @@ pub spec fn Zone.is_binned(self, columns: [Bin]) -> Bool {
   every belt in @belts { belt.is_binned(columns, @regions.size) }
 }
 
+pub spec fn Zone.is_part_of(self, grid: Grid, columns: [Bin]) -> Bool {
+  @is_binned(columns) and every region: u32, cell: Cell {
+    if @has(region, cell) { grid.has(region, cell) }
+  }
+}
+
 // Each of the grid's cells is in a patch of its own region, with its own place and softness, and no
 // patch has any other cell.
 pub spec fn Tiling.is_of(self, grid: Grid) -> Bool {
