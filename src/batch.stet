@@ -4,7 +4,7 @@
 import masks
 import parallel
 import cpu/simd512
-import ./bulletins { Bulletin }
+import ./bulletins { Bulletin, Quake, estimates_in }
 import ./countdown
 import ./grid { Cell }
 import ./palette
@@ -69,14 +69,35 @@ pub type Batch {
   depths: [F64; lanes],
 }
 
+pub spec fn Batch.has_estimate(self, lane: Int, model: Model, quake: Quake) -> Bool {
+  opaque
+  0 <= lane < min(@count, lanes)
+    and identical(@sources[lane], Source.new(model.config, quake))
+    and @latitudes.degrees[lane] == quake.latitude
+    and @depths[lane] == quake.depth_km
+}
+
 pub fn Batch.new(model: Model, bins: [Bin], script: [Bulletin]) -> Batch {
+  claim every i, bulletin in script {
+    if bulletin.news is :estimate(quake) {
+      result.has_estimate(estimates_in(script[..i]), model, quake)
+    }
+  }
+
   claim if result.is_sound(model) { result.has_bounds_of(model, bins) }
 
-  estimates = script.filter_map(bulletin => (Int(bulletin.time), try bulletin.quake()))
+  estimates = estimates_of(script)
   if not (1 <= estimates.size <= lanes) { panic("the script was cut into batches") }
   issued = by_lane(k => estimates[min(k, estimates.size - 1)])
   quakes = by_lane(k => issued[k].1)
   sources = by_lane(k => Source.new(model.config, quakes[k]))
+  prove every i, bulletin in script {
+    if bulletin.news is :estimate(quake) {
+      estimates_in(script[..i]) < estimates.size
+        and identical(quakes[estimates_in(script[..i])], quake)
+    }
+  }
+
   var band_starts = [[F32(0); lanes]; 7]
   for band, edit starts in band_starts {
     starts = by_lane(k => first_square_after(band, issued[k].0, sources[k]))
@@ -103,6 +124,28 @@ pub fn Batch.new(model: Model, bins: [Bin], script: [Bulletin]) -> Batch {
   }
 }
 
+// Returns each estimate, with the time of its bulletin.
+fn estimates_of(script: [Bulletin]) -> List<(Int, Quake)> {
+  claim has_estimates(result, script, script.size)
+
+  var estimates = List<(Int, Quake)>()
+  for at, bulletin in script {
+    invariant estimates.size == estimates_in(script[..at]) and has_estimates(estimates, script, at)
+
+    if bulletin.news is :estimate(quake) { estimates.push((bulletin.time, quake)) }
+  }
+
+  estimates
+}
+
+spec fn has_estimates(estimates: [(Int, Quake)], script: [Bulletin], end: Int) -> Bool {
+  every i, bulletin in script {
+    if i < end and bulletin.news is :estimate(quake) {
+      estimates.get(estimates_in(script[..i])) is some((_, found)) and identical(found, quake)
+    }
+  }
+}
+
 // Returns the least X² whose countdown is in a later band than this, or else one that's more than
 // the Earth's diameter. Floats that aren't negative are in the same order as their bits.
 fn first_square_after(band: Int, now: Int, source: Source) -> F32 {
@@ -124,6 +167,8 @@ fn first_square_after(band: Int, now: Int, source: Source) -> F32 {
 data Angles { degrees: [F64; lanes], sines: [F64; lanes], cosines: [F64; lanes] }
 
 fn Angles.new(degrees: [F64; lanes]) -> Angles {
+  claim identical(result.degrees, degrees)
+
   halves = by_lane(k => (degrees[k] / 2.0).to_radians())
   Angles { degrees, sines: by_lane(k => halves[k].sin()), cosines: by_lane(k => halves[k].cos()) }
 }
@@ -318,8 +363,9 @@ pub spec fn Batch.is_sound(self, model: Model) -> Bool {
 // No term is NaN or huge, and rounding an intensity leaves a whole number.
 pub spec fn Batch.is_in_range(self, model: Model) -> Bool {
   are_fractions(@columns)
+    and (every source in @sources { 0.0 <= source.ms_per_km <= 1e4 })
     and (every row: i32, k: Lane {
-      -1e9 <= @row_at(model, row).offset[k] <= 1e9 and -1e9 <= @row_at(model, row).scale[k] <= 1e9
+      0.0 <= @row_at(model, row).offset[k] <= 1e9 and -1e9 <= @row_at(model, row).scale[k] <= 1e9
     })
     and every cell: Cell, k: Lane {
       if model.grid.has_cell(cell) {

@@ -52,10 +52,11 @@ fn any_bounds_around(square: F32, edit rng: random.Rng) -> (F32, F32) {
 fn expect_sound(model: Model, quakes: [Quake], seed: u64) {
   terms = Batch.new(model, [], quakes.map(quake => Bulletin { time: 0, news: :estimate(quake) }))
   expect terms.columns.all(column => column.all(term => 0.0 <= term <= 1.0))
+  expect terms.sources.all(source => 0.0 <= source.ms_per_km <= 1e4)
   var rng = random.new(seed)
   for strip in model.grid.strips {
     row = terms.row_terms(model.grid.latitude_at(F64(strip.row) + 0.5))
-    expect every k in 0..lanes { row.offset[k].abs() <= 1e9 and 0.0 <= row.scale[k] <= 1e9 }
+    expect every k in 0..lanes { 0.0 <= row.offset[k] <= 1e9 and 0.0 <= row.scale[k] <= 1e9 }
     for at in 0..Int(strip.size) {
       across = terms.columns[strip.column + at - model.grid.columns.first]
       squares = by_lane(k => row.offset[k] + row.scale[k] * across[k])

@@ -26,6 +26,10 @@ pub fn Bulletin.quake(self) -> Quake? {
   if @news is :estimate(quake) { quake } else { none }
 }
 
+pub spec fn estimates_in(script: [Bulletin]) -> Int {
+  script.count(bulletin => bulletin.news is :estimate(_))
+}
+
 pub Bulletin is Shown {
   fn text(self) -> Text {
     time = Seconds.units(@time).text().without_trailing_zeros()

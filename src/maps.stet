@@ -46,6 +46,8 @@ data Land { zone: Size, belt: Size, shading: List<u8> }
 const past_belt: u8 = 0x80
 
 pub fn Atlas.new(grid: Grid, quakes: [Quake]) -> Atlas {
+  claim result.tiling.is_of(grid)
+
   view = View.new(grid, quakes, panel_width, panel_height)
   (blank, (tiles, land)) = parallel.both_complete(
     () => Blank.new(),

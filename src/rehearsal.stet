@@ -2,12 +2,30 @@
 import cores
 import io
 import ./alert { History }
-import ./batch { Batch, lanes }
-import ./bulletins { Bulletin }
+import ./batch { Batch, Lane, lanes }
+import ./bulletins { Bulletin, Quake, estimates_in }
 import ./maps { Atlas }
 import ./shaking { Forecast, Model }
 import ./sweep { Swept }
 import ./tiling { Tiling }
+
+// The forecasts are those of the regions' worst cells, in a lane that had the bulletin's estimate.
+spec fn is_estimated(model: Model, bulletin: Bulletin, forecasts: [Forecast]) -> Bool {
+  if bulletin.news is :estimate(quake) {
+    any Batch.new(_, _, _) returned terms { is_estimated_by(terms, model, quake, forecasts) }
+  }
+}
+
+spec fn is_estimated_by(terms: Batch, model: Model, quake: Quake, forecasts: [Forecast]) -> Bool {
+  any lane: Lane {
+    terms.has_estimate(lane, model, quake)
+      and if terms.is_sound(model) { sweep.are_forecasts(forecasts, model, terms, lane) }
+  }
+}
+
+spec fn are_all_estimated(model: Model, history: History) -> Bool {
+  every i, step in history.steps { is_estimated(model, step.bulletin, history.forecasts[i]) }
+}
 
 // Passes each map to `save`, with its bulletin's number. Returns all of the drill's steps, and the
 // first failure to save, after which later batches get no maps.
@@ -21,6 +39,7 @@ pub fn run(
   spec drill = result.0
   claim drill.threshold == model.config.threshold.units and drill.steps.size == script.size
   claim every i, step in drill.steps { identical(step.bulletin, script[i]) }
+  claim are_all_estimated(model, drill)
 
   atlas = Atlas.new(model.grid, script.filter_map(Bulletin.quake))
   var zones = List.filled(atlas.tiling.zones.size, Swept.empty())
@@ -28,6 +47,7 @@ pub fn run(
   while history.steps.size < script.size {
     invariant history.threshold == model.config.threshold.units
     invariant history.steps.size <= script.size
+    invariant are_all_estimated(model, history)
     invariant every i, step in history.steps { identical(step.bulletin, script[i]) }
 
     first = history.steps.size
@@ -59,10 +79,16 @@ fn add_batch(
   edit zones: [Swept],
 ) {
   spec first = old history.steps.size
+  proved require tiles.is_of(model.grid) and zones.size == tiles.zones.size
   claim history.threshold == old history.threshold and history.steps.size == first + part.size
   claim every i in 0..first { identical(history.steps[i], (old history.steps)[i]) }
   claim every i in first..history.steps.size {
     identical(history.steps[i].bulletin, part[i - first])
+  }
+
+  claim every i in 0..first { history.forecasts[i] == (old history.forecasts)[i] }
+  claim every i in first..history.steps.size {
+    is_estimated(model, part[i - first], history.forecasts[i])
   }
 
   if part.all(bulletin => bulletin.quake() is none) {
@@ -72,12 +98,24 @@ fn add_batch(
 
   terms = Batch.new(model, tiles.columns, part)
   zones.parallel_each((z, edit swept) => {
+    invariant if terms.is_sound(model) {
+      every done in 0..z { zones[done].is_worst_of(model, terms, tiles.zones[done]) }
+    }
+
+    prove tiles.zones[z].is_part_of(model.grid, tiles.columns)
     earlier = replace(edit swept, Swept.empty())
     swept = sweep.zone(model, tiles.columns, tiles.zones[z], terms, earlier)
   })
 
   var lane = 0
-  for bulletin in part {
+  for at, bulletin in part {
+    invariant lane == estimates_in(part[..at]) and history.steps.size == first + at
+    invariant every i in first..first + at {
+      if part[i - first].news is :estimate(quake) {
+        is_estimated_by(terms, model, quake, history.forecasts[i])
+      }
+    }
+
     if bulletin.quake() is none {
       history.add(bulletin, [])
     } else {

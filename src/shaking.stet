@@ -7,7 +7,7 @@
 // Each sine depends only on the row or only on the column, so they're worked out once, in 64 bits,
 // and X² costs each cell a multiplication and an addition. No term is negative, so nothing cancels,
 // and 32 bits are enough both next to the epicenter and on the other side of the world.
-import ./bulletins { Quake }
+import ./bulletins { OriginTime, Quake }
 import ./config { Config }
 import ./grid { Grid }
 import ./softness
@@ -76,7 +76,7 @@ pub data Source {
   per_km: F32,
   near_km: F32,
   ms_per_km: F32,
-  origin_time: Int,
+  origin_time: OriginTime,
 }
 
 pub fn Source.new(config: Config, quake: Quake) -> Source {

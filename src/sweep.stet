@@ -10,7 +10,7 @@ import cpu/simd512
 import ./batch { Batch, Lane, Margins, by_lane, greater, lanes, lesser }
 import ./grid { Cell }
 import ./patches { Gathered, Scene, Worst, no_cells }
-import ./shaking { Forecast, Model }
+import ./shaking { Forecast, Model, to_i32 }
 import ./tiling { Belt, Block, Tiling, Zone }
 import ./view { Bin }
 
@@ -45,6 +45,62 @@ fn start_of(zone: Zone, belt: Belt, lane: Int) -> Int {
   lane * (zone.pixels + spare) + belt.first_pixel
 }
 
+pub spec fn forecast_at(cell: Cell, model: Model, terms: Batch, k: Lane) -> Forecast {
+  forecast_of(terms, k, terms.intensity_at(model, cell, k), terms.square_at(model, cell, k))
+}
+
+// The forecast has the highest intensity and the earliest arrival of the region's cells.
+pub spec fn is_forecast_for(
+  region: Int,
+  forecast: Forecast,
+  model: Model,
+  terms: Batch,
+  k: Lane,
+) -> Bool {
+  if any cell: Cell { model.grid.has(region, cell) } {
+    (every cell: Cell {
+      own = forecast_at(cell, model, terms, k)
+      if model.grid.has(region, cell) {
+        own.intensity <= forecast.intensity and own.arrival >= forecast.arrival
+      }
+    })
+      and (any cell: Cell {
+        model.grid.has(region, cell)
+          and forecast_at(cell, model, terms, k).intensity == forecast.intensity
+      })
+      and any cell: Cell {
+        model.grid.has(region, cell)
+          and forecast_at(cell, model, terms, k).arrival == forecast.arrival
+      }
+  } else {
+    forecast.intensity < 0
+  }
+}
+
+pub spec fn are_forecasts(all: [Forecast], model: Model, terms: Batch, k: Lane) -> Bool {
+  opaque
+  (every region: u32, cell: Cell {
+    if model.grid.has(region, cell) { region < all.size }
+  }) and every region, forecast in all { is_forecast_for(region, forecast, model, terms, k) }
+}
+
+// A region's forecast reaches a threshold just when any of its cells does.
+pub proof fn any_cell_is_enough(all: [Forecast], model: Model, terms: Batch, k: Lane, region: u32) {
+  require are_forecasts(all, model, terms, k)
+
+  spec threshold = model.config.threshold.units
+  claim (all.get(region) is some(forecast) and forecast.intensity >= threshold) == any cell: Cell {
+    model.grid.has(region, cell) and forecast_at(cell, model, terms, k).intensity >= threshold
+  }
+
+  unfold are_forecasts(all, model, terms, k)
+}
+
+pub spec fn are_swept(zones: [Swept], model: Model, terms: Batch, tiles: Tiling) -> Bool {
+  zones.size == tiles.zones.size
+    and every z, swept in zones { swept.is_worst_of(model, terms, tiles.zones[z]) }
+}
+
 // Returns a forecast for each of the grid's regions, given the results for all the zones.
 pub fn forecasts(
   model: Model,
@@ -53,19 +109,61 @@ pub fn forecasts(
   zones: [Swept],
   lane: Lane,
 ) -> List<Forecast> {
+  require zones.size == tiles.zones.size
+
+  spec is_sound = terms.is_sound(model)
+    and tiles.is_of(model.grid)
+    and are_swept(zones, model, terms, tiles)
+    and lane < terms.count
+  claim if is_sound { are_forecasts(result, model, terms, lane) }
+
   // Every region has a cell, which replaces these.
   var all = List.filled(model.grid.regions.size, (F32.min_value(), F32.max_value()))
   for z, area in tiles.zones {
+    invariant if is_sound { are_pairs_founded(model, terms, lane, all) }
+    invariant every done in 0..z {
+      takes_in(all, tiles.zones[done].regions, zones[done].regions, lane)
+    }
+
+    prove if is_sound { are_founded(model, terms, area.regions, zones[z].regions) }
     for at, region in area.regions {
+      invariant if is_sound { are_pairs_founded(model, terms, lane, all) }
+      invariant every done in 0..z {
+        takes_in(all, tiles.zones[done].regions, zones[done].regions, lane)
+      }
+
+      invariant takes_in(all, area.regions[..at], zones[z].regions, lane)
+
       (worst, (highest, nearest)) = (zones[z].regions[at], all[region])
+      prove if is_sound {
+        is_founded(model, terms, lane, region, worst.intensity[lane], worst.square[lane])
+      }
+
       all[region] = (greater(worst.intensity[lane], highest), lesser(worst.square[lane], nearest))
     }
   }
 
-  all.map(((highest, nearest)) => Forecast {
-    intensity: shaking.to_i32(highest),
-    arrival: terms.sources[lane].arrival(nearest),
-  })
+  prove every region: u32, cell: Cell {
+    if is_sound and model.grid.has(region, cell) {
+      is_in_pairs(model, terms, lane, region, cell, all)
+    }
+  } by {
+    cell_is_taken_in(model, terms, lane, tiles, zones, all, region, cell)
+  }
+
+  prove every region, (highest, nearest) in all {
+    if is_sound {
+      is_forecast_for(region, forecast_of(terms, lane, highest, nearest), model, terms, lane)
+    }
+  } by {
+    pair_is_forecast(model, terms, lane, region, highest, nearest)
+  }
+
+  all.map(((highest, nearest)) => forecast_of(terms, lane, highest, nearest))
+}
+
+fn forecast_of(terms: Batch, lane: Lane, intensity: F32, square: F32) -> Forecast {
+  Forecast { intensity: to_i32(intensity), arrival: terms.sources[lane].arrival(square) }
 }
 
 data Patch { belt: u32, block: u32, bin: u16 }
@@ -228,7 +326,7 @@ inline fn Swept.settle_one(
 }
 
 fn raise_levels(edit shades: [Shade], intensity: F32) {
-  level = u8((shaking.to_i32(intensity) / level_hundredths).clamp(0, top_level) + 1)
+  level = u8((to_i32(intensity) / level_hundredths).clamp(0, top_level) + 1)
   for edit shade in shades { shade = max(shade, (shade & 0xf0) | level) }
 }
 

@@ -1,4 +1,4 @@
-// The terms that only the proofs in sweep.stet use.
+// The lemmas behind the claims in sweep.stet, and the terms that only its proofs use.
 part of sweep
 
 // Some cell of the region is at least this strong, and some cell is just this near, or else none
@@ -378,4 +378,145 @@ proof fn no_doubt_is_left(
   require are_founded(model, terms, area.regions, swept.regions)
   require are_all_accounted_for(scenes, scenes.size, swept.regions, [])
   claim swept.is_worst_of(model, terms, area)
+}
+
+// A pair is a region's highest intensity and its least X², in one lane.
+spec fn are_pairs_founded(model: Model, terms: Batch, k: Lane, pairs: [(F32, F32)]) -> Bool {
+  every region, pair in pairs { is_founded(model, terms, k, region, pair.0, pair.1) }
+}
+
+spec fn takes_in(pairs: [(F32, F32)], regions: [u32], found: [Worst], k: Lane) -> Bool {
+  every at, region in regions {
+    region < pairs.size
+      and at < found.size
+      and not (found[at].intensity[k] > pairs[region].0 or found[at].square[k] < pairs[region].1)
+  }
+}
+
+spec fn is_in_pairs(
+  model: Model,
+  terms: Batch,
+  k: Lane,
+  region: u32,
+  cell: Cell,
+  pairs: [(F32, F32)],
+) -> Bool {
+  region < pairs.size and is_covered(model, terms, k, cell, pairs[region].0, pairs[region].1)
+}
+
+proof fn cell_is_taken_in(
+  model: Model,
+  terms: Batch,
+  k: Lane,
+  tiles: Tiling,
+  zones: [Swept],
+  pairs: [(F32, F32)],
+  region: u32,
+  cell: Cell,
+) {
+  require tiles.is_of(model.grid) and are_swept(zones, model, terms, tiles) and k < terms.count
+  require every z, swept in zones { takes_in(pairs, tiles.zones[z].regions, swept.regions, k) }
+  require model.grid.has(region, cell)
+  claim is_in_pairs(model, terms, k, region, cell, pairs)
+
+  if tiles.zones.find_where(area => area.has(region, cell)) is some(z) {
+    unfold zones[z].is_worst_of(model, terms, tiles.zones[z])
+    prove every at, worst in zones[z].regions {
+      is_founded(model, terms, k, tiles.zones[z].regions[at], worst.intensity[k], worst.square[k])
+    }
+  }
+}
+
+proof fn pair_is_forecast(
+  model: Model,
+  terms: Batch,
+  k: Lane,
+  region: Int,
+  highest: F32,
+  nearest: F32,
+) {
+  require terms.is_sound(model) and is_founded(model, terms, k, region, highest, nearest)
+  require every cell: Cell {
+    if model.grid.has(region, cell) { is_covered(model, terms, k, cell, highest, nearest) }
+  }
+
+  claim is_forecast_for(region, forecast_of(terms, k, highest, nearest), model, terms, k)
+
+  prove every cell: Cell {
+    if model.grid.has(region, cell) {
+      terms.intensity_at(model, cell, k) <= highest
+        and nearest <= terms.square_at(model, cell, k) < F32.max_value()
+    }
+  } by {
+    cell_is_finite(model, terms, k, cell)
+  }
+
+  prove every cell: Cell {
+    intensity = terms.intensity_at(model, cell, k)
+    (if intensity <= highest { to_i32(intensity) <= to_i32(highest) })
+      and if highest <= intensity { to_i32(highest) <= to_i32(intensity) }
+  } by {
+    keeps_order(terms.intensity_at(model, cell, k), highest)
+  }
+
+  prove terms.is_in_range(model)
+  prove every cell: Cell {
+    if model.grid.has(region, cell) { 0.0 <= terms.square_at(model, cell, k) <= 1e10 }
+  } by {
+    cell_is_finite(model, terms, k, cell)
+  }
+
+  prove every cell: Cell {
+    if model.grid.has(region, cell) {
+      terms.sources[k].arrival(nearest) <= terms.sources[k].arrival(terms.square_at(model, cell, k))
+    }
+  } by {
+    nearer_is_sooner(terms.sources[k], nearest, terms.square_at(model, cell, k))
+  }
+
+  prove if highest <= patches.no_intensity { to_i32(highest) == -(1 << 30) }
+}
+
+proof fn nearer_is_sooner(source: shaking.Source, near: F32, far: F32) {
+  require 0.0 <= near <= far <= 1e10 and 0.0 <= source.ms_per_km <= 1e4
+  claim source.arrival(near) <= source.arrival(far)
+
+  root_keeps_order(near, far)
+  prove 0.0 <= near.sqrt() and far.sqrt() <= 2e5
+
+  (soon, late) = (near.sqrt() * source.ms_per_km, far.sqrt() * source.ms_per_km)
+  rounding_keeps_order(soon, late)
+  keeps_order(soon.round_half_even(), late.round_half_even())
+}
+
+proof fn root_keeps_order(a: F32, b: F32) {
+  require 0.0 <= a <= b
+  claim a.sqrt() <= b.sqrt()
+}
+
+proof fn rounding_keeps_order(a: F32, b: F32) {
+  require 0.0 <= a <= b <= 1e10
+
+  // From 2²³ on, every F32 is whole.
+  claim a.round_half_even() <= b.round_half_even() by { cases a < 8_388_608.0, b < 8_388_608.0 }
+}
+
+proof fn keeps_order(a: F32, b: F32) {
+  claim if a <= b { to_i32(a) <= to_i32(b) }
+  claim if b <= a { to_i32(b) <= to_i32(a) }
+}
+
+proof fn cell_is_finite(model: Model, terms: Batch, k: Lane, cell: Cell) {
+  require terms.is_sound(model) and model.grid.has_cell(cell)
+  claim 0.0 <= terms.square_at(model, cell, k) <= 1e10
+    and terms.intensity_at(model, cell, k) <= F32.infinity()
+
+  prove terms.is_in_range(model)
+
+  unfold terms.square_at(model, cell, k)
+  row = terms.row_at(model, cell.row)
+  prove -1e9 <= row.offset[k] <= 1e9
+    and 0.0 <= row.scale[k] <= 1e9
+    and 0.0 <= terms.column_at(model, cell.column, k) <= 1.0
+  prove terms.square_at(model, cell, k) <= 1e10
 }
