@@ -17,7 +17,19 @@ fn expect_reference_answers(model: Model, script: [Bulletin], panel_size: Size, 
   panel = View.new(model.grid, [], panel_size, panel_size)
   tiles = Tiling.new(model.grid, panel, zone_cells)
   terms = Batch.new(model, tiles.columns, script)
-  zones = tiles.zones.map(area => zone(model, tiles.columns, area, terms))
+  zones = tiles.zones.map(area => {
+    // It's as if a batch of 16 had left its results behind, and they were all too high.
+    earlier = Swept {
+      regions: List.filled(area.regions.size, Worst {
+        intensity: [9e5; lanes],
+        square: [0.0; lanes],
+      }),
+      shades: List.filled(16 * (area.pixels + spare), 0xff),
+    }
+
+    zone(model, tiles.columns, area, terms, earlier)
+  })
+
   for lane, bulletin in script.filter(bulletin => bulletin.quake() is not none) {
     quake = bulletin.quake() else panic("it's an estimate")
     expect forecasts(model, tiles, terms, zones, lane) == reference.forecast(model, quake)
@@ -125,4 +137,61 @@ test "each level begins at its own hundredth, though 0.02 isn't exact" {
   for hundredths in -100..1100 {
     expect level_of(F32(hundredths)) == F32(hundredths.floor_div(50).clamp(0, top_level))
   }
+}
+
+// Returns two magnitudes that 32 bits can hardly tell apart, of which only the second brings region
+// 0 to the threshold.
+fn magnitudes_around(threshold: Int, model: Model, quake: Quake) -> (F64, F64) {
+  var low = 0.0, high = 10.0
+  while high - low > 1e-8 {
+    middle = (low + high) / 2.0
+    if reference.forecast(model, Quake { ..quake, magnitude: middle })[0].intensity < threshold {
+      low = middle
+    } else {
+      high = middle
+    }
+  }
+
+  (low, high)
+}
+
+test "a cell is announced when it's just at the threshold, and not when it's just short" (
+  seed: u64,
+) {
+  var rng = random.new(seed)
+  size = sim.one_of([7.5, 0.5, 30.0])
+  placement = Placement {
+    north: 35.0,
+    west: 137.0,
+    cell_height_arcsec: size,
+    cell_width_arcsec: size,
+  }
+
+  model = any_ground(Config { ..config.parse(demo_config), grid: placement })
+  quake = Quake {
+    origin_time: 0,
+    latitude: 34.8 + 0.4 * rng.float(),
+    longitude: 136.8 + 0.4 * rng.float(),
+    depth_km: 30.0 * rng.float(),
+    magnitude: 0.0,
+  }
+
+  // A level begins at 450, so a doubt there is settled for the map's sake, and at 437 it isn't.
+  threshold = sim.one_of([437, 450])
+  (short, enough) = magnitudes_around(threshold, model, quake)
+  script = List.filled_by(lanes, k => {
+    gap = 1e-7 * F64((1 << (k / 2)) - 1)
+    magnitude = if k % 2 == 0 { short - gap } else { enough + gap }
+    Bulletin { time: k, news: :estimate(Quake { ..quake, magnitude }) }
+  })
+
+  panel_size = sim.one_of([45, 41, 70])
+  tiles = Tiling.new(model.grid, View.new(model.grid, [], panel_size, panel_size), 100)
+  terms = Batch.new(model, tiles.columns, script)
+  zones = tiles.zones.map(area => zone(model, tiles.columns, area, terms))
+  found = List.filled_by(lanes, k => forecasts(model, tiles, terms, zones, k))
+  expect found[0][0].intensity == threshold - 1 and found[1][0].intensity == threshold
+
+  // The other lanes move off on both sides, where 32-bit rounding can cross the threshold again.
+  expect found == script.filter_map(Bulletin.quake).map(near => reference.forecast(model, near))
 }

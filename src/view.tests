@@ -80,6 +80,8 @@ test "any grid and epicenter fit, and a strip fills the pixels of its cells" (
   )
 
   view = View.new(model.grid, [quake], 60, 50)
+  check_covers(view.row_bins(), model.grid.rows)
+  check_covers(view.column_bins(), model.grid.columns)
   var is_land = List.filled(60 * 50, false)
   for strip in model.grid.strips { reference.fill(view, strip, edit is_land, true) }
   expect is_land.has(true)
@@ -100,6 +102,7 @@ test "a pixel's bin has just the cells that are drawn on it" (advances: [Advance
   for advance in advances { edges.push(edges[edges.size - 1] + advance) }
   axis = Axis { origin: 0.0, pixels_per_cell: 1.0, first: 10, edges }
   bins = axis.bins()
+  check_covers(bins, Extent { first: 10, last: 15 })
   for pixel in 0..22 {
     around = bins.filter(bin => bin.first_pixel <= pixel < bin.end_pixel)
     expect around.size <= 1
