@@ -24,6 +24,13 @@ test "a line is within its error of the formula, across its whole range" (
     formula =
       source.base - source.per_doubling * fast_log2(km + source.near_km) - source.per_km * km
     expect (line.intercept[0] + line.slope[0] * square - formula).abs() <= line.error[0]
+
+    // The ground's term makes each sum round differently, up to the softest and the firmest.
+    term = F32(300.0 * drill.fading.softness * F64(step - 8) / 8.0)
+    on_ground =
+      source.base + term - source.per_doubling * fast_log2(km + source.near_km) - source.per_km * km
+    estimate = line.estimate(0, square, term) + line.intercept[0]
+    expect (estimate - on_ground).abs() <= line.error[0]
   }
 }
 
