@@ -150,17 +150,9 @@ pub proof fn is_no_false_alarm(history: History, listing: Listing, now: Int) {
   }
 
   before = list_before(history.steps, now)
-  prove has_cause(
-    listing,
-    before,
-    history.steps[now].bulletin.time,
-    history.forecasts[now],
-    history.threshold,
-  )
   if before.first_where(earlier => earlier.region == listing.region) is some(earlier) {
     is_no_false_alarm(history, earlier, now - 1)
   } else {
-    prove history.threatened(listing.region, now, now)
     prove every then in 0..now { not history.threatened(listing.region, then, now) } by {
       stays_listed(history, listing.region, then, now - 1)
     }

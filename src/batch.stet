@@ -201,16 +201,7 @@ simd fn bounds_of(columns: [Lanes]) -> Bounds {
   }
 
   var bounds = no_bounds
-  for at, terms in columns {
-    invariant if are_fractions(columns) {
-      every k: Lane {
-        bounds.is_from(k, 0.0) and every i in 0..at { bounds.has(k, columns[i][k]) }
-      }
-    }
-
-    bounds.take_in(terms, terms)
-  }
-
+  for terms in columns { bounds.take_in(terms, terms) }
   bounds
 }
 

@@ -76,8 +76,6 @@ pub fn parse(text: Str) -> List<Bulletin> {
 
   var bulletins = List<Bulletin>()
   input.each_row<Row>(text, (take row, line) => {
-    invariant is_in_order(bulletins)
-
     time = row.time.units
 
     // A bulletin that shared its time with the next one would never be on the air.

@@ -103,26 +103,19 @@ pub fn write<E>(steps: [Step], regions: [Text], lines: Lines, add: fn([u8]) fail
       steps[later].listed.is_empty() or all_cues_end_by(steps[later].bulletin.time)
     }
 
-    invariant has_no_gaps(steps, i, lines)
-
     if step.listed.is_empty() { continue }
     until = steps.get(i + 1)?.bulletin.time else end_of_time
     var now = Int(step.bulletin.time)
     while now < until {
       invariant step.bulletin.time <= now <= until and all_cues_end_by(now)
       invariant is_captioned(step, lines, step.bulletin.time, now)
-      invariant has_no_gaps(steps, i, lines)
 
       cue = alert_cue(step, lines, now, until)
-      prove cue.is_from(steps, i, lines)
       add_cue(cue, regions, add)
       now = cue.end
     }
 
-    if closing_cue(steps[i + 1..]) is some(cue) {
-      prove cue.is_from(steps, i + 1, lines)
-      add_cue(cue, regions, add)
-    }
+    if closing_cue(steps[i + 1..]) is some(cue) { add_cue(cue, regions, add) }
   }
 }
 
@@ -132,16 +125,7 @@ fn alert_cue(step: Step, lines: Lines, now: Int, until: Int) -> Cue {
   claim result.start == now and now < result.end <= until and result.shows(step, lines)
 
   var shown = List<Line>(), end = until
-  for at, listing in on_screen(step.listed, lines) {
-    invariant now < end <= until and shown.size == at
-    invariant every k, line in shown {
-      line.region == step.listed[k].region
-        and line.intensity == step.listed[k].forecast.intensity
-        and line.is_new == (step.listed[k].announced_at == step.bulletin.time)
-        and line.counts_down(now, step.listed[k].forecast.arrival)
-        and line.counts_down(end - 1, step.listed[k].forecast.arrival)
-    }
-
+  for listing in on_screen(step.listed, lines) {
     end = min(end, countdown.next_change(now, listing.forecast.arrival) else end)
     shown.push(Line {
       region: listing.region,

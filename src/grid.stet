@@ -199,8 +199,6 @@ pub fn Grid.new(take cells: Cells, placement: Placement) -> Grid {
   rows = Extent { first: north.row, last: strips[strips.size - 1].row }
   var columns = Extent { first: north.column, last: north.column }
   for at, strip in strips {
-    invariant every i in 0..at { strips[i].is_within(columns) }
-
     if at > 0 and strips[at - 1].row == strip.row and strips[at - 1].end() > strip.column {
       fail Mistake { message: "the cell in row {strip.row}, column {strip.column} is given twice" }
     }

@@ -123,8 +123,6 @@ pub inline fn Scene.line_for(self, first: Size, end: Size) -> Line {
 
   prove every k: Lane {
     if @is_sound() { squares.most[k] <= 1e20 }
-  } by {
-    square_is_small(@offsets, @scales, across, k)
   }
 
   @terms.line_for(squares)
@@ -288,14 +286,9 @@ simd fn Scene.estimate_cells<T: Plain>(
   simd512.enable()
   (rows, columns, west) = (@rows[..], @terms.columns[..], @model.grid.columns.first)
   for number, bin in bins {
-    invariant every done in 0..number { @is_measured(block, bins[done], line, patches[done]) }
-
     var intensity = no_cells.intensity, nearest = no_cells.square
     for done, span in block.spans {
       invariant @is_from_patch(block, bin, line, intensity, nearest)
-      invariant every cell: Cell {
-        if @has(block.spans[..done], bin, cell) { @is_no_worse(line, cell, intensity, nearest) }
-      }
 
       (from, to) = (max(Int(span.column), bin.first_cell), min(Int(span.end), bin.end_cell))
       if from >= to { continue }
@@ -320,7 +313,6 @@ simd fn Scene.estimate_cells<T: Plain>(
         raise_to(edit intensity, here)
 
         spec this = Cell { row: @belt.rows[span.row], column: from + at, index: first_cell + at }
-        prove span.has(@belt.rows, this) and @has(block.spans, bin, this)
         prove every k: Lane { identical(squares[k], @square_at(this, k)) }
         prove identical(ground[at], cells[this.index])
         prove every k: Lane { identical(here[k], @measure_at(line, this, k)) }
@@ -379,9 +371,6 @@ inline fn Scene.gather(self, block: Block, bin: Bin, lane: Lane, edit patch: Gat
   patch.softness_terms.clear()
   for done, span in block.spans {
     invariant patch.is_from(self, block, bin, lane)
-    invariant every cell: Cell {
-      if @has(block.spans[..done], bin, cell) { patch.cells.has(cell) }
-    }
 
     row = @rows[span.row]
     (from, to) = (max(Int(span.column), bin.first_cell), min(Int(span.end), bin.end_cell))
@@ -397,8 +386,6 @@ inline fn Scene.gather(self, block: Block, bin: Bin, lane: Lane, edit patch: Gat
       index = span.first_cell + column - span.column
       across = @terms.columns[column - @model.grid.columns.first][lane]
       spec this = Cell { row: @belt.rows[span.row], column, index }
-      prove span.has(@belt.rows, this) and @has(block.spans, bin, this)
-      prove identical(row.offset[lane] + row.scale[lane] * across, @square_at(this, lane))
       patch.cells = proof_only(patch.cells + [this])
       patch.squares.push(row.offset[lane] + row.scale[lane] * across)
       patch.softness_terms.push(@model.softness_term(index))

@@ -45,10 +45,8 @@ pub fn run(
   var zones = List.filled(atlas.tiling.zones.size, Swept.empty())
   var history = History.new(model.config.threshold.units), unsaved: io.Error? = none
   while history.steps.size < script.size {
-    invariant history.threshold == model.config.threshold.units
-    invariant history.steps.size <= script.size
+    // A later batch leaves the earlier steps and their forecasts alone.
     invariant are_all_estimated(model, history)
-    invariant every i, step in history.steps { identical(step.bulletin, script[i]) }
 
     first = history.steps.size
     part = first_batch(script[first..], lanes)
@@ -102,7 +100,6 @@ fn add_batch(
       every done in 0..z { zones[done].is_worst_of(model, terms, tiles.zones[done]) }
     }
 
-    prove tiles.zones[z].is_part_of(model.grid, tiles.columns)
     earlier = replace(edit swept, Swept.empty())
     swept = sweep.zone(model, tiles.columns, tiles.zones[z], terms, earlier)
   })

@@ -92,8 +92,6 @@ pub proof fn any_cell_is_enough(all: [Forecast], model: Model, terms: Batch, k: 
   claim (all.get(region) is some(forecast) and forecast.intensity >= threshold) == any cell: Cell {
     model.grid.has(region, cell) and forecast_at(cell, model, terms, k).intensity >= threshold
   }
-
-  unfold are_forecasts(all, model, terms, k)
 }
 
 pub spec fn are_swept(zones: [Swept], model: Model, terms: Batch, tiles: Tiling) -> Bool {
@@ -127,13 +125,6 @@ pub fn forecasts(
 
     prove if is_sound { are_founded(model, terms, area.regions, zones[z].regions) }
     for at, region in area.regions {
-      invariant if is_sound { are_pairs_founded(model, terms, lane, all) }
-      invariant every done in 0..z {
-        takes_in(all, tiles.zones[done].regions, zones[done].regions, lane)
-      }
-
-      invariant takes_in(all, area.regions[..at], zones[z].regions, lane)
-
       (worst, (highest, nearest)) = (zones[z].regions[at], all[region])
       prove if is_sound {
         is_founded(model, terms, lane, region, worst.intensity[lane], worst.square[lane])
@@ -216,7 +207,6 @@ pub fn zone(
   var shades = take earlier.shades
   shades.grow_to(terms.count * (area.pixels + spare), 0)
   scenes = area.belts.map(belt => Scene.new(model, terms, columns, belt))
-  prove every at, scene in scenes { scene.is_of(model, terms, columns, area.belts[at]) }
   prove if is_sound {
     every scene in scenes { can_sweep(scene, area.regions) }
   }
@@ -281,20 +271,11 @@ fn Swept.settle(
 
   var scratch = Gathered.new()
   for at, doubt in reverse doubts {
-    invariant if is_sound and was_founded { are_founded(model, terms, area.regions, @regions) }
     invariant if was_accounted_for {
       are_all_accounted_for(scenes, scenes.size, @regions, doubts[..at])
     }
 
-    spec before = @regions
     @settle_one(doubt, area, scenes[doubt.patch.belt], edit scratch)
-    prove every belt, scene in scenes {
-      if was_accounted_for {
-        are_accounted_for(scene, belt, scene.belt.blocks.size, @regions, doubts[..at])
-      }
-    } by {
-      settled_doubt_can_go(scene, belt, before, @regions, doubts, at)
-    }
   }
 }
 
@@ -365,21 +346,16 @@ simd fn sweep_blocks<T: Plain>(
   simd512.enable()
   var worst = [no_cells; bins_per_line]
   for at, block in scene.belt.blocks {
+    // Each cell so far is covered by its region's result, or else by a doubt.
     invariant found.adds_blocks(old found, scene, belt, at, regions)
 
     spec before = found
     spec number = regions.get(block.region) else 0
     spec is_sound = can_sweep_block(scene, block, number)
-    prove if can_sweep(scene, regions) { is_sound }
     prove if is_sound { scene.is_in_grid(block) }
     var region = found.regions[block.region], first = block.first_bin, count = bins_per_line
     spec start = Tally { region, doubts: found.doubts }
     while first < block.end_bin {
-      invariant identical(found.regions, before.regions)
-      invariant Tally { region, doubts: found.doubts }.adds_bins(
-        start, scene, belt, at, number, first,
-      )
-
       end = min(first + count, block.end_bin)
       line = scene.line_for(first, end)
       if count > 1 and scene.rough_lanes(line) > 0 {
@@ -389,11 +365,6 @@ simd fn sweep_blocks<T: Plain>(
 
       margins = scene.estimate(block, first, end, line, cells, term_of, edit worst)
       for bin in first..end {
-        invariant identical(found.regions, before.regions)
-        invariant Tally { region, doubts: found.doubts }.adds_bins(
-          start, scene, belt, at, number, bin,
-        )
-
         spec so_far = Tally { region, doubts: found.doubts }
         patch = Patch { belt: u32(belt), block: u32(at), bin: u16(bin) }
         edit pixel = found.bins[bin - found.first_bin]

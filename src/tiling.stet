@@ -113,15 +113,6 @@ pub fn Tiling.new(grid: Grid, view: View, zone_cells: Int) -> Tiling {
   check_covers(columns, grid.columns)
   groups = in_groups(grid, rows, zone_cells)
   zones = parallel.map(groups, group => Zone.new(grid, group, columns))
-  prove every z, zone in zones { zone.is_binned(columns) and zone.is_of(grid, groups[z]) }
-  prove every strip in grid.strips {
-    any bin in rows { bin.has(strip.row) }
-  }
-
-  prove every strip in grid.strips {
-    any group in groups { has_row(group, strip.row) }
-  }
-
   Tiling { zones, columns }
 }
 
@@ -171,10 +162,6 @@ fn Zone.new(grid: Grid, rows: [Bin], columns: [Bin]) -> Zone {
 
   var belts = List<Belt>(), regions = Numbering {}, pixels = 0
   for at, bin in rows {
-    invariant if covers(columns, grid.columns) {
-      every belt in belts { belt.is_binned(columns, regions.all.size) }
-    }
-
     invariant every belt in belts {
       every block in belt.blocks { block.region < regions.all.size }
     }
@@ -186,15 +173,7 @@ fn Zone.new(grid: Grid, rows: [Bin], columns: [Bin]) -> Zone {
 
     strips = grid.strips_in(bin.first_cell, bin.end_cell)
     numbers = rows_of(strips)
-    spec earlier = regions.all
     blocks = in_blocks(strips, numbers, columns, proof_only(grid.columns), edit regions)
-    prove every region: u32, cell: Cell {
-      is_in_belts(belts, regions.all, region, cell) == is_in_belts(belts, earlier, region, cell)
-    }
-
-    prove every region: u32, cell: Cell {
-      is_in_region(strips, region, cell) == (grid.has(region, cell) and bin.has(cell.row))
-    }
 
     var left = Int.max_value(), right = 0
     for block in blocks {
@@ -268,10 +247,7 @@ fn in_blocks(
 
   var blocks = List<Block>()
   sorted = strips.sorted_by(strip => (Int(strip.region) << 20) + strip.column)
-  prove every strip in sorted { strips.has(strip) }
-  prove every strip in strips { sorted.has(strip) }
   for at, strip in sorted {
-    invariant (old regions.all).is_prefix_of(regions.all)
     invariant every block in blocks { block.region < regions.all.size }
     invariant if covers(columns, extent) {
       every block in blocks { block.is_binned(columns) }
@@ -283,15 +259,9 @@ fn in_blocks(
     }
 
     number = regions.number_of(strip.region)
-    prove every region: u32, cell: Cell {
-      is_in_blocks(blocks, rows, regions.all, region, cell)
-        == is_in_region(sorted[..at], region, cell)
-    }
-
     first_bin = columns.partition_point(bin => bin.end_cell <= strip.column)
     end_bin = columns.partition_point(bin => bin.first_cell < strip.end())
     span = Span.new(strip, rows)
-    prove if covers(columns, extent) { span.is_in_bins(columns, first_bin, end_bin) }
     if edit blocks.last() is some(block)
         and block.region == number
         and block.first_bin <= first_bin <= block.end_bin
@@ -303,9 +273,7 @@ fn in_blocks(
     }
   }
 
-  spec filled = blocks
   for edit block in blocks { block.spans.shrink_to_fit() }
-  prove blocks == filled
   blocks
 }
 

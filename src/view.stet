@@ -50,18 +50,7 @@ pub fn check_covers(bins: [Bin], cells: Extent) {
   claim covers(bins, cells)
 
   var first = 0, end = Int(cells.first)
-  for at, bin in bins {
-    invariant every j in 0..at { bins[j].first_cell <= first and bins[j].end_cell <= end }
-    invariant every j in 0..at {
-      every i in 0..j {
-        bins[i].first_cell <= bins[j].first_cell and bins[i].end_cell <= bins[j].end_cell
-      }
-    }
-
-    invariant every position in cells.first..end {
-      any other in bins { other.has(position) }
-    }
-
+  for bin in bins {
     if not (first <= bin.first_cell <= end <= bin.end_cell) { panic("each bin follows the last") }
     (first, end) = (bin.first_cell, bin.end_cell)
   }

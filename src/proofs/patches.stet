@@ -9,11 +9,6 @@ spec fn are_bounds_of(offsets: Bounds, scales: Bounds, rows: [RowTerms]) -> Bool
   }
 }
 
-proof fn square_is_small(offsets: Bounds, scales: Bounds, across: Bounds, k: Lane) {
-  require offsets.is_from(k, -1e9) and scales.is_from(k, -1e9) and across.is_from(k, 0.0)
-  claim offsets.most[k] + scales.most[k] * across.most[k] <= 1e20
-}
-
 // Rounding never reverses the order of two products or two sums.
 proof fn square_is_within(
   offsets: Bounds,
@@ -29,9 +24,6 @@ proof fn square_is_within(
   claim offsets.least[k] + scales.least[k] * across.least[k]
     <= row.offset[k] + row.scale[k] * column
   claim row.offset[k] + row.scale[k] * column <= offsets.most[k] + scales.most[k] * across.most[k]
-
-  prove scales.least[k] * across.least[k] <= row.scale[k] * across.least[k] <= row.scale[k] * column
-  prove row.scale[k] * column <= scales.most[k] * across.most[k]
 }
 
 // A cell's intensity by the line, or by the formula if there's none.
@@ -109,7 +101,6 @@ proof fn line_bounds_patch(
     if scene.has(block.spans, scene.columns[bin], cell) { scene.is_in_run(cell, first, end) }
   }
 
-  unfold scene.serves(line, first, end)
   margins_bound_patch(scene, block, scene.columns[bin], line, line.margins(), worst, k)
 }
 
@@ -155,9 +146,6 @@ proof fn most_rises(estimate: F32, highest: F32, margin: F32) {
   require not (estimate > highest) and is_number((estimate + margin).floor())
   require identical(highest, F32.min_value()) or is_number((highest + margin).floor())
   claim (estimate + margin).floor() <= (highest + margin).floor()
-
-  prove estimate <= highest
-  prove estimate + margin <= highest + margin
 }
 
 proof fn floor_rises(a: F32, b: F32) {

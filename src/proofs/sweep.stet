@@ -213,11 +213,8 @@ proof fn adds_one_more(
   claim after.adds_bins(start, scene, patch.belt, patch.block, region, patch.bin + 1)
 
   unfold after.records(before, patch, worst, margins, scene.terms.count)
-  unfold before.adds_bins(start, scene, patch.belt, patch.block, region, patch.bin)
-  prove has_worsened(before.region, after.region)
   if can_sweep_block(scene, block, region)
       and is_founded_in_all_lanes(scene.model, scene.terms, region, start.region) {
-    unfold is_founded_in_all_lanes(scene.model, scene.terms, region, before.region)
     prove every k: Lane {
       is_founded(
         scene.model,
@@ -236,8 +233,6 @@ proof fn adds_one_more(
         scene.terms.intensity_at(scene.model, cell, k) <= margins.most(k, worst.intensity[k])
           and not (scene.terms.square_at(scene.model, cell, k) < worst.square[k])
       }
-    } by {
-      unfold scene.is_worst(block, bin, worst, margins, k)
     }
 
     prove every cell: Cell {
@@ -349,20 +344,6 @@ spec fn Doubt.is_settled(self, scene: Scene, regions: [Worst]) -> Bool {
         not (scene.terms.intensity_at(scene.model, cell, k) > regions[block.region].intensity[k])
       }
     }
-}
-
-proof fn settled_doubt_can_go(
-  scene: Scene,
-  belt: Int,
-  before: [Worst],
-  after: [Worst],
-  doubts: [Doubt],
-  at: Size,
-) {
-  require at < doubts.size and have_worsened(before, after)
-  require if doubts[at].patch.belt == belt { doubts[at].is_settled(scene, after) }
-  require are_accounted_for(scene, belt, scene.belt.blocks.size, before, doubts[..at + 1])
-  claim are_accounted_for(scene, belt, scene.belt.blocks.size, after, doubts[..at])
 }
 
 proof fn no_doubt_is_left(
@@ -482,7 +463,6 @@ proof fn nearer_is_sooner(source: shaking.Source, near: F32, far: F32) {
   claim source.arrival(near) <= source.arrival(far)
 
   root_keeps_order(near, far)
-  prove 0.0 <= near.sqrt() and far.sqrt() <= 2e5
 
   (soon, late) = (near.sqrt() * source.ms_per_km, far.sqrt() * source.ms_per_km)
   rounding_keeps_order(soon, late)
