@@ -21,6 +21,7 @@ SPEC.md is a short brief, so these are guesses that the owner should confirm.
 4. A countdown rounds down to whole seconds, so it never promises time that people don't have.
 5. The SIMD estimates agree with the plain formula at every cell, within tolerance.
 6. Nobody can take a caption or a map for a real alert: each says that it's a drill.
+7. While any region is listed, exactly one caption is up, and its countdowns are right throughout.
 
 ## Other rules
 - Estimates are rounded to the nearest hundredth of intensity and the nearest millisecond before

@@ -21,7 +21,8 @@ pub inline fn by_lane<T: Plain>(value: fn(Lane) -> T) -> [T; lanes] {
   values
 }
 
-// Unlike `min` and `max`, these don't look for NaN, so each is one instruction.
+// Unlike `min` and `max`, these don't look for NaN, so each is one instruction. They return `b` if
+// either is NaN.
 pub inline fn lesser(a: F32, b: F32) -> F32 {
   if a < b { a } else { b }
 }
@@ -223,7 +224,7 @@ pub inline fn Batch.intensity(self, lane: Lane, square: F32, softness_term: F32)
   (@base[lane] + softness_term - per_doubling * doublings - per_km * km).round_half_even()
 }
 
-// This is the same in every lane at once.
+// Returns that intensity for all the lanes at once.
 pub inline fn Batch.intensities(self, squares: Lanes, softness_term: F32) -> Lanes {
   claim every k: Lane {
     identical(result[k], @intensity(k, squares[k], softness_term))
