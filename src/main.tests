@@ -183,6 +183,21 @@ test "a map that can't be saved is reported, and the captions are still this dri
   })
 }
 
+test "an earlier drill's captions are gone, even if this one's can't be saved" with scenarios {
+  with_tool(() => {
+    expect run_command(command).exit_code == 0
+
+    // A slow wave makes countdowns that take more room than a map.
+    write_file("config.json", simple_config.replace(": 50,", ": 0.1,"))
+    write_file("bulletins.csv", header + "1,estimate,0,35,135,0,9\n3000,end,,,,,")
+    scenarios.main_host().edit_disk(disk => disk.max_file_size = 100_000)
+    expect run_command(command)
+      == CommandResult { exit_code: 3, stderr: "quakedrill: out/captions.vtt: it's too large\n" }
+    expect saved_maps() == [1]
+    expect read_file("out/captions.vtt") is none
+  })
+}
+
 test "a drill with no estimate has no maps" with scenarios {
   with_tool(() => {
     write_file("bulletins.csv", header + "1,end,,,,,")
