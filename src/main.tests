@@ -198,6 +198,31 @@ test "an earlier drill's captions are gone, even if this one's can't be saved" w
   })
 }
 
+// These drills have no result in common. Each has a map that the other hasn't.
+const one_drill = header + "1,estimate,0,35,135,0,5\n2,estimate,0,35,135,0,6\n3,end,,,,,"
+const another_drill = header + "1,estimate,0,32,135,0,5\n2,cancel,,,,,\n3,estimate,0,32,135,0,1"
+
+fn saved_results() -> List<List<u8>?> {
+  names = ["captions.vtt", "map-001.png", "map-002.png", "map-003.png"]
+  names.map(name => read_file_bytes("out/{name}"))
+}
+
+test "whatever stops a run, the folder never has results of two drills" with scenarios {
+  set_time_limit(120s)
+  with_tool(() => {
+    write_file("bulletins.csv", one_drill)
+    expect run_command(command).exit_code == 0
+    earlier = saved_results()
+
+    write_file("bulletins.csv", another_drill)
+    outcome = simulate(() => run_command(command))
+    left = saved_results().filter(file => file is not none)
+    stale = left.count(file => earlier.has(file))
+    expect stale == 0 or stale == left.size
+    if outcome.exit_code == 0 { expect stale == 0 and left.size == 3 }
+  })
+}
+
 test "a drill with no estimate has no maps" with scenarios {
   with_tool(() => {
     write_file("bulletins.csv", header + "1,end,,,,,")
