@@ -11,6 +11,8 @@ SPEC.md is a short brief, so these are guesses that the owner should confirm.
 - **May a cell be skipped if it can't change any output?** SPEC.md says that SIMD calculates every
   cell for each bulletin, so none is, though that's about 40% of the time. It's taken to allow a
   cheaper form of the formula at each cell, as long as the outputs are the same.
+- **Must maps survive a power cut just after a run?** For speed they aren't synced to the disk, so
+  some may be left empty until the drill is run again. The captions are synced.
 
 ## Rules that must always hold
 1. A region is announced by the first bulletin that brings any of its cells to the threshold, and
@@ -22,6 +24,7 @@ SPEC.md is a short brief, so these are guesses that the owner should confirm.
 5. The SIMD estimates agree with the plain formula at every cell, within tolerance.
 6. Nobody can take a caption or a map for a real alert: each says that it's a drill.
 7. While any region is listed, exactly one caption is up, and its countdowns are right throughout.
+8. The `--out` folder never has results of two drills, however a run ends.
 
 ## Other rules
 - Estimates are rounded to the nearest hundredth of intensity and the nearest millisecond before

@@ -52,14 +52,23 @@ fn read_grid(file: cli.File, placement: Placement) -> Grid {
   })
 }
 
+const captions_name = "captions.vtt"
+
 fn map_name(number: Int) -> Text { "map-{number.zero_pad(3)}.png" }
 
-// A map that's left from an earlier drill would pass for one of this drill's.
-fn remove_old_maps(folder: Path) {
+fn is_result(name: Str) -> Bool {
+  if name == captions_name { return true }
+  number = name.trim_prefix("map-").trim_suffix(".png").to_int() else return false
+  number >= 1 and name == map_name(number)
+}
+
+// What's left of an earlier drill would pass for this one's, if this run were cut short.
+fn remove_old_results(folder: Path) {
   for name in io.list_names(folder) {
-    number = name.trim_prefix("map-").trim_suffix(".png").to_int() else continue
-    if number >= 1 and name == map_name(number) { io.remove("{folder}/{name}", durable: false) }
+    if is_result(name) { io.remove("{folder}/{name}", durable: false) }
   }
+
+  io.sync(folder)
 }
 
 // Writes all the results, and returns the drill's steps.
@@ -68,13 +77,13 @@ fn rehearse(model: Model, script: [Bulletin], options: Options) -> History {
 
   folder = options.out.path()
   io.make_folders(folder)
-  remove_old_maps(folder)
+  remove_old_results(folder)
   (history, unsaved) = rehearsal.run(model, script, (number, file) => {
     io.save("{folder}/{map_name(number)}", file, durable: false)
   })
 
-  // An earlier drill's captions are replaced even if a map couldn't be saved.
-  io.save_with("{folder}/captions.vtt", fill: add => {
+  // The captions are saved even if a map couldn't be.
+  io.save_with("{folder}/{captions_name}", fill: add => {
     captions.write(history.steps, model.grid.regions, options.lines, add)
   })
 

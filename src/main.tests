@@ -1,5 +1,7 @@
 // These tests run the real main on a simulated machine.
-import server/scenarios { CommandResult, read_file, read_file_bytes, run_command, write_file }
+import server/scenarios {
+  CommandResult, read_file, read_file_bytes, remove_file, run_command, write_file,
+}
 import ./palette
 import ./plain_drill
 import ./plain_maps
@@ -202,9 +204,10 @@ test "an earlier drill's captions are gone, even if this one's can't be saved" w
 const one_drill = header + "1,estimate,0,35,135,0,5\n2,estimate,0,35,135,0,6\n3,end,,,,,"
 const another_drill = header + "1,estimate,0,32,135,0,5\n2,cancel,,,,,\n3,estimate,0,32,135,0,1"
 
-fn saved_results() -> List<List<u8>?> {
-  names = ["captions.vtt", "map-001.png", "map-002.png", "map-003.png"]
-  names.map(name => read_file_bytes("out/{name}"))
+// Returns each one's path and contents.
+fn saved_results() -> List<(Text, List<u8>)> {
+  paths = ["captions.vtt", "map-001.png", "map-002.png", "map-003.png"].map(name => "out/{name}")
+  paths.filter_map(path => (path, try read_file_bytes(path)))
 }
 
 test "whatever stops a run, the folder never has results of two drills" with scenarios {
@@ -214,9 +217,15 @@ test "whatever stops a run, the folder never has results of two drills" with sce
     expect run_command(command).exit_code == 0
     earlier = saved_results()
 
+    // Maps aren't synced, but those of an earlier day have long since reached the disk.
+    for (path, contents) in earlier {
+      remove_file(path)
+      write_file(path, contents)
+    }
+
     write_file("bulletins.csv", another_drill)
     outcome = simulate(() => run_command(command))
-    left = saved_results().filter(file => file is not none)
+    left = saved_results()
     stale = left.count(file => earlier.has(file))
     expect stale == 0 or stale == left.size
     if outcome.exit_code == 0 { expect stale == 0 and left.size == 3 }
