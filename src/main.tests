@@ -232,6 +232,15 @@ test "whatever stops a run, the folder never has results of two drills" with sce
   })
 }
 
+test "two runs that share a folder leave one drill's results" with scenarios {
+  set_time_limit(120s)
+  with_tool(() => {
+    write_file("bulletins.csv", one_drill)
+    write_file("another.csv", another_drill)
+    scenarios.check_concurrent(command, command.replace("bulletins.csv", "another.csv"))
+  })
+}
+
 test "a drill with no estimate has no maps" with scenarios {
   with_tool(() => {
     write_file("bulletins.csv", header + "1,end,,,,,")
