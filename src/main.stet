@@ -77,6 +77,7 @@ fn rehearse(model: Model, script: [Bulletin], options: Options) -> History {
 
   folder = options.out.path()
   io.make_folders(folder)
+  lock = io.lock("{folder}/")  // Runs that share a folder take turns.
   remove_old_results(folder)
   (history, unsaved) = rehearsal.run(model, script, (number, file) => {
     io.save("{folder}/{map_name(number)}", file, durable: false)
@@ -87,6 +88,7 @@ fn rehearse(model: Model, script: [Bulletin], options: Options) -> History {
     captions.write(history.steps, model.grid.regions, options.lines, add)
   })
 
+  _ = take lock  // A slow reader of the list mustn't hold up another run.
   if unsaved is some(error) { fail error }
   io.write_stdout(desk.report(history.steps, model.grid.regions))
   history
