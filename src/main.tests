@@ -241,6 +241,31 @@ test "two runs that share a folder leave one drill's results" with scenarios {
   })
 }
 
+test "an input that has a result's place is refused, and nothing is touched" with scenarios {
+  (name, contents) = each(
+    ("config.json", simple_config[..]),
+    ("grid.csv", simple_grid[..]),
+    ("bulletins.csv", simple_bulletins[..]),
+  )
+  place = "out/{each("captions.vtt", "map-002.png", "map-1000.png")}"
+  given = "{each("", "./out/../")}{place}"
+  with_tool(() => {
+    write_file("out/map-001.png", "an earlier drill's")
+    write_file(place, contents)
+    expect run_command(command.replace(name, given)) == CommandResult {
+      exit_code: 2,
+      stderr: "quakedrill: {given}: the results would replace this file\n",
+    }
+
+    expect read_file(place) == contents and read_file("out/map-001.png") == "an earlier drill's"
+
+    // Under its own name, it can share the folder.
+    write_file("out/{name}", contents)
+    expect run_command(command.replace(name, "out/{name}")).exit_code == 0
+    expect read_file("out/{name}") == contents
+  })
+}
+
 test "a drill with no estimate has no maps" with scenarios {
   with_tool(() => {
     write_file("bulletins.csv", header + "1,end,,,,,")
