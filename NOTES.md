@@ -44,6 +44,7 @@ SPEC.md is a short brief, so these are guesses that the owner should confirm.
 - All of a drill's maps have the same view, which widens to show epicenters near the grid. One that's
   out of view is only given in the heading. Maps don't name regions.
 - The captions are saved after the maps, even if a map can't be. Some later maps may be saved too.
+- An input that's in the `--out` folder under a result's name is refused, with exit code 2.
 - Regions are the same only if their names are spelled alike, apart from spaces around them.
 - These are refused before anything is written: a cell given twice or off the Earth, a region's name
   that's empty or has a control character, an origin after its bulletin, and a file with no rows.

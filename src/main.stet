@@ -63,11 +63,18 @@ fn is_result(name: Str) -> Bool {
 }
 
 // What's left of an earlier drill would pass for this one's, if this run were cut short.
-fn remove_old_results(folder: Path) {
-  for name in io.list_names(folder) {
-    if is_result(name) { io.remove("{folder}/{name}", durable: false) }
+fn remove_old_results(folder: Path, inputs: [cli.File]) {
+  results = io.list(folder).filter(entry => is_result(entry.name))
+  for entry in results {
+    if entry.stat.kind is not :file { continue }  // Removing a link leaves its file.
+    for file in inputs {
+      if io.is_same_file(file.path(), "{folder}/{entry.name}") {
+        fail Failure { exit_code: 2, message: "{file.text()}: the results would replace this file" }
+      }
+    }
   }
 
+  for entry in results { io.remove("{folder}/{entry.name}", durable: false) }
   io.sync(folder)
 }
 
@@ -78,7 +85,7 @@ fn rehearse(model: Model, script: [Bulletin], options: Options) -> History {
   folder = options.out.path()
   io.make_folders(folder)
   lock = io.lock("{folder}/")  // Runs that share a folder take turns.
-  remove_old_results(folder)
+  remove_old_results(folder, [options.config, options.grid, options.bulletins])
   (history, unsaved) = rehearsal.run(model, script, (number, file) => {
     io.save("{folder}/{map_name(number)}", file, durable: false)
   })
@@ -98,7 +105,7 @@ fn run(options: Options) {
   drill = read_input(options.config, text => config.parse(text))
   script = read_input(options.bulletins, bulletins.parse)
   model = Model.new(drill, read_grid(options.grid, drill.grid))
-  history = rehearse(model, script, options) catch e {
+  history = rehearse(model, script, options) catch io.Error(e) {
     fail Failure { exit_code: 3, message: e.unquoted() }
   }
 

@@ -13,3 +13,11 @@ mkfifo pipe.csv
 cat "$demo/grid.csv" > pipe.csv &
 "$PROGRAM" "$demo/config.json" pipe.csv "$demo/bulletins.csv" --out piped | cmp - list
 diff -r drill piped
+
+# So can the bulletins. A link in a result's place is replaced, and what it leads to is left alone.
+ln -sf ../list piped/map-001.png
+ln -sf ../list piped/captions.vtt
+cat "$demo/bulletins.csv" |
+  "$PROGRAM" "$demo/config.json" "$demo/grid.csv" /dev/fd/3 --out piped 3<&0 > again
+cmp again list
+diff -r drill piped
