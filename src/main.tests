@@ -89,6 +89,16 @@ test "a file that can't be used is named" with scenarios {
   })
 }
 
+test "a grid with two columns of softness is refused" with scenarios {
+  with_tool(() => {
+    write_file("grid.csv", "row,column,softness,region,softness \n0,0,1,北,100\n")
+    expect run_command(command) == CommandResult {
+      exit_code: 1,
+      stderr: "quakedrill: grid.csv: softness: appears twice, on line 2\n",
+    }
+  })
+}
+
 test "a caption with room for one region names the newest" with scenarios {
   expected = """
     WEBVTT
