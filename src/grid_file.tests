@@ -92,6 +92,40 @@ test "whatever byte of a line is damaged, the scanner gives up or agrees" {
   }
 }
 
+test "the scanner takes just the headers that the plain reader does, and the same columns" {
+  names = ["row", "column", "softness", "region", "note"]
+  at = each(0..names.size)
+  name = names[at]
+  spelling = each(
+    "{name}",
+    " {name}",
+    "{name}\t",
+    "\"{name} \"",
+    "{name}　",
+    "\"{name}\r\"",
+    name.upper_ascii(),
+    "",
+  )
+
+  // The spelling takes the name's place, or else comes before it or after it.
+  var headings = names.map(usual => "{usual}")
+  var values = ["1", "2", "3", "4", "5"].map(value => "{value}")
+  if each(none, some(0), some(5)) is some(place) {
+    headings.insert(place, spelling)
+    values.insert(place, "6")
+  } else {
+    headings[at] = spelling
+  }
+
+  text = "{headings.join(",")}\n{values.join(",")}\n"
+  _ = grid.parse(text, fine) catch _ {
+    expect scan_text(text) is none
+    return
+  }
+
+  expect_plain_answer(scan_text(text), text)
+}
+
 test "a row can't run past the last column" {
   var text = "{header}"
   for column in 999_990..1_000_020 { text.add("0,{column.zero_pad(7)},1.00,a\n") }
