@@ -94,7 +94,7 @@ test "a grid with two columns of softness is refused" with scenarios {
     write_file("grid.csv", "row,column,softness,region,softness \n0,0,1,北,100\n")
     expect run_command(command) == CommandResult {
       exit_code: 1,
-      stderr: "quakedrill: grid.csv: softness: appears twice, on line 2\n",
+      stderr: "quakedrill: grid.csv: softness : appears twice, on line 2\n",
     }
   })
 }

@@ -17,9 +17,18 @@ pub fn Layout.new(header: [u8]) -> Layout {
   text = header.utf8() else fail Unusual {}
   reader = csv.named_reader(text, ',') catch _ { fail Unusual {} }
   [row, column, ground, region] = ["row", "column", "softness", "region"].filter_map(
-    wanted => reader.names.find_where(name => name == wanted)
+    wanted => only_field_named(wanted, reader.names)
   ) else fail Unusual {}
   Layout { row, column, softness: ground, region, fields: reader.names.size }
+}
+
+// The plain reader ignores these around a heading.
+const padding = ascii_set(" \t")
+
+fn only_field_named(wanted: Str, headings: [Text]) -> Size? {
+  names = headings.map(heading => heading.trim_chars(padding))
+  if names.count(name => name == wanted) > 1 { return none }
+  names.find_where(name => name == wanted)
 }
 
 // Where a field's value is in its line, without any quotes or spaces around it.
