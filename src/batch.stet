@@ -68,14 +68,30 @@ pub type Batch {
   latitudes: Angles,
   latitude_cosines: [F64; lanes],
   depths: [F64; lanes],
+  longitudes: ProofOnly<Angles>,  // Those that `columns` were worked out from.
 }
 
+// The lane's terms come from this earthquake's size and place, and each column's from its own.
 pub spec fn Batch.has_estimate(self, lane: Int, model: Model, quake: Quake) -> Bool {
   opaque
+  source = Source.new(model.config, quake)
   0 <= lane < min(@count, lanes)
-    and identical(@sources[lane], Source.new(model.config, quake))
-    and @latitudes.degrees[lane] == quake.latitude
+    and identical(@sources[lane], source)
+    and identical(@base[lane], source.base)
+    and identical(@near_km[lane], source.near_km)
     and @depths[lane] == quake.depth_km
+    and @latitudes.degrees[lane] == quake.latitude
+    and identical(@latitude_cosines, cosines_of(@latitudes.degrees))
+    and @longitudes.degrees[lane] == quake.longitude
+    and are_columns_of(@columns, model, @longitudes)
+}
+
+spec fn are_columns_of(columns: [Lanes], model: Model, longitudes: Angles) -> Bool {
+  opaque
+  every at, terms in columns {
+    center = F64(model.grid.columns.first + at) + 0.5
+    identical(terms, column_terms(longitudes, model.grid.longitude_at(center)))
+  }
 }
 
 pub fn Batch.new(model: Model, bins: [Bin], script: [Bulletin]) -> Batch {
@@ -104,12 +120,10 @@ pub fn Batch.new(model: Model, bins: [Bin], script: [Bulletin]) -> Batch {
     starts = by_lane(k => first_square_after(band, issued[k].0, sources[k]))
   }
 
+  latitudes = Angles.new(by_lane(k => F64(quakes[k].latitude)))
   longitudes = Angles.new(by_lane(k => F64(quakes[k].longitude)))
   west = model.grid.columns.first
-  columns = parallel.filled_by(model.grid.columns.last + 1 - west, k => {
-    column_terms(longitudes, model.grid.longitude_at(F64(west + k) + 0.5))
-  })
-
+  columns = columns_of(model, longitudes)
   Batch {
     count: estimates.size,
     sources,
@@ -119,10 +133,22 @@ pub fn Batch.new(model: Model, bins: [Bin], script: [Bulletin]) -> Batch {
     base: by_lane(k => sources[k].base),
     near_km: by_lane(k => sources[k].near_km),
     largest_softness_term: F32(300.0 * model.config.fading.softness),
-    latitudes: Angles.new(by_lane(k => F64(quakes[k].latitude))),
-    latitude_cosines: by_lane(k => quakes[k].latitude.to_radians().cos()),
+    latitudes,
+    latitude_cosines: cosines_of(latitudes.degrees),
     depths: by_lane(k => F64(quakes[k].depth_km)),
+    longitudes: proof_only(longitudes),
   }
+}
+
+fn cosines_of(degrees: [F64; lanes]) -> [F64; lanes] { by_lane(k => degrees[k].to_radians().cos()) }
+
+fn columns_of(model: Model, longitudes: Angles) -> List<Lanes> {
+  claim are_columns_of(result, model, longitudes)
+
+  west = model.grid.columns.first
+  parallel.filled_by(model.grid.columns.last + 1 - west, k => {
+    column_terms(longitudes, model.grid.longitude_at(F64(west + k) + 0.5))
+  })
 }
 
 // Returns each estimate, with the time of its bulletin.
