@@ -80,6 +80,24 @@ spec fn has_no_gaps(steps: [Step], count: Int, lines: Int) -> Bool {
   }
 }
 
+// The cue tells of the first step's end or cancellation, for five seconds or until another alert.
+spec fn Cue.closes(self, later: [Step]) -> Bool {
+  later.first() is some(first)
+    and @screen == (if first.bulletin.news is :end { Screen.ended } else { Screen.canceled })
+    and @start == first.bulletin.time
+    and @end <= @start + 5000
+    and (@end == @start + 5000
+      or any step in later { not step.listed.is_empty() and step.bulletin.time == @end })
+}
+
+spec fn are_closed(steps: [Step], count: Int) -> Bool {
+  every i in 0..min(count, steps.size - 1) {
+    if not steps[i].listed.is_empty() and steps[i + 1].bulletin.news is :end | :cancel {
+      any add_cue(cue, _, _) returned _ { cue.closes(steps[i + 1..]) }
+    }
+  }
+}
+
 pub fn write<E>(steps: [Step], regions: [Text], lines: Lines, add: fn([u8]) fails E) {
   proved require is_in_order(steps)
   proved require every step in steps {
@@ -97,8 +115,12 @@ pub fn write<E>(steps: [Step], regions: [Text], lines: Lines, add: fn([u8]) fail
   // There's no gap while any region is listed.
   claim if succeeds { has_no_gaps(steps, steps.size, lines) }
 
+  // Viewers who saw an alert are always told that it's over.
+  claim if succeeds { are_closed(steps, steps.size) }
+
   add("WEBVTT\n")
   for i, step in steps {
+    invariant are_closed(steps, i)
     invariant every later in i..steps.size {
       steps[later].listed.is_empty() or all_cues_end_by(steps[later].bulletin.time)
     }
@@ -160,6 +182,10 @@ fn on_screen(listed: [Listing], lines: Lines) -> [Listing] {
 
 // Returns the cue that says the alert is over, if the first of the later steps ends or cancels it.
 fn closing_cue(later: [Step]) -> Cue? {
+  claim if later.first() is some(first) and first.bulletin.news is :end | :cancel {
+    result is some(cue) and cue.closes(later)
+  }
+
   bulletin = (try later.first()).bulletin
   screen: Screen = match bulletin.news {
     :end => :ended
