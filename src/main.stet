@@ -2,7 +2,7 @@
 import cli
 import io
 import system
-import ./alert { History }
+import ./alert { History, Step }
 import ./bulletins { Bulletin }
 import ./captions
 import ./config { Placement }
@@ -78,9 +78,25 @@ fn remove_old_results(folder: Path, inputs: [cli.File]) {
   io.sync(folder)
 }
 
+spec fn is_drill(steps: [Step], regions: [Text], model: Model, script: [Bulletin]) -> Bool {
+  regions == model.grid.regions and any rehearsal.run(its_model, its_script, _) returned drill {
+    identical(its_model, model)
+      and identical(its_script, script)
+      and identical(steps, drill.0.steps)
+  }
+}
+
 // Writes all the results, and returns the drill's steps.
 fn rehearse(model: Model, script: [Bulletin], options: Options) -> History {
   proved require bulletins.is_in_order(script)
+
+  // The writers get this drill's own lists, whole, and the captions get all the lines asked for.
+  claim before captions.write(steps, regions, lines, _) {
+    is_drill(steps, regions, model, script) and lines == options.lines
+  }
+
+  claim before desk.report(steps, regions) { is_drill(steps, regions, model, script) }
+  claim if succeeds { captions.write returned _ and desk.report returned _ }
 
   folder = options.out.path()
   io.make_folders(folder)
