@@ -5,7 +5,17 @@ SPEC.md is a short brief, so these are guesses that the owner should confirm.
 - **Which formula do the staff's coefficients belong to?** It's taken to have the usual Japanese
   form (Si and Midorikawa's), giving an intensity on the JMA scale, with one wave speed.
 - **Should a caption take turns among regions that don't fit?** It doesn't. It shows the newest
-  and counts the rest, so a region may be on the desk's list and never be named on screen.
+  and counts the rest, so a region may be on the desk's list and never be named on screen. In
+  the benchmark's drills, that's 19 of 348 announcements.
+- **Should a region give up its line once the shaking has arrived?** It doesn't, even to one that
+  was announced with it and still has time to take cover.
+- **May the epicenter's cross hide the cells in danger?** It's drawn over them. On a national grid,
+  a shallow M4.9 inland gets its region announced and outlined, with no pixel at the threshold in
+  sight. The cross could go under such cells, but would then be lost in a large earthquake.
+- **Should files in Shift JIS be read?** Japanese Excel saves CSV that way unless told otherwise.
+  They're refused, as not UTF-8.
+- **Should names that only look alike be one region?** They aren't, so a zero-width space in some
+  cells' names splits a region in two, and a name that's only such a space goes on the air blank.
 - **Should captions be in Japanese?** Region names are shown as given, and the few other words
   are English, apart from the mark 訓練 (drill).
 - **May a cell be skipped if it can't change any output?** SPEC.md says that SIMD calculates every
