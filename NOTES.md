@@ -2,13 +2,6 @@
 
 ## Open questions
 SPEC.md is a short brief, so these are guesses that the owner should confirm.
-- **Which formula do the staff's coefficients belong to?** It's taken to have the usual Japanese
-  form (Si and Midorikawa's), giving an intensity on the JMA scale, with one wave speed.
-- **Should a caption take turns among regions that don't fit?** It doesn't. It shows the newest
-  and counts the rest, so a region may be on the desk's list and never be named on screen. In
-  the benchmark's drills, that's 19 of 348 announcements.
-- **Should a region give up its line once the shaking has arrived?** It doesn't, even to one that
-  was announced with it and still has time to take cover.
 - **May the epicenter's cross hide the cells in danger?** It's drawn over them. On a national grid,
   a shallow M4.9 inland gets its region announced and outlined, with no pixel at the threshold in
   sight. The cross could go under such cells, but would then be lost in a large earthquake.
@@ -16,13 +9,6 @@ SPEC.md is a short brief, so these are guesses that the owner should confirm.
   They're refused, as not UTF-8.
 - **Should names that only look alike be one region?** They aren't, so a zero-width space in some
   cells' names splits a region in two, and a name that's only such a space goes on the air blank.
-- **Should captions be in Japanese?** Region names are shown as given, and the few other words
-  are English, apart from the mark 訓練 (drill).
-- **May a cell be skipped if it can't change any output?** SPEC.md says that SIMD calculates every
-  cell for each bulletin, so none is, though that's about 40% of the time. It's taken to allow a
-  cheaper form of the formula at each cell, as long as the outputs are the same.
-- **Must maps survive a power cut just after a run?** For speed they aren't synced to the disk, so
-  some may be left empty until the drill is run again. The captions are synced.
 
 ## Rules that must always hold
 1. A region is announced by the first bulletin that brings any of its cells to the threshold, and
@@ -37,6 +23,10 @@ SPEC.md is a short brief, so these are guesses that the owner should confirm.
 8. The `--out` folder never has results of two drills, however a run ends.
 
 ## Other rules
+- The staff's coefficients belong to the formula in README.md, which has the usual Japanese form
+  (Si and Midorikawa's) and one wave speed.
+- No cell is skipped, even one that can't change any output. A cheaper form of the formula at each
+  cell is fine while the outputs are the same.
 - Estimates are rounded to the nearest hundredth of intensity and the nearest millisecond before
   anything is decided, so 4.496 reaches a threshold of 4.5.
 - A region's countdown is to its nearest cell, even if that cell is below the threshold.
@@ -50,10 +40,15 @@ SPEC.md is a short brief, so these are guesses that the owner should confirm.
   first. If no region was listed, there's no caption.
 - If no bulletin ends the alert, its caption stays up until 999:00:00, and the command warns.
 - A caption has one line of heading, besides the regions that `--lines` allows.
+- A caption shows the newest regions and counts the rest. They don't take turns, so a region may be
+  on the desk's list and never be named on screen.
+- A region keeps its line once the shaking has arrived, even ahead of one that still has time.
+- A caption's own words are English, apart from the mark 訓練 (drill).
 - A pixel that several cells share shows their highest intensity and their earliest arrival.
 - All of a drill's maps have the same view, which widens to show epicenters near the grid. One that's
   out of view is only given in the heading. Maps don't name regions.
 - The captions are saved after the maps, even if a map can't be. Some later maps may be saved too.
+- Maps needn't survive a power cut, so they aren't synced to the disk. The captions are.
 - An input that's in the `--out` folder under a result's name is refused, with exit code 2.
 - Regions are the same only if their names are spelled alike, apart from spaces around them.
 - These are refused before anything is written: a cell given twice or off the Earth, a region's name
