@@ -355,3 +355,43 @@ test "a long drill's saved maps and lists are the plain version's" with scenario
     }
   })
 }
+
+test "a region of one pixel at the epicenter shows, with its outline" with scenarios {
+  national_config = demo_config
+    .replace(": 35.5,", ": 45,")
+    .replace(": 136.0,", ": 129,")
+    .replace(": 150", ": 7.5")
+    .replace(": 180", ": 11.25")
+  cells = "row,column,softness,region\n0,4800,1,北\n6599,0,1,南\n4300,3767,2.4,内陸\n"
+  script = header + "1,estimate,0,36.04,140.77,5,4.9\n9,end,,,,,\n"
+  expected = """
+    訓練 DRILL: regions to announce
+
+    Bulletin 1 at 1 s: M4.9 at 36.04N 140.77E, 5 km deep
+      NEW  5- (4.72)      0 s  内陸
+
+    Bulletin 2 at 9 s: ended
+      nothing to announce
+
+    """
+
+  drill = config.parse(national_config)
+  model = Model.new(drill, grid.parse(cells, drill.grid))
+  steps = plain_drill.steps(model, bulletins.parse(script))
+  quake = steps[0].bulletin.quake() else panic("the first bulletin is an estimate")
+  frame = plain_maps.Atlas.new(model, [quake]).draw(model, 1, steps[0], quake)
+  with_tool(() => {
+    write_file("config.json", national_config)
+    write_file("grid.csv", cells)
+    write_file("bulletins.csv", script)
+    expect run_command(command) == CommandResult { stdout: expected }
+    expect read_file_bytes("out/map-001.png")
+      == plain_png.encode(frame.width, frame.pixels, palette.colors)
+  })
+
+  // Each panel has an outline of 7 by 7 around the pixel.
+  panels = frame.cropped(170, 970).pixels
+  expect panels.count(color => color == palette.of_class(:five_lower)) == 1
+  expect panels.count(color => color == palette.of_band(:under_5)) == 1
+  expect panels.count(color => color == palette.outline) == 2 * (7 * 7 - 1)
+}
