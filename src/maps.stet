@@ -206,11 +206,7 @@ simd fn Atlas.draw_panels(
       color: palette.outline,
     }))
 
-    if epicenter is some((x, middle)) and cross.get(y - middle + cross_reach) is some(pieces) {
-      for piece in pieces {
-        strokes.push(Stroke { ..piece, left: x + piece.left, right: x + piece.right })
-      }
-    }
+    if epicenter is some(center) { strokes.append(cross_in_row(center, y)) }
 
     var shades: [Shade] = [], shading: [u8] = [], coast = (panel_width, 0)
     if place is some(land) {
@@ -294,6 +290,25 @@ inline fn paint_land(panel: Panel, shades: [Shade], shading: [u8], edit pixels: 
 
     at += block
   }
+}
+
+// Returns the strokes of the epicenter's mark in one row of a panel.
+fn cross_in_row(epicenter: (Int, Int), y: Size) -> List<Stroke> {
+  // It never leaves the panel,
+  claim every stroke in result {
+    0 <= stroke.left < stroke.right <= panel_width and y < panel_height
+  }
+
+  // and never hides a pixel within 10 of the epicenter, where the shaking tends to be strongest.
+  claim every stroke in result {
+    every x in stroke.left..stroke.right {
+      not (-10 <= x - epicenter.0 <= 10 and -10 <= y - epicenter.1 <= 10)
+    }
+  }
+
+  (x, middle) = epicenter
+  pieces = cross.get(y - middle + cross_reach) else return []
+  pieces.map(piece => Stroke { ..piece, left: x + piece.left, right: x + piece.right })
 }
 
 // The strokes in each row of the epicenter's mark, from its center.

@@ -128,3 +128,50 @@ test "a cross can be in a panel's very corner, and reach out of it" {
   frame = draw(model_of("row,column,softness,region\n0,0,1,a"), [], 1, 0, quake)
   expect frame.row(countdown_panel.y + y + 10)[countdown_panel.x + x + 10] == palette.black
 }
+
+// Puts the epicenter at this pixel of the panels, and checks each pixel that its cross changes.
+fn expect_open_cross(x: Int, y: Int) {
+  // The one cell is 760 pixels high, and 742.6 wide.
+  model = model_of("row,column,softness,region\n0,0,1,a")
+  quake = Quake {
+    origin_time: 0,
+    latitude: 35.5 - F64(y - 20) / 760.0 / 24.0,
+    longitude: 136.025 + F64(x - 450) / 742.6 / 20.0,
+    depth_km: 10.0,
+    magnitude: 7.0,
+  }
+
+  frame = draw(model, [], 1, 0, quake)
+  steps = plain_drill.steps(model, [Bulletin { time: 0, news: :estimate(quake) }])
+  var rest = plain_maps.Atlas.new(model, []).draw_without_cross(model, 1, steps[0], quake)
+  for panel in [intensity_panel, countdown_panel] {
+    for row in max(y - 20, 0)..min(y + 21, 800) {
+      for column in max(x - 20, 0)..min(x + 21, 900) {
+        (across, down) = ((column - x).abs(), (row - y).abs())
+        if max(across, down) <= 10 or (across - down).abs() > 4 { continue }
+        color = frame.row(panel.y + row)[panel.x + column]
+        if across == down {
+          expect color == if across is 11 | 20 { palette.black } else { palette.white }
+        }
+
+        rest.set(panel.x + column, panel.y + row, color)
+      }
+    }
+  }
+
+  expect frame.pixels == rest.pixels
+}
+
+test "a cross at a panel's edge or corner is cut off there, and keeps the rest of its arms" {
+  set_time_limit(120s)
+  expect_open_cross(each(10, 15, 880, 890), each(10, 19, 780, 790))
+}
+
+// An epicenter has a cross unless it's in the outer half of the view's margin.
+type MarkedX = Int where 10 <= it <= 890
+type MarkedY = Int where 10 <= it <= 790
+
+test "a cross hides nothing but what's under its arms" (x: MarkedX, y: MarkedY) {
+  set_time_limit(120s)
+  expect_open_cross(x, y)
+}

@@ -86,17 +86,27 @@ fn draw_panel(edit frame: Canvas, panel: Rect, title: Str, legend: [(Str, u8)]) 
 
 // `number` counts bulletins from 1, and `quake` is the estimate in the step's bulletin.
 pub fn Atlas.draw(self, model: Model, number: Int, step: Step, quake: Quake) -> Canvas {
-  var frame = @blank
-  frame.write("bulletin {number} at {step.bulletin}", 290, 52, 3, palette.white)
-
-  @draw_cells(edit frame, model, step.bulletin.time, quake)
-  @draw_outline(edit frame, model, step)
+  var frame = @draw_without_cross(model, number, step, quake)
   if @view.epicenter(model.grid, quake) is some((x, y)) {
     for panel in [intensity_panel, countdown_panel] {
       draw_cross(edit frame, panel.x + x, panel.y + y)
     }
   }
 
+  frame
+}
+
+pub fn Atlas.draw_without_cross(
+  self,
+  model: Model,
+  number: Int,
+  step: Step,
+  quake: Quake,
+) -> Canvas {
+  var frame = @blank
+  frame.write("bulletin {number} at {step.bulletin}", 290, 52, 3, palette.white)
+  @draw_cells(edit frame, model, step.bulletin.time, quake)
+  @draw_outline(edit frame, model, step)
   frame
 }
 
