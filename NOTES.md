@@ -2,9 +2,6 @@
 
 ## Open questions
 SPEC.md is a short brief, so these are guesses that the owner should confirm.
-- **May the epicenter's cross hide the cells in danger?** It's drawn over them. On a national grid,
-  a shallow M4.9 inland gets its region announced and outlined, with no pixel at the threshold in
-  sight. The cross could go under such cells, but would then be lost in a large earthquake.
 - **Should files in Shift JIS be read?** Japanese Excel saves CSV that way unless told otherwise.
   They're refused, as not UTF-8.
 - **Should names that only look alike be one region?** They aren't, so a zero-width space in some
@@ -21,6 +18,8 @@ SPEC.md is a short brief, so these are guesses that the owner should confirm.
 6. Nobody can take a caption or a map for a real alert: each says that it's a drill.
 7. While any region is listed, exactly one caption is up, and its countdowns are right throughout.
 8. The `--out` folder never has results of two drills, however a run ends.
+9. The epicenter's cross never hides a pixel within 10 pixels, across and down, of the epicenter,
+   and never leaves its panel.
 
 ## Other rules
 - The staff's coefficients belong to the formula in README.md, which has the usual Japanese form
@@ -46,7 +45,8 @@ SPEC.md is a short brief, so these are guesses that the owner should confirm.
 - A caption's own words are English, apart from the mark 訓練 (drill).
 - A pixel that several cells share shows their highest intensity and their earliest arrival.
 - All of a drill's maps have the same view, which widens to show epicenters near the grid. One that's
-  out of view is only given in the heading. Maps don't name regions.
+  out of view, or within about 10 pixels of a panel's edge, is only given in the heading. Maps don't
+  name regions.
 - The captions are saved after the maps, even if a map can't be. Some later maps may be saved too.
 - Maps needn't survive a power cut, so they aren't synced to the disk. The captions are.
 - An input that's in the `--out` folder under a result's name is refused, with exit code 2.

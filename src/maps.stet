@@ -26,8 +26,8 @@ const intensity_panel = Rect { x: 40, y: 170, width: panel_width, height: panel_
 const countdown_panel = Rect { ..intensity_panel, x: 980 }
 const heading = Rect { x: 290, y: 52, width: frame_width - 290, height: 21 }
 
-// A cross can reach one row below the panels, and the row after that is then different from it.
-const drawn_rows = panel_height + 2
+// The row below the panels is drawn too, since it's stored as its difference from their last.
+const drawn_rows = panel_height + 1
 
 // This makes about 70 jobs of a national grid, so that no core waits long for the last.
 const zone_cells = 80_000
@@ -292,7 +292,17 @@ inline fn paint_land(panel: Panel, shades: [Shade], shading: [u8], edit pixels: 
   }
 }
 
-// Returns the strokes of the epicenter's mark in one row of a panel.
+// The pixels that are `near` to `far` from the epicenter, both across and down, and up to `spread`
+// to either side of a diagonal.
+data Layer { near: Size, far: Size, spread: Size, color: u8 }
+
+// An arm of the cross is white on black, which shows on any color, and thin, to hide few cells.
+const arm = [
+  Layer { near: 11, far: 20, spread: 4, color: palette.black },
+  Layer { near: 12, far: 19, spread: 2, color: palette.white },
+]
+
+// Returns the strokes of the epicenter's cross in one row of a panel.
 fn cross_in_row(epicenter: (Int, Int), y: Size) -> List<Stroke> {
   // It never leaves the panel,
   claim every stroke in result {
@@ -306,37 +316,17 @@ fn cross_in_row(epicenter: (Int, Int), y: Size) -> List<Stroke> {
     }
   }
 
-  (x, middle) = epicenter
-  pieces = cross.get(y - middle + cross_reach) else return []
-  pieces.map(piece => Stroke { ..piece, left: x + piece.left, right: x + piece.right })
-}
-
-// The strokes in each row of the epicenter's mark, from its center.
-const cross_reach = 10
-const cross: List<List<Stroke>> = draw_cross()
-
-// It's white on black, which shows on any color, and thin, to hide few cells.
-fn draw_cross() -> List<List<Stroke>> {
-  var mark = Canvas.new(2 * cross_reach + 1, 2 * cross_reach + 1, palette.sea)
-  for (reach, color) in [(2, palette.black), (1, palette.white)] {
-    (corner, size) = (cross_reach - reach, 2 * reach + 1)
-    for k in -8..=8 {
-      for dy in [k, -k] {
-        mark.fill(Rect { x: corner + k, y: corner + dy, width: size, height: size }, color)
-      }
+  if y >= panel_height { return [] }
+  (center, down) = (epicenter.0, (y - epicenter.1).abs())
+  var strokes = List<Stroke>()
+  for layer in arm {
+    if not (layer.near <= down <= layer.far) { continue }
+    (from, to) = (max(down - layer.spread, layer.near), min(down + layer.spread, layer.far))
+    for (first, last) in [(center - to, center - from), (center + from, center + to)] {
+      (left, right) = (max(first, 0), min(last + 1, panel_width))
+      if left < right { strokes.push(Stroke { left, right, color: layer.color }) }
     }
   }
 
-  List.filled_by(mark.height, y => {
-    var strokes = List<Stroke>(), left = -cross_reach
-    for run in mark.row(y).chunks_by(color => color) {
-      if run[0] != palette.sea {
-        strokes.push(Stroke { left, right: left + run.size, color: run[0] })
-      }
-
-      left += run.size
-    }
-
-    strokes
-  })
+  strokes
 }

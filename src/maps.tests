@@ -39,10 +39,10 @@ fn draw_two_cells(number: Int, time: bulletins.IssueTime, quake: Quake) -> Canva
   draw(model_of(two_cells), [quake], number, time, quake)
 }
 
-// Returns the colors that a line down the middle of a panel passes through, a little off center.
+// Returns the colors that a line down the middle of a panel passes through.
 fn colors_down(frame: Canvas, panel: Rect) -> List<u8> {
   var colors =
-    List.filled_by(panel.height, y => frame.pixels[(panel.y + y) * frame.width + panel.x + 462])
+    List.filled_by(panel.height, y => frame.pixels[(panel.y + y) * frame.width + panel.x + 450])
   colors.dedup()
   colors
 }
@@ -72,7 +72,7 @@ test "each cell has its class and its countdown, and only the announced one is o
   expect colors_down(frame, countdown_panel)
     == [sea, outline, palette.of_band(:under_5), outline, sea, palette.of_band(:under_30), sea]
   for panel in [intensity_panel, countdown_panel] {
-    expect frame.pixels[(panel.y + 35) * frame.width + panel.x + 450] == palette.white
+    expect frame.row(panel.y + 35 + 15)[panel.x + 450 + 15] == palette.white
   }
 
   expect has_drill_mark(frame)
@@ -89,7 +89,7 @@ test "the longest heading fits, with an epicenter that's out of view" {
 
   frame = draw_two_cells(1_000_000_000, 999_999_999, quake)
   expect has_drill_mark(frame)
-  expect not colors_down(frame, intensity_panel).has(palette.white)
+  expect not frame.cropped(170, 970).pixels.has(palette.white)
 }
 
 test "a border is where two regions meet, and not at the coast" {
@@ -112,21 +112,6 @@ test "the demo's island is drawn as the plain version draws it" {
 
   expect draw(model_of(demo_grid), [quake], 3, 9000, quake).pixels
     .has(palette.darker(palette.of_class(:four)))
-}
-
-test "a cross can be in a panel's very corner, and reach out of it" {
-  // The one cell is 760 pixels high, and 742.6 wide.
-  (x, y) = each((10, 10), (890, 790))
-  quake = Quake {
-    origin_time: 0,
-    latitude: 35.5 - F64(y - 20) / 760.0 / 24.0,
-    longitude: 136.025 + F64(x - 450) / 742.6 / 20.0,
-    depth_km: 10.0,
-    magnitude: 7.0,
-  }
-
-  frame = draw(model_of("row,column,softness,region\n0,0,1,a"), [], 1, 0, quake)
-  expect frame.row(countdown_panel.y + y + 10)[countdown_panel.x + x + 10] == palette.black
 }
 
 // Puts the epicenter at this pixel of the panels, and checks each pixel that its cross changes.

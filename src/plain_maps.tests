@@ -88,9 +88,7 @@ fn draw_panel(edit frame: Canvas, panel: Rect, title: Str, legend: [(Str, u8)]) 
 pub fn Atlas.draw(self, model: Model, number: Int, step: Step, quake: Quake) -> Canvas {
   var frame = @draw_without_cross(model, number, step, quake)
   if @view.epicenter(model.grid, quake) is some((x, y)) {
-    for panel in [intensity_panel, countdown_panel] {
-      draw_cross(edit frame, panel.x + x, panel.y + y)
-    }
+    for panel in [intensity_panel, countdown_panel] { draw_cross(edit frame, panel, x, y) }
   }
 
   frame
@@ -156,15 +154,22 @@ simd fn widen(pixels: [Bool], stride: Size) -> List<Bool> {
   wide
 }
 
-// Marks the epicenter in white on black, which shows on any color. It's thin, to hide few cells.
-fn draw_cross(edit frame: Canvas, x: Int, y: Int) {
+// Drags a black square along each arm, and then a smaller white one.
+fn draw_cross(edit frame: Canvas, panel: Rect, x: Int, y: Int) {
   for (reach, color) in [(2, palette.black), (1, palette.white)] {
-    for k in -8..=8 {
-      for dy in [k, -k] {
-        frame.fill(
-          Rect { x: x + k - reach, y: y + dy - reach, width: 2 * reach + 1, height: 2 * reach + 1 },
-          color,
-        )
+    for k in 13..=18 {
+      for (dx, dy) in [(k, k), (k, -k), (-k, k), (-k, -k)] {
+        draw_square(edit frame, panel, x + dx, y + dy, reach, color)
+      }
+    }
+  }
+}
+
+fn draw_square(edit frame: Canvas, panel: Rect, x: Int, y: Int, reach: Int, color: u8) {
+  for row in y - reach..=y + reach {
+    for column in x - reach..=x + reach {
+      if 0 <= column < panel.width and 0 <= row < panel.height {
+        frame.set(panel.x + column, panel.y + row, color)
       }
     }
   }

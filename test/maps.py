@@ -95,8 +95,9 @@ def check_map(number, picture, announced):
     def shown(row, column):
         return [picture[PANELS_TOP + 2 * row][left + 2 * column] for left in PANELS_LEFT]
 
-    def is_by_cross(row, column):
-        return abs(row - quake_row) <= 5 and abs(column - quake_column) <= 5
+    def is_under_arm(row, column):
+        down, across = 2 * abs(row - quake_row), 2 * abs(column - quake_column)
+        return 10 < down <= 20 and 10 < across <= 20 and abs(down - across) <= 4
 
     for region, (rows, columns) in enumerate(islands):
         for row in rows:
@@ -107,7 +108,7 @@ def check_map(number, picture, announced):
                              - fading["absorption"] * km)
                 if round(intensity, 2) >= config["threshold"]:
                     announced.add(region)
-                if is_by_cross(row, column):
+                if is_under_arm(row, column):
                     continue
                 travel = km / config["wave_speed_km_s"]
                 left, right = shown(row, column)
@@ -118,10 +119,12 @@ def check_map(number, picture, announced):
 
         coast = [(row, column) for row in (rows[0] - 1, rows[-1] + 1) for column in columns]
         coast += [(row, column) for row in rows for column in (columns[0] - 1, columns[-1] + 1)]
-        around = {color for cell in coast if not is_by_cross(*cell) for color in shown(*cell)}
+        around = {color for cell in coast if not is_under_arm(*cell) for color in shown(*cell)}
         assert around == {OUTLINE if region in announced else SEA}, (number, region)
 
-    assert shown(quake_row, quake_column) == [0xFFFFFF] * 2
+    for row in (quake_row - 8, quake_row + 8):
+        for column in (quake_column - 8, quake_column + 8):
+            assert shown(row, column) == [0xFFFFFF] * 2
     assert {color for row in picture[30:96] for color in row[40:254]} == {DRILL_MARK, 0x000000}
 
 
