@@ -395,3 +395,73 @@ test "a region of one pixel at the epicenter shows, with its outline" with scena
   expect panels.count(color => color == palette.of_band(:under_5)) == 1
   expect panels.count(color => color == palette.outline) == 2 * (7 * 7 - 1)
 }
+
+// Runs a drill, and then again with these contents in one file, which has to leave its results.
+fn expect_refused(name: Str, contents: [u8], message: Str) {
+  with_tool(() => {
+    write_file("bulletins.csv", one_drill)
+    expect run_command(command).exit_code == 0
+    earlier = saved_results()
+
+    write_file(name, contents)
+    expect run_command(command)
+      == CommandResult { exit_code: 1, stderr: "quakedrill: {name}: {message}\n" }
+    expect saved_results() == earlier
+  })
+}
+
+const grid_header = "row,column,softness,region\n"
+
+test "a name with an invisible character is refused, with its line and its code" with scenarios {
+  (cells, code, line) = each(
+    (grid_header + "0,0,1.5,青葉湾岸\n0,10,1.5,青葉\u{200b}湾岸\n", "U+200B", 3),
+    (grid_header + "0,0,1.5,\u{2060}\n", "U+2060", 2),
+    (
+      "\u{feff}region,row,column,softness\r\n"
+        + "青葉湾岸,0,0,1.5\r\n\u{feff}青葉湾岸,0,10,1.5\r\n",
+      "U+FEFF",
+      3,
+    ),
+    (
+      grid_header + "0,10,1.5,\"青葉\"\"湾岸\"\"\"\n0,0,1.5,\"潮見\u{ad}半島\u{200d}\"\n",
+      "U+00AD",
+      3,
+    ),
+  )
+  expect_refused(
+    "grid.csv",
+    cells,
+    "the region's name has the invisible character {code}, on line {line}",
+  )
+}
+
+test "a name of only variation selectors and spaces is no region" with scenarios {
+  cells = grid_header + "0,0,1.5,\u{fe00} \u{e0100}\n"
+  expect_refused("grid.csv", cells, "the cell has no region, on line 2")
+}
+
+test "a variation selector or a wide space in a name is shown as given" with scenarios {
+  expected = """
+    訓練 DRILL: regions to announce
+
+    Bulletin 1 at 4 s: M7.0 at 35.40N 136.10E, 10 km deep
+      NEW  5+ (5.41)      0 s  葛\u{e0100}城
+      NEW  5- (4.77)      7 s  青葉\u{3000}湾岸
+
+    Bulletin 2 at 9 s: ended
+      nothing to announce
+
+    """
+  with_tool(() => {
+    write_file("config.json", demo_config)
+    write_file(
+      "grid.csv",
+      "\u{feff}{grid_header}0,0,1.5,葛\u{e0100}城\n0,10,1.5,青葉\u{3000}湾岸\n",
+    )
+    write_file("bulletins.csv", header + "4,estimate,0,35.4,136.1,10,7.0\n9,end,,,,,\n")
+    expect run_command(command) == CommandResult { stdout: expected }
+    expect (read_file("out/captions.vtt") else "").contains(
+      "NEW 葛\u{e0100}城  5+  0 s\nNEW 青葉\u{3000}湾岸  5-  7 s\n"
+    )
+  })
+}
