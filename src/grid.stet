@@ -52,6 +52,7 @@ pub type Grid {
   pub readonly rows: Extent,
   pub readonly columns: Extent,
 }
+  claim every name in @regions { is_legible(name) }
   claim is_north_to_south(@strips)
   claim every strip in @strips {
     @rows.first <= strip.row <= @rows.last and strip.is_within(@columns)
@@ -103,6 +104,7 @@ pub fn parse(text: Str, placement: Placement) -> Grid {
 
 // The cells of a file, or of a part of one, in the order that it gives them.
 pub type Cells { regions: Map<Text, u32>, strips: List<Strip>, softness: Softnesses }
+  claim every name, _ in @regions { is_legible(name) }
 
 pub fn Cells.new() -> Cells {
   Cells { regions: Map(), strips: [], softness: Softnesses.new() }
@@ -125,7 +127,11 @@ pub fn Cells.region_named(edit self, spelling: Str) -> u32 {
   }
 }
 
-fn Cells.number_of(edit self, name: Str) -> u32 { @regions.get_or_insert(name, u32(@regions.size)) }
+fn Cells.number_of(edit self, name: Str) -> u32 {
+  proved require is_legible(name)
+
+  @regions.get_or_insert(name, u32(@regions.size))
+}
 
 pub fn Cells.add(edit self, row: Position, column: Position, region: u32, softness: F32) {
   @add_strip(row, column, 1, region, @softness.count())
@@ -212,6 +218,20 @@ pub fn Grid.new(take cells: Cells, placement: Placement) -> Grid {
   grid = Grid { placement, regions: regions.keys(), strips, softness, rows, columns }
   check_is_on_earth(grid)
   grid
+}
+
+// It has something to show, and nothing hidden that would split its region in two.
+spec fn is_legible(name: Str) -> Bool {
+  not name.chars.all(is_blank) and not name.chars.any(is_invisible)
+}
+
+// A variation selector shows nothing by itself, but real place names have them after a kanji.
+fn is_blank(c: Char) -> Bool {
+  c.is_space() or c is '\u{fe00}'..='\u{fe0f}' | '\u{e0100}'..='\u{e01ef}'
+}
+
+fn is_invisible(c: Char) -> Bool {
+  c is '\u{ad}' | '\u{200b}'..='\u{200d}' | '\u{2060}'..='\u{2064}' | '\u{3164}' | '\u{feff}'
 }
 
 // A name goes on the air and on a terminal, where a control character could forge a line.

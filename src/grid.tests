@@ -64,3 +64,38 @@ expect mistake_in("0,0,1") == "a row has a different number of cells than the he
 
 expect mistake_in("0,2,1,a\n0,3,1,a\n0,0,1,a\n0,1,1,a\n0,2,1,a\n0,3,1,a")
   == "the cell in row 0, column 2 is given twice"
+
+fn mistake_in_name(name: Str) -> Text? {
+  var cells = Cells.new()
+  _ = cells.region_named(name) catch mistake { return mistake.message }
+  none
+}
+
+test "each character is accepted or refused as it should be, inside a name and by itself" {
+  set_time_limit(120s)
+  invisible = [0xad, 0x200b, 0x200c, 0x200d, 0x2060, 0x2061, 0x2062, 0x2063, 0x2064, 0x3164, 0xfeff]
+  for code in 0..=0x10_ffff {
+    c = Char.of(u32(code)) else continue
+    expected: Text? = if invisible.has(code) {
+      "the region's name has the invisible character U+{code.hex(4).upper_ascii()}"
+    } else if c.is_unsafe_to_print() {
+      "the region's name has a control character"
+    } else {
+      none
+    }
+
+    expect mistake_in_name("北{c}岸") == expected
+    if c.is_space() or code is 0xfe00..=0xfe0f | 0xe_0100..=0xe_01ef {
+      expect mistake_in_name("{c}") == "the cell has no region"
+    } else {
+      expect mistake_in_name("{c}") == expected
+    }
+  }
+}
+
+// Staff can't find an invisible character without its code, so that's given even after a control.
+expect mistake_in("0,0,1,a\u{200e}\u{2060}\u{ad}")
+  == "the region's name has the invisible character U+2060, on line 2"
+
+expect parse_rows("0,0,1,葛城\n0,1,1,葛\u{e0100}城\n0,2,1,葛城\u{fe00} ").regions
+  == ["葛城", "葛\u{e0100}城", "葛城\u{fe00}"]

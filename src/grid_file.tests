@@ -131,3 +131,25 @@ test "a row can't run past the last column" {
   for column in 999_990..1_000_020 { text.add("0,{column.zero_pad(7)},1.00,a\n") }
   expect scan_text(text) is none
 }
+
+test "the scanner never passes over a bad name, however its file is ordered, quoted or cut" {
+  set_time_limit(120s)
+  order = each([0, 1, 2, 3], [3, 0, 1, 2], [1, 3, 2, 0], [2, 1, 3, 0])
+  quote = each("", "\"")
+  bad_name = each("\u{feff}北岸", "北\u{200b}岸", "北岸\u{ad}", "\u{fe00}")
+  headings = ["row", "column", "softness", "region"]
+  for bad_column in [10, 11, 25, 39] {
+    var text = order.map(at => headings[at]).join(",") + "\n"
+    for column in 10..40 {
+      values = ["0", "{column}", "1.50", "{if column == bad_column { bad_name } else { "北岸" }}"]
+      text.add(order.map(at => "{quote}{values[at]}{quote}").join(",") + "\n")
+    }
+
+    io.save("grid.csv", text)
+    for part in [20, 300, text.size] { expect scan_file("grid.csv", Sizes { part }) is none }
+    expect scan_text(text) is none
+    expect (describe(grid.parse(text, fine)) catch e { e.message }).ends_with(
+      ", on line {bad_column - 8}"
+    )
+  }
+}
