@@ -4,8 +4,6 @@
 SPEC.md is a short brief, so these are guesses that the owner should confirm.
 - **Should files in Shift JIS be read?** Japanese Excel saves CSV that way unless told otherwise.
   They're refused, as not UTF-8.
-- **Should names that only look alike be one region?** They aren't, so a zero-width space in some
-  cells' names splits a region in two, and a name that's only such a space goes on the air blank.
 
 ## Rules that must always hold
 1. A region is announced by the first bulletin that brings any of its cells to the threshold, and
@@ -20,6 +18,9 @@ SPEC.md is a short brief, so these are guesses that the owner should confirm.
 8. The `--out` folder never has results of two drills, however a run ends.
 9. The epicenter's cross never hides a pixel within 10 pixels, across and down, of the epicenter,
    and never leaves its panel.
+10. A region's name that's blank, or has one of README.md's invisible characters, is refused however
+    the grid's file is ordered or quoted.
+11. A refused file leaves the `--out` folder as it was.
 
 ## Other rules
 - The staff's coefficients belong to the formula in README.md, which has the usual Japanese form

@@ -236,7 +236,12 @@ fn is_invisible(c: Char) -> Bool {
 
 // A name goes on the air and on a terminal, where a control character could forge a line.
 fn check_region_name(name: Str) {
-  if name.is_empty() { fail Mistake { message: "the cell has no region" } }
+  if name.chars.all(is_blank) { fail Mistake { message: "the cell has no region" } }
+  if name.char_list().first_where(is_invisible) is some(c) {
+    code = Int(c).hex(4).upper_ascii()
+    fail Mistake { message: "the region's name has the invisible character U+{code}" }
+  }
+
   for c in name.chars {
     if c.is_unsafe_to_print() or c is '\t' | '\n' | '\r' {
       fail Mistake { message: "the region's name has a control character" }
