@@ -465,3 +465,11 @@ test "a variation selector or a wide space in a name is shown as given" with sce
     )
   })
 }
+
+const csv_advice = `Save it as UTF-8, which in Excel is "CSV UTF-8"`
+
+test "a grid in Shift JIS is a mistake, with its line and how to mend it" with scenarios {
+  // This is how the demo's grid begins, with 月ヶ岳.
+  cells = concat([grid_header, "4,31,2.3,", [0x8c, 0x8e, 0x83, 0x96, 0x8a, 0x78], "\n"])
+  expect_refused("grid.csv", cells, "it isn't UTF-8 text, on line 2. {csv_advice}")
+}

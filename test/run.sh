@@ -21,3 +21,15 @@ cat "$demo/bulletins.csv" |
   "$PROGRAM" "$demo/config.json" "$demo/grid.csv" /dev/fd/3 --out piped 3<&0 > again
 cmp again list
 diff -r drill piped
+
+# The demo's grid as Japanese Excel saves it is a mistake, from a file or from a pipe.
+python3 -c 'import sys; sys.stdout.buffer.write(sys.stdin.buffer.read().decode().encode("cp932"))' \
+  < "$demo/grid.csv" > excel.csv
+cat excel.csv > pipe.csv &
+for grid in pipe.csv excel.csv; do
+  code=0
+  "$PROGRAM" "$demo/config.json" $grid "$demo/bulletins.csv" --out refused 2> error || code=$?
+  test $code = 1
+  grep -q "$grid: .* line 2\. .*\"CSV UTF-8\"" error
+  test ! -e refused
+done
