@@ -473,3 +473,34 @@ test "a grid in Shift JIS is a mistake, with its line and how to mend it" with s
   cells = concat([grid_header, "4,31,2.3,", [0x8c, 0x8e, 0x83, 0x96, 0x8a, 0x78], "\n"])
   expect_refused("grid.csv", cells, "it isn't UTF-8 text, on line 2. {csv_advice}")
 }
+
+test "each file that isn't UTF-8 is refused at the line of its first bad byte" with scenarios {
+  set_time_limit(120s)
+  (name, text, advice) = each(
+    ("config.json", simple_config[..], "Save it as UTF-8"),
+    ("grid.csv", simple_grid[..], csv_advice[..]),
+    ("bulletins.csv", simple_bulletins[..], csv_advice[..]),
+  )
+
+  // These are a stray byte, UTF-16's mark, a character that's cut short and a surrogate.
+  flaws: List<List<u8>> = [[0x80], [0xff, 0xfe], [0xe5, 0x8c], [0xed, 0xa0, 0x80]]
+  flaw = flaws[each(0..flaws.size)]
+  ending = each("\n", "\r\n")
+  lines = text.lines()
+  (contents, line) = each(
+    (concat([flaw, lines.join(ending)]), 1),
+    (concat([lines[..3].join(ending), flaw, ending, lines[3..].join(ending), flaw]), 3),
+    (concat(["\u{feff}", lines[..3].join(ending), ending, flaw, lines[3..].join(ending)]), 4),
+    (concat([lines.join(ending), flaw]), lines.size),
+  )
+  expect_refused(name, contents, "it isn't UTF-8 text, on line {line}. {advice}")
+}
+
+test "each file that's missing has exit code 2" with scenarios {
+  name = each("config.json", "grid.csv", "bulletins.csv")
+  with_tool(() => {
+    remove_file(name)
+    expect run_command(command)
+      == CommandResult { exit_code: 2, stderr: "quakedrill: {name}: no such file or folder\n" }
+  })
+}
