@@ -1,9 +1,7 @@
 # Notes
 
 ## Open questions
-SPEC.md is a short brief, so these are guesses that the owner should confirm.
-- **Should files in Shift JIS be read?** Japanese Excel saves CSV that way unless told otherwise.
-  They're refused, as not UTF-8.
+There are none.
 
 ## Rules that must always hold
 1. A region is announced by the first bulletin that brings any of its cells to the threshold, and

@@ -12,6 +12,19 @@ pub fn Mistake.on_line(line: Int, message: Str) -> Mistake {
   Mistake { message: "{message}, on line {line}" }
 }
 
+pub table Format | advice: Str {
+  json           | "Save it as UTF-8"
+  csv            | `Save it as UTF-8, which in Excel is "CSV UTF-8"`
+}
+
+pub fn text_of(bytes: [u8], format: Format) -> Str {
+  bytes.utf8() else {
+    bad = bytes.find_invalid_utf8() else panic("what isn't UTF-8 has a bad byte")
+    line = 1 + bytes[..bad].count(byte => byte == '\n')
+    fail Mistake { message: "it isn't UTF-8 text, on line {line}. {format.advice}" }
+  }
+}
+
 // Passes each row of a CSV file that has a header to `handle`, with its line number.
 pub fn each_row<T: csv.Csv + Owned>(text: Str, handle: fn(take T, Int) fails Mistake) {
   var reader = csv.named_reader(text, ',') catch e { fail Mistake { message: "{e}" } }

@@ -9,7 +9,7 @@ import ./config { Placement }
 import ./desk
 import ./grid { Grid }
 import ./grid_file
-import ./input { Mistake }
+import ./input { Format, Mistake }
 import ./rehearsal
 import ./shaking { Model }
 
@@ -32,9 +32,9 @@ Options is cli.Cli {
 
 data Failure { exit_code: u8, message: Text }
 
-fn read_input<T: Owned>(file: cli.File, parse: fn(Str) -> T fails Mistake) -> T {
-  text = io.read_text(file.path()) catch e { fail Failure { exit_code: 2, message: e.unquoted() } }
-  parse(text) catch e { fail mistake_in(file, e) }
+fn read_input<T: Owned>(file: cli.File, format: Format, parse: fn(Str) -> T fails Mistake) -> T {
+  bytes = io.read(file.path()) catch e { fail Failure { exit_code: 2, message: e.unquoted() } }
+  parse(input.text_of(bytes, format)) catch e { fail mistake_in(file, e) }
 }
 
 fn mistake_in(file: cli.File, mistake: Mistake) -> Failure {
@@ -46,7 +46,7 @@ fn read_grid(file: cli.File, placement: Placement) -> Grid {
     return Grid.new(cells, placement) catch e { fail mistake_in(file, e) }
   }
 
-  read_input(file, text => {
+  read_input(file, :csv, text => {
     cells = grid_file.scan_text(text) else return grid.parse(text, placement)
     Grid.new(cells, placement)
   })
@@ -118,8 +118,8 @@ fn rehearse(model: Model, script: [Bulletin], options: Options) -> History {
 }
 
 fn run(options: Options) {
-  drill = read_input(options.config, text => config.parse(text))
-  script = read_input(options.bulletins, bulletins.parse)
+  drill = read_input(options.config, :json, text => config.parse(text))
+  script = read_input(options.bulletins, :csv, bulletins.parse)
   model = Model.new(drill, read_grid(options.grid, drill.grid))
   history = rehearse(model, script, options) catch io.Error(e) {
     fail Failure { exit_code: 3, message: e.unquoted() }
