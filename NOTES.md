@@ -1,7 +1,9 @@
 # Notes
 
 ## Open questions
-There are none.
+- **Should other characters that show nothing be refused in a name?** Only those in README.md are.
+  So U+FFA0 (the half-width form of U+3164), U+034F or U+2800 can still split a region, or make a
+  name that looks blank.
 
 ## Rules that must always hold
 1. A region is announced by the first bulletin that brings any of its cells to the threshold, and
@@ -16,8 +18,8 @@ There are none.
 8. The `--out` folder never has results of two drills, however a run ends.
 9. The epicenter's cross never hides a pixel within 10 pixels, across and down, of the epicenter,
    and never leaves its panel.
-10. A region's name that's blank, or has one of README.md's invisible characters, is refused however
-    the grid's file is ordered or quoted.
+10. A region's name that has one of README.md's invisible characters, or only spaces and variation
+    selectors, is refused however the grid's file is ordered or quoted.
 11. A refused file leaves the `--out` folder as it was.
 
 ## Other rules
