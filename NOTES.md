@@ -1,9 +1,7 @@
 # Notes
 
 ## Open questions
-- **Should other characters that show nothing be refused in a name?** Only those in README.md are.
-  So U+FFA0 (the half-width form of U+3164), U+034F or U+2800 can still split a region, or make a
-  name that looks blank.
+None.
 
 ## Rules that must always hold
 1. A region is announced by the first bulletin that brings any of its cells to the threshold, and
@@ -11,16 +9,23 @@
 2. An announced region stays listed until the alert is ended or canceled, however the estimate
    shrinks or moves. Then the list is empty.
 3. When screen space is short, no region takes a line from one that was threatened more recently.
+   With `--turn`, that applies only among waiting regions (rule 12).
 4. A countdown rounds down to whole seconds, so it never promises time that people don't have.
 5. The SIMD estimates agree with the plain formula at every cell, within tolerance.
 6. Nobody can take a caption or a map for a real alert: each says that it's a drill.
-7. While any region is listed, exactly one caption is up, and its countdowns are right throughout.
+7. While any region is listed, exactly one caption is up, in either language, and its countdowns are
+   right in every millisecond.
 8. The `--out` folder never has results of two drills, however a run ends.
 9. The epicenter's cross never hides a pixel within 10 pixels, across and down, of the epicenter,
    and never leaves its panel.
 10. A region's name that has one of README.md's invisible characters, or only spaces and variation
     selectors, is refused however the grid's file is ordered or quoted.
-11. A refused file leaves the `--out` folder as it was.
+11. A refused file or option leaves the `--out` folder as it was.
+12. No turn leaves out a waiting region while showing one that isn't waiting, or a waiting one that
+    was announced earlier. So once announcements stop, every region is named if the alert lasts long
+    enough. A region is waiting from its announcement until it has been in a turn of a second or more.
+13. The desk's running order names exactly the regions that the captions show, at every moment.
+14. Language never changes a cue's times or regions. Neither it nor `--turn` changes a map or a list.
 
 ## Other rules
 - The staff's coefficients belong to the formula in README.md, which has the usual Japanese form
@@ -40,10 +45,15 @@
   first. If no region was listed, there's no caption.
 - If no bulletin ends the alert, its caption stays up until 999:00:00, and the command warns.
 - A caption has one line of heading, besides the regions that `--lines` allows.
-- A caption shows the newest regions and counts the rest. They don't take turns, so a region may be
-  on the desk's list and never be named on screen.
-- A region keeps its line once the shaking has arrived, even ahead of one that still has time.
-- A caption's own words are English, apart from the mark 訓練 (drill).
+- Without `--turn`, a caption shows the newest regions and counts the rest, so a region may be on the
+  desk's list and never be named on screen. A region keeps its line once the shaking has arrived,
+  even ahead of one that still has time.
+- Whether the shaking has reached a region is judged as a turn begins, by the latest estimate, just
+  as its countdown reads "arrived". A later estimate can give it time again.
+- A turn has the same regions as the last if only their order differs. An estimate that reorders the
+  caption during a turn adds no line to the running order.
+- No turn begins at 999:00:00 or later, and an alert that's never ended has no "missed" line.
+- A caption in English has the mark 訓練 (drill) too, and one in Japanese has DRILL.
 - A pixel that several cells share shows their highest intensity and their earliest arrival.
 - All of a drill's maps have the same view, which widens to show epicenters near the grid. One that's
   out of view, or within about 10 pixels of a panel's edge, is only given in the heading. Maps don't
