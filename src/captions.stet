@@ -5,6 +5,7 @@
 import ./alert { History, Listing, Step }
 import ./countdown { Countdown }
 import ./scale
+import ./wording { Language }
 
 pub type Lines = Int where it >= 1, "must be at least 1"
 
@@ -63,12 +64,12 @@ spec fn Cue.is_from(self, steps: [Step], i: Int, lines: Int) -> Bool {
 }
 
 spec fn all_cues_end_by(time: Int) -> Bool {
-  every add_cue(cue, _, _) returned _ { cue.end <= time }
+  every add_cue(cue, _, _, _) returned _ { cue.end <= time }
 }
 
 spec fn is_captioned(step: Step, lines: Int, from: Int, until: Int) -> Bool {
   every now in from..until {
-    any add_cue(cue, _, _) returned _ { cue.start <= now < cue.end and cue.shows(step, lines) }
+    any add_cue(cue, _, _, _) returned _ { cue.start <= now < cue.end and cue.shows(step, lines) }
   }
 }
 
@@ -93,22 +94,28 @@ spec fn Cue.closes(self, later: [Step]) -> Bool {
 spec fn are_closed(steps: [Step], count: Int) -> Bool {
   every i in 0..min(count, steps.size - 1) {
     if not steps[i].listed.is_empty() and steps[i + 1].bulletin.news is :end | :cancel {
-      any add_cue(cue, _, _) returned _ { cue.closes(steps[i + 1..]) }
+      any add_cue(cue, _, _, _) returned _ { cue.closes(steps[i + 1..]) }
     }
   }
 }
 
-pub fn write<E>(steps: [Step], regions: [Text], lines: Lines, add: fn([u8]) fails E) {
+pub fn write<E>(
+  steps: [Step],
+  regions: [Text],
+  lines: Lines,
+  language: Language,
+  add: fn([u8]) fails E,
+) {
   proved require is_in_order(steps)
   proved require every step in steps {
     step.bulletin.news is :estimate(_) or step.listed.is_empty()
   }
 
   // The cues are in order, and none is empty or overlaps another.
-  claim before add_cue(cue, _, _) { cue.start < cue.end and all_cues_end_by(cue.start) }
+  claim before add_cue(cue, _, _, _) { cue.start < cue.end and all_cues_end_by(cue.start) }
 
   // No cue says anything that isn't so.
-  claim before add_cue(cue, _, _) {
+  claim before add_cue(cue, _, _, _) {
     any i in 0..steps.size { cue.is_from(steps, i, lines) }
   }
 
@@ -133,11 +140,11 @@ pub fn write<E>(steps: [Step], regions: [Text], lines: Lines, add: fn([u8]) fail
       invariant is_captioned(step, lines, step.bulletin.time, now)
 
       cue = alert_cue(step, lines, now, until)
-      add_cue(cue, regions, add)
+      add_cue(cue, regions, language, add)
       now = cue.end
     }
 
-    if closing_cue(steps[i + 1..]) is some(cue) { add_cue(cue, regions, add) }
+    if closing_cue(steps[i + 1..]) is some(cue) { add_cue(cue, regions, language, add) }
   }
 }
 
@@ -198,22 +205,24 @@ fn closing_cue(later: [Step]) -> Cue? {
 }
 
 // Every cue is written here, so that `write`'s claims cover it, and it has the mark of a drill.
-fn add_cue<E>(cue: Cue, regions: [Text], add: fn([u8]) fails E) {
+fn add_cue<E>(cue: Cue, regions: [Text], language: Language, add: fn([u8]) fails E) {
   text = match cue.screen {
-    :alert(shown, listed) => alert_text(shown, listed, regions)
-    :ended => "the alert has ended"
-    :canceled => "the alert is canceled"
+    :alert(shown, listed) => alert_text(shown, listed, regions, language)
+    :ended => language.ended
+    :canceled => language.canceled
   }
 
   add("\n{timestamp(cue.start)} --> {timestamp(cue.end)}\n訓練 DRILL: {text}\n")
 }
 
-fn alert_text(shown: [Line], listed: Size, regions: [Text]) -> Text {
-  var text = "earthquake alert"
-  if shown.size < listed { text.add(" ({shown.size} of {listed} regions)") }
+fn alert_text(shown: [Line], listed: Size, regions: [Text], language: Language) -> Text {
+  var text: Text = language.alert
+  if shown.size < listed { text.add(language.count(shown.size, listed)) }
   for line in shown {
-    text.add(if line.is_new { "\nNEW " } else { "\n" })
-    text.add("{escape(regions[line.region])}  {scale.class_of(line.intensity).label}  {line.left}")
+    text.add("\n")
+    if line.is_new { text.add("{language.new} ") }
+    intensity = language.intensity(scale.class_of(line.intensity))
+    text.add("{escape(regions[line.region])}  {intensity}  {language.time_left(line.left)}")
   }
 
   text

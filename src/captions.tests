@@ -22,9 +22,14 @@ fn read_time(stamp: Str) -> Int {
 }
 
 // Writes the captions, and reads them back as a player would.
-fn cues_for(steps: [Step], regions: [Text], lines: Lines) -> List<WrittenCue> {
+fn cues_for(
+  steps: [Step],
+  regions: [Text],
+  lines: Lines,
+  language: Language = :en,
+) -> List<WrittenCue> {
   var bytes = List<u8>()
-  write(steps, regions, lines, piece => bytes.extend(piece))
+  write(steps, regions, lines, language, piece => bytes.extend(piece))
   file = bytes.into_text() else panic("the file is UTF-8")
   blocks = file.trim_end().split_text("\n\n").list()
   expect blocks[0] == "WEBVTT"
@@ -118,6 +123,28 @@ test "the screen is right at both ends of every cue, with no gaps" (
     expect cues.filter(cue => from <= cue.start < until).sum(cue => cue.end - cue.start)
       == until - from
   }
+
+  expect cues_for(steps, names, lines, :ja).map(in_english) == cues
+}
+
+fn in_english(cue: WrittenCue) -> WrittenCue {
+  glossary = [
+    ("緊急地震速報", "earthquake alert"),
+    ("（3地域中2）", " (2 of 3 regions)"),
+    ("速報は終了しました", "the alert has ended"),
+    ("新", "NEW"),
+    ("震度", ""),
+    ("あと", ""),
+    ("秒", " s"),
+    ("到達", "arrived"),
+  ]
+
+  var lines = cue.lines
+  for edit line in lines {
+    for (japanese, english) in glossary { line = line.replace(japanese, english) }
+  }
+
+  WrittenCue { ..cue, lines }
 }
 
 fn expected_line(listing: Listing, step: Step, now: Int) -> Text {

@@ -1,4 +1,4 @@
-// quakedrill CONFIG GRID BULLETINS --out FOLDER [--lines N]
+// quakedrill CONFIG GRID BULLETINS --out FOLDER [--lines N] [--language en|ja]
 import cli
 import io
 import system
@@ -12,6 +12,7 @@ import ./grid_file
 import ./input { Format, Mistake }
 import ./rehearsal
 import ./shaking { Model }
+import ./wording { Language }
 
 // Turns the bulletins of a practice earthquake into maps, captions and regions to announce.
 data Options {
@@ -20,6 +21,7 @@ data Options {
   bulletins: cli.File,  // CSV: time, kind, origin_time, latitude, longitude, depth_km, magnitude
   out: cli.File,  // the folder for the maps and the captions
   lines: captions.Lines = 4,  // how many regions a caption has room for
+  language: Language = :en,  // the captions' language
 }
 
 Options is cli.Cli {
@@ -27,7 +29,8 @@ Options is cli.Cli {
   grid as "GRID",
   bulletins as "BULLETINS",
   out as "--out FOLDER",
-  lines as "--lines N"
+  lines as "--lines N",
+  language as "--language"
 }
 
 data Failure { exit_code: u8, message: Text }
@@ -91,8 +94,10 @@ fn rehearse(model: Model, script: [Bulletin], options: Options) -> History {
   proved require bulletins.is_in_order(script)
 
   // The writers get this drill's own lists, whole, and the captions get all the lines asked for.
-  claim before captions.write(steps, regions, lines, _) {
-    is_drill(steps, regions, model, script) and lines == options.lines
+  claim before captions.write(steps, regions, lines, language, _) {
+    is_drill(steps, regions, model, script)
+      and lines == options.lines
+      and language == options.language
   }
 
   claim before desk.report(steps, regions) { is_drill(steps, regions, model, script) }
@@ -108,7 +113,7 @@ fn rehearse(model: Model, script: [Bulletin], options: Options) -> History {
 
   // The captions are saved even if a map couldn't be.
   io.save_with("{folder}/{captions_name}", fill: add => {
-    captions.write(history.steps, model.grid.regions, options.lines, add)
+    captions.write(history.steps, model.grid.regions, options.lines, options.language, add)
   })
 
   _ = take lock  // A slow reader of the list mustn't hold up another run.

@@ -130,6 +130,50 @@ test "a caption with room for one region names the newest" with scenarios {
   })
 }
 
+test "captions in Japanese leave the desk's report and the maps as they are" with scenarios {
+  expected = """
+    WEBVTT
+
+    00:00:01.000 --> 00:00:01.500
+    訓練 DRILL: 緊急地震速報
+    新 北  震度5弱  到達
+
+    00:00:01.500 --> 00:00:02.224
+    訓練 DRILL: 緊急地震速報（3地域中1）
+    新 中  震度5弱  あと0秒
+
+    00:00:02.224 --> 00:00:03.000
+    訓練 DRILL: 緊急地震速報（3地域中1）
+    新 中  震度5弱  到達
+
+    00:00:03.000 --> 00:00:04.000
+    訓練 DRILL: 緊急地震速報（3地域中1）
+    中  震度3  到達
+
+    00:00:04.000 --> 00:00:09.000
+    訓練 DRILL: 速報は取り消されました
+
+    """
+  with_tool(() => {
+    in_english = run_command("{command} --lines 1 --language en")
+    expect (read_file("out/captions.vtt") else "").ends_with("the alert is canceled\n")
+    maps = saved_results()[1..].map(file => file.1)
+
+    expect run_command("{command} --lines 1 --language ja") == in_english
+    expect read_file("out/captions.vtt") == expected
+    expect saved_results()[1..].map(file => file.1) == maps
+  })
+}
+
+test "a wrong value is refused by its option's name, and nothing is written" with scenarios {
+  (option, value) = ("--language", each("fr", "JA", "j", "ja-JP", ""))
+  with_tool(() => {
+    outcome = run_command("{command} {option}={value}")
+    expect outcome.exit_code == 2 and outcome.stdout == "" and outcome.stderr.contains(option)
+    expect saved_results() == []
+  })
+}
+
 test "an alert that's never ended gets a warning" with scenarios {
   with_tool(() => {
     write_file("bulletins.csv", header + "1,estimate,0,35,135,0,4.5")
