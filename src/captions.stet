@@ -2,18 +2,14 @@
 //
 // A new cue begins at the very millisecond that any countdown on the screen changes. If they all
 // ticked together once a second, each would promise too much time until the next tick.
-import ./alert { History, Listing, Step }
+import ./alert { Step }
 import ./countdown { Countdown }
+import ./running_order { Lineup, Segment, end_of_time }
 import ./scale
 import ./wording { Language }
 
-pub type Lines = Int where it >= 1, "must be at least 1"
-
 // How long viewers are told that an alert is over, unless another one begins first.
 const closing_ms = 5000
-
-// A cue has to end. This is 999 hours, which is later than any bulletin or arrival.
-const end_of_time = 999 * 3_600_000
 
 // What's on the screen from `start` until just before `end`.
 data Cue { start: Int, end: Int, screen: Screen }
@@ -39,25 +35,34 @@ spec fn Line.counts_down(self, now: Int, arrival: Int) -> Bool {
   }
 }
 
-// The cue has as many regions as fit from the top of the list, and is right in every millisecond.
-spec fn Cue.shows(self, step: Step, lines: Int) -> Bool {
+// The cue has the lineup's regions and no others, and is right in every millisecond.
+spec fn Cue.shows_lineup(self, step: Step, lineup: Lineup) -> Bool {
   @screen is :alert(shown, listed)
     and listed == step.listed.size
-    and 0 < shown.size == min(lines, listed)
+    and 0 < shown.size == lineup.places.size
     and every at, line in shown {
-      listing = step.listed[at]
-      line.region == listing.region
+      step.listed.get(lineup.places[at]) is some(listing)
+        and line.region == listing.region
         and line.intensity == listing.forecast.intensity
         and line.is_new == (listing.announced_at == step.bulletin.time)
         and every now in @start..@end { line.counts_down(now, listing.forecast.arrival) }
     }
 }
 
+// From its start to its end, the cue shows the lineup that's on the air.
+spec fn Cue.shows(self, step: Step, segment: Segment) -> Bool {
+  any k, lineup in segment.lineups {
+    lineup.start <= @start
+      and (k + 1 == segment.lineups.size or @end <= segment.lineups[k + 1].start)
+      and @shows_lineup(step, lineup)
+  }
+}
+
 // The cue says what bulletin i does, at its time.
-spec fn Cue.is_from(self, steps: [Step], i: Int, lines: Int) -> Bool {
+spec fn Cue.is_from(self, steps: [Step], i: Int, segment: Segment) -> Bool {
   steps.get(i) is some(step) and match @screen {
     :alert(_, _) =>
-      step.bulletin.time <= @start and @end <= end_of(steps, i) and @shows(step, lines)
+      step.bulletin.time <= @start and @end <= end_of(steps, i) and @shows(step, segment)
     :ended => step.bulletin.news is :end and @start == step.bulletin.time
     :canceled => step.bulletin.news is :cancel and @start == step.bulletin.time
   }
@@ -67,16 +72,17 @@ spec fn all_cues_end_by(time: Int) -> Bool {
   every add_cue(cue, _, _, _) returned _ { cue.end <= time }
 }
 
-spec fn is_captioned(step: Step, lines: Int, from: Int, until: Int) -> Bool {
+spec fn is_captioned(step: Step, segment: Segment, from: Int, until: Int) -> Bool {
   every now in from..until {
-    any add_cue(cue, _, _, _) returned _ { cue.start <= now < cue.end and cue.shows(step, lines) }
+    any add_cue(cue, _, _, _) returned _ { cue.start <= now < cue.end and cue.shows(step, segment) }
   }
 }
 
-spec fn has_no_gaps(steps: [Step], count: Int, lines: Int) -> Bool {
+spec fn has_no_gaps(steps: [Step], count: Int, segments: [Segment]) -> Bool {
   every i, step in steps {
     if i < count and not step.listed.is_empty() {
-      is_captioned(step, lines, step.bulletin.time, end_of(steps, i))
+      segments.get(i) is some(segment)
+        and is_captioned(step, segment, step.bulletin.time, end_of(steps, i))
     }
   }
 }
@@ -101,8 +107,8 @@ spec fn are_closed(steps: [Step], count: Int) -> Bool {
 
 pub fn write<E>(
   steps: [Step],
+  segments: [Segment],
   regions: [Text],
-  lines: Lines,
   language: Language,
   add: fn([u8]) fails E,
 ) {
@@ -116,11 +122,11 @@ pub fn write<E>(
 
   // No cue says anything that isn't so.
   claim before add_cue(cue, _, _, _) {
-    any i in 0..steps.size { cue.is_from(steps, i, lines) }
+    any i in 0..steps.size { cue.is_from(steps, i, segments[i]) }
   }
 
   // There's no gap while any region is listed.
-  claim if succeeds { has_no_gaps(steps, steps.size, lines) }
+  claim if succeeds { has_no_gaps(steps, steps.size, segments) }
 
   // Viewers who saw an alert are always told that it's over.
   claim if succeeds { are_closed(steps, steps.size) }
@@ -133,13 +139,13 @@ pub fn write<E>(
     }
 
     if step.listed.is_empty() { continue }
-    until = steps.get(i + 1)?.bulletin.time else end_of_time
+    until = running_order.end_of(steps, i)
     var now = Int(step.bulletin.time)
     while now < until {
       invariant step.bulletin.time <= now <= until and all_cues_end_by(now)
-      invariant is_captioned(step, lines, step.bulletin.time, now)
+      invariant is_captioned(step, segments[i], step.bulletin.time, now)
 
-      cue = alert_cue(step, lines, now, until)
+      cue = alert_cue(step, segments[i], now, until)
       add_cue(cue, regions, language, add)
       now = cue.end
     }
@@ -148,13 +154,15 @@ pub fn write<E>(
   }
 }
 
-// Returns the cue that begins now, and lasts until one of its countdowns changes.
-fn alert_cue(step: Step, lines: Lines, now: Int, until: Int) -> Cue {
+// Returns the cue that begins now, and lasts until its regions or one of its countdowns change.
+fn alert_cue(step: Step, segment: Segment, now: Int, until: Int) -> Cue {
   proved require now < until and not step.listed.is_empty()
-  claim result.start == now and now < result.end <= until and result.shows(step, lines)
+  claim result.start == now and now < result.end <= until and result.shows(step, segment)
 
-  var shown = List<Line>(), end = until
-  for listing in on_screen(step.listed, lines) {
+  next = segment.lineups.partition_point(lineup => lineup.start <= now)
+  var shown = List<Line>(), end = segment.lineups.get(next)?.start else until
+  for place in segment.lineups[next - 1].places {
+    listing = step.listed[place]
     end = min(end, countdown.next_change(now, listing.forecast.arrival) else end)
     shown.push(Line {
       region: listing.region,
@@ -165,26 +173,6 @@ fn alert_cue(step: Step, lines: Lines, now: Int, until: Int) -> Cue {
   }
 
   Cue { start: now, end, screen: :alert(shown, step.listed.size) }
-}
-
-// The list is already in order of priority.
-fn on_screen(listed: [Listing], lines: Lines) -> [Listing] {
-  claim result == listed[..min(lines, listed.size)]
-
-  // No region takes a line from one that was threatened more recently, or from one that was
-  // announced with it and has less time.
-  claim if alert.is_ranked(listed) {
-    every shown in result {
-      every hidden in listed[result.size..] {
-        shown.announced_at >= hidden.announced_at
-          and if shown.announced_at == hidden.announced_at {
-            shown.forecast.arrival <= hidden.forecast.arrival
-          }
-      }
-    }
-  }
-
-  listed.first_items(lines)
 }
 
 // Returns the cue that says the alert is over, if the first of the later steps ends or cancels it.

@@ -1,4 +1,6 @@
+import ./alert { Listing }
 import ./bulletins { Bulletin, News, Quake }
+import ./running_order { Lines }
 import ./shaking { Forecast }
 
 const quake = Quake {
@@ -29,7 +31,7 @@ fn cues_for(
   language: Language = :en,
 ) -> List<WrittenCue> {
   var bytes = List<u8>()
-  write(steps, regions, lines, language, piece => bytes.extend(piece))
+  write(steps, running_order.plan(steps, lines), regions, language, piece => bytes.extend(piece))
   file = bytes.into_text() else panic("the file is UTF-8")
   blocks = file.trim_end().split_text("\n\n").list()
   expect blocks[0] == "WEBVTT"

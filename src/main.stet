@@ -11,6 +11,7 @@ import ./grid { Grid }
 import ./grid_file
 import ./input { Format, Mistake }
 import ./rehearsal
+import ./running_order { Segment }
 import ./shaking { Model }
 import ./wording { Language }
 
@@ -20,7 +21,7 @@ data Options {
   grid: cli.File,  // CSV: row, column, softness, region
   bulletins: cli.File,  // CSV: time, kind, origin_time, latitude, longitude, depth_km, magnitude
   out: cli.File,  // the folder for the maps and the captions
-  lines: captions.Lines = 4,  // how many regions a caption has room for
+  lines: running_order.Lines = 4,  // how many regions a caption has room for
   language: Language = :en,  // the captions' language
 }
 
@@ -89,14 +90,20 @@ spec fn is_drill(steps: [Step], regions: [Text], model: Model, script: [Bulletin
   }
 }
 
+spec fn is_planned(segments: [Segment], steps: [Step], options: Options) -> Bool {
+  any running_order.plan(its_steps, lines) returned planned {
+    identical(its_steps, steps) and lines == options.lines and segments == planned
+  }
+}
+
 // Writes all the results, and returns the drill's steps.
 fn rehearse(model: Model, script: [Bulletin], options: Options) -> History {
   proved require bulletins.is_in_order(script)
 
   // The writers get this drill's own lists, whole, and the captions get all the lines asked for.
-  claim before captions.write(steps, regions, lines, language, _) {
+  claim before captions.write(steps, segments, regions, language, _) {
     is_drill(steps, regions, model, script)
-      and lines == options.lines
+      and is_planned(segments, steps, options)
       and language == options.language
   }
 
@@ -112,8 +119,9 @@ fn rehearse(model: Model, script: [Bulletin], options: Options) -> History {
   })
 
   // The captions are saved even if a map couldn't be.
+  segments = running_order.plan(history.steps, options.lines)
   io.save_with("{folder}/{captions_name}", fill: add => {
-    captions.write(history.steps, model.grid.regions, options.lines, options.language, add)
+    captions.write(history.steps, segments, model.grid.regions, options.language, add)
   })
 
   _ = take lock  // A slow reader of the list mustn't hold up another run.
