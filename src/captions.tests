@@ -1,6 +1,6 @@
 import ./alert { Listing }
 import ./bulletins { Bulletin, News, Quake }
-import ./running_order { Lines }
+import ./running_order { Lines, TurnSeconds }
 import ./shaking { Forecast }
 
 const quake = Quake {
@@ -29,9 +29,16 @@ fn cues_for(
   regions: [Text],
   lines: Lines,
   language: Language = :en,
+  turn: TurnSeconds? = none,
 ) -> List<WrittenCue> {
   var bytes = List<u8>()
-  write(steps, running_order.plan(steps, lines), regions, language, piece => bytes.extend(piece))
+  write(
+    steps,
+    running_order.plan(steps, lines, turn),
+    regions,
+    language,
+    piece => bytes.extend(piece),
+  )
   file = bytes.into_text() else panic("the file is UTF-8")
   blocks = file.trim_end().split_text("\n\n").list()
   expect blocks[0] == "WEBVTT"
@@ -83,6 +90,25 @@ test "only an alert that was on the air is closed, and a new one cuts that short
   ]
 }
 
+test "turns end in one long cue if the alert is never ended" {
+  var history = alert.History.new(450)
+  history.add(Bulletin { time: 1000, news: :estimate(quake) }, [
+    Forecast { intensity: 500, arrival: 0 },
+    Forecast { intensity: 600, arrival: 1 },
+    Forecast { intensity: 500, arrival: 8000 },
+  ])
+
+  cues = cues_for(history.steps, names, 1, turn: 3)
+  expect cues.map(cue => (cue.start, cue.end, cue.lines[1])) == [
+    (1000, 4000, "NEW a  5+  arrived"),
+    (4000, 7000, "NEW b  6+  arrived"),
+    (7000, 7001, "NEW c  5+  1 s"),
+    (7001, 8000, "NEW c  5+  0 s"),
+    (8000, 10_000, "NEW c  5+  arrived"),
+    (10_000, 3_596_400_000, "NEW b  6+  arrived"),
+  ]
+}
+
 expect cues_for_one("<b>A&B-->", [(3000, :estimate(quake))])[0].lines[1]
   == "NEW &lt;b&gt;A&amp;B--&gt;  5+  arrived"
 
@@ -127,6 +153,9 @@ test "the screen is right at both ends of every cue, with no gaps" (
   }
 
   expect cues_for(steps, names, lines, :ja).map(in_english) == cues
+
+  // Turns change nothing if every region fits.
+  if room { expect cues_for(steps, names, lines, turn: 1) == cues }
 }
 
 fn in_english(cue: WrittenCue) -> WrittenCue {

@@ -1,4 +1,4 @@
-// quakedrill CONFIG GRID BULLETINS --out FOLDER [--lines N] [--language en|ja]
+// quakedrill CONFIG GRID BULLETINS --out FOLDER [--lines N] [--turn N] [--language en|ja]
 import cli
 import io
 import system
@@ -22,6 +22,7 @@ data Options {
   bulletins: cli.File,  // CSV: time, kind, origin_time, latitude, longitude, depth_km, magnitude
   out: cli.File,  // the folder for the maps and the captions
   lines: running_order.Lines = 4,  // how many regions a caption has room for
+  turn: running_order.TurnSeconds?,  // let regions take turns of N seconds, from 1 to 60
   language: Language = :en,  // the captions' language
 }
 
@@ -31,6 +32,7 @@ Options is cli.Cli {
   bulletins as "BULLETINS",
   out as "--out FOLDER",
   lines as "--lines N",
+  turn as "--turn N",
   language as "--language"
 }
 
@@ -91,8 +93,11 @@ spec fn is_drill(steps: [Step], regions: [Text], model: Model, script: [Bulletin
 }
 
 spec fn is_planned(segments: [Segment], steps: [Step], options: Options) -> Bool {
-  any running_order.plan(its_steps, lines) returned planned {
-    identical(its_steps, steps) and lines == options.lines and segments == planned
+  any running_order.plan(its_steps, lines, turn) returned planned {
+    identical(its_steps, steps)
+      and lines == options.lines
+      and turn == options.turn
+      and segments == planned
   }
 }
 
@@ -100,7 +105,7 @@ spec fn is_planned(segments: [Segment], steps: [Step], options: Options) -> Bool
 fn rehearse(model: Model, script: [Bulletin], options: Options) -> History {
   proved require bulletins.is_in_order(script)
 
-  // The writers get this drill's own lists, whole, and the captions get all the lines asked for.
+  // The writers get this drill's own lists, whole, and the captions get the options as given.
   claim before captions.write(steps, segments, regions, language, _) {
     is_drill(steps, regions, model, script)
       and is_planned(segments, steps, options)
@@ -119,7 +124,7 @@ fn rehearse(model: Model, script: [Bulletin], options: Options) -> History {
   })
 
   // The captions are saved even if a map couldn't be.
-  segments = running_order.plan(history.steps, options.lines)
+  segments = running_order.plan(history.steps, options.lines, options.turn)
   io.save_with("{folder}/{captions_name}", fill: add => {
     captions.write(history.steps, segments, model.grid.regions, options.language, add)
   })

@@ -166,7 +166,20 @@ test "captions in Japanese leave the desk's report and the maps as they are" wit
 }
 
 test "a wrong value is refused by its option's name, and nothing is written" with scenarios {
-  (option, value) = ("--language", each("fr", "JA", "j", "ja-JP", ""))
+  (option, value) = each(
+    ("--language", "fr"),
+    ("--language", "JA"),
+    ("--language", "j"),
+    ("--language", "ja-JP"),
+    ("--language", ""),
+    ("--turn", "0"),
+    ("--turn", "61"),
+    ("--turn", "-1"),
+    ("--turn", "1.5"),
+    ("--turn", "3s"),
+    ("--turn", "99999999999999999999"),
+    ("--turn", ""),
+  )
   with_tool(() => {
     outcome = run_command("{command} {option}={value}")
     expect outcome.exit_code == 2 and outcome.stdout == "" and outcome.stderr.contains(option)

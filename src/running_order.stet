@@ -1,7 +1,12 @@
 // Decides which of the listed regions are on the air, and when.
 import ./alert { Listing, Step }
+import ./turn_queue { LastTurns, Queue }
 
 pub type Lines = Int where it >= 1, "must be at least 1"
+pub type TurnSeconds = Int where 1 <= it <= 60, "must be 1 to 60"
+
+// A turn counts if it lasted this long.
+const counted_ms = 1000
 
 // A caption has to end. This is 999 hours, which is later than any bulletin or arrival.
 pub const end_of_time = 999 * 3_600_000
@@ -9,7 +14,8 @@ pub const end_of_time = 999 * 3_600_000
 // Who is on the air from `start`, until the next lineup or the next bulletin.
 pub data Lineup {
   start: Int,
-  places: List<Size>,  // Where they are in the step's list, from the top down.
+  places: List<Size>,         // Where they are in the step's list, from the top down.
+  is_handover: Bool = false,  // It begins a turn whose regions aren't the last turn's.
 }
 
 // The running order from one bulletin until the next. It has no lineup if no region is listed.
@@ -19,7 +25,15 @@ pub data Segment { lineups: List<Lineup> }
 pub fn end_of(steps: [Step], i: Size) -> Int { steps.get(i + 1)?.bulletin.time else end_of_time }
 
 // Returns a segment for each step.
-pub fn plan(steps: [Step], lines: Lines) -> List<Segment> {
+pub fn plan(steps: [Step], lines: Lines, turn: TurnSeconds?) -> List<Segment> {
+  if turn is some(seconds) {
+    in_turns(steps, lines, 1000 * seconds)
+  } else {
+    newest_first(steps, lines)
+  }
+}
+
+fn newest_first(steps: [Step], lines: Lines) -> List<Segment> {
   steps.map(step => {
     if step.listed.is_empty() { return Segment { lineups: [] } }
     Segment { lineups: [Lineup { start: step.bulletin.time, places: top_of(step.listed, lines) }] }
@@ -45,4 +59,75 @@ fn top_of(listed: [Listing], lines: Lines) -> List<Size> {
   }
 
   List.filled_by(min(lines, listed.size), place => Size(place))
+}
+
+fn in_turns(steps: [Step], lines: Lines, turn_ms: Int) -> List<Segment> {
+  var segments = List<Segment>(), rota = Rota {}
+  for i, step in steps {
+    if step.listed.is_empty() {
+      segments.push(Segment { lineups: [] })
+      rota = Rota {}
+    } else {
+      segments.push(Segment { lineups: rota.air(step, end_of(steps, i), lines, turn_ms) })
+    }
+  }
+
+  segments
+}
+
+data Turn { start: Int = 0, end: Int = 0, regions: Set<Size> = Set() }
+
+// An alert's turns so far. The latest isn't in `last_turns` until it's over.
+type Rota { turn: Turn = Turn {}, last_turns: LastTurns = Map() }
+
+// Returns the lineups from the step's bulletin until just before `until`. A turn that ends at that
+// very time is left running, so that the next bulletin is applied first.
+fn Rota.air(edit self, step: Step, until: Int, lines: Lines, turn_ms: Int) -> List<Lineup> {
+  listed = step.listed
+  var now = if listed.any(listing => step.is_new(listing)) {
+    Int(step.bulletin.time)
+  } else {
+    @turn.end
+  }
+
+  var lineups = List<Lineup>(), queue = Queue.new(listed)
+  if step.bulletin.time < now {
+    lineups.push(Lineup { start: step.bulletin.time, places: places_of(@turn.regions, listed) })
+  }
+
+  while now < until {
+    @end_turn(now)
+    places = queue.choose(listed, @last_turns, now, lines)
+    regions = Set.of(places.map(place => listed[place].region))
+    is_handover = regions != @turn.regions
+    if is_handover or lineups.is_empty() {
+      lineups.push(Lineup { start: now, places, is_handover })
+    }
+
+    // Once nobody is waiting or has time left, every turn until the next bulletin is the same. So
+    // they're taken as one, which may last for 999 hours.
+    is_settled = places.all(place => {
+      @last_turns.has(listed[place].region) and listed[place].forecast.arrival <= now
+    })
+
+    length = if is_settled { (until - now).round_up(turn_ms) } else { turn_ms }
+    @turn = Turn { start: now, end: now + length, regions }
+    now = @turn.end
+  }
+
+  lineups
+}
+
+fn Rota.end_turn(edit self, now: Int) {
+  if now - @turn.start < counted_ms { return }
+  for region in @turn.regions { @last_turns[region] = @turn.start }
+}
+
+fn places_of(regions: Set<Size>, listed: [Listing]) -> List<Size> {
+  var places = List<Size>()
+  for place, listing in listed {
+    if regions.has(listing.region) { places.push(place) }
+  }
+
+  places
 }
