@@ -32,7 +32,7 @@ pub spec fn estimates_in(script: [Bulletin]) -> Int {
 
 pub Bulletin is Shown {
   fn text(self) -> Text {
-    time = Seconds.units(@time).text().without_trailing_zeros()
+    time = in_seconds(@time)
     match @news {
       :estimate(quake) => "{time} s: {describe(quake)}"
       :end => "{time} s: ended"
@@ -40,6 +40,8 @@ pub Bulletin is Shown {
     }
   }
 }
+
+pub fn in_seconds(ms: Int) -> Text { Seconds.units(ms).text().without_trailing_zeros() }
 
 fn describe(quake: Quake) -> Text {
   latitude = quake.latitude.abs().to_fixed(2) + if quake.latitude < 0.0 { "S" } else { "N" }

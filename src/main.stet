@@ -105,14 +105,17 @@ spec fn is_planned(segments: [Segment], steps: [Step], options: Options) -> Bool
 fn rehearse(model: Model, script: [Bulletin], options: Options) -> History {
   proved require bulletins.is_in_order(script)
 
-  // The writers get this drill's own lists, whole, and the captions get the options as given.
+  // The writers get this drill's own lists, whole, and a running order for the options given.
   claim before captions.write(steps, segments, regions, language, _) {
     is_drill(steps, regions, model, script)
       and is_planned(segments, steps, options)
       and language == options.language
   }
 
-  claim before desk.report(steps, regions) { is_drill(steps, regions, model, script) }
+  claim before desk.report(steps, segments, regions) {
+    is_drill(steps, regions, model, script) and is_planned(segments, steps, options)
+  }
+
   claim if succeeds { captions.write returned _ and desk.report returned _ }
 
   folder = options.out.path()
@@ -123,15 +126,16 @@ fn rehearse(model: Model, script: [Bulletin], options: Options) -> History {
     io.save("{folder}/{map_name(number)}", file, durable: false)
   })
 
-  // The captions are saved even if a map couldn't be.
   segments = running_order.plan(history.steps, options.lines, options.turn)
+
+  // The captions are saved even if a map couldn't be.
   io.save_with("{folder}/{captions_name}", fill: add => {
     captions.write(history.steps, segments, model.grid.regions, options.language, add)
   })
 
   _ = take lock  // A slow reader of the list mustn't hold up another run.
   if unsaved is some(error) { fail error }
-  io.write_stdout(desk.report(history.steps, model.grid.regions))
+  io.write_stdout(desk.report(history.steps, segments, model.grid.regions))
   history
 }
 

@@ -18,8 +18,11 @@ pub data Lineup {
   is_handover: Bool = false,  // It begins a turn whose regions aren't the last turn's.
 }
 
-// The running order from one bulletin until the next. It has no lineup if no region is listed.
-pub data Segment { lineups: List<Lineup> }
+// The running order from one bulletin until the next.
+pub data Segment {
+  lineups: List<Lineup> = [],  // There's none if no region is listed.
+  missed: List<Size> = [],  // The regions that were still waiting, if the bulletin ends the alert.
+}
 
 // When step i's list is replaced.
 pub fn end_of(steps: [Step], i: Size) -> Int { steps.get(i + 1)?.bulletin.time else end_of_time }
@@ -35,7 +38,7 @@ pub fn plan(steps: [Step], lines: Lines, turn: TurnSeconds?) -> List<Segment> {
 
 fn newest_first(steps: [Step], lines: Lines) -> List<Segment> {
   steps.map(step => {
-    if step.listed.is_empty() { return Segment { lineups: [] } }
+    if step.listed.is_empty() { return Segment {} }
     Segment { lineups: [Lineup { start: step.bulletin.time, places: top_of(step.listed, lines) }] }
   })
 }
@@ -65,7 +68,9 @@ fn in_turns(steps: [Step], lines: Lines, turn_ms: Int) -> List<Segment> {
   var segments = List<Segment>(), rota = Rota {}
   for i, step in steps {
     if step.listed.is_empty() {
-      segments.push(Segment { lineups: [] })
+      last_list = if i > 0 { steps[i - 1].listed[..] } else { [] }
+      rota.end_turn(step.bulletin.time)
+      segments.push(Segment { missed: rota.still_waiting(last_list) })
       rota = Rota {}
     } else {
       segments.push(Segment { lineups: rota.air(step, end_of(steps, i), lines, turn_ms) })
@@ -121,6 +126,10 @@ fn Rota.air(edit self, step: Step, until: Int, lines: Lines, turn_ms: Int) -> Li
 fn Rota.end_turn(edit self, now: Int) {
   if now - @turn.start < counted_ms { return }
   for region in @turn.regions { @last_turns[region] = @turn.start }
+}
+
+fn Rota.still_waiting(self, listed: [Listing]) -> List<Size> {
+  listed.map(listing => listing.region).filter(region => not @last_turns.has(region))
 }
 
 fn places_of(regions: Set<Size>, listed: [Listing]) -> List<Size> {
