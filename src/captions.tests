@@ -1,5 +1,7 @@
 import ./alert { Listing }
 import ./bulletins { Bulletin, News, Quake }
+import ./desk
+import ./plain_turns { Turn, step_at }
 import ./running_order { Lines, TurnSeconds }
 import ./shaking { Forecast }
 
@@ -11,7 +13,7 @@ const quake = Quake {
   magnitude: 7.0,
 }
 
-const names: List<Text> = ["a", "b", "c"]
+const names: List<Text> = ["a", "b", "c", "d", "e"]
 
 data WrittenCue { start: Int, end: Int, lines: List<Text> }
 
@@ -180,7 +182,125 @@ fn in_english(cue: WrittenCue) -> WrittenCue {
 
 fn expected_line(listing: Listing, step: Step, now: Int) -> Text {
   mark = if listing.announced_at == step.bulletin.time { "NEW " } else { "" }
-  class = if listing.forecast.intensity == 700 { "7" } else { "4" }
+  intensity = listing.forecast.intensity
+  class = if intensity == 700 { "7" } else if intensity >= 450 { "5-" } else { "4" }
   seconds = F64(listing.forecast.arrival - now) / 1000.0
   "{mark}{names[listing.region]}  {class}  {if seconds > 0.0 { "{seconds.floor()} s" } else { "arrived" }}"
+}
+
+// Times are near whole seconds, so that bulletins, arrivals and the ends of turns often coincide.
+type Jitter = Int where -1 <= it <= 1
+type Pause = Int where 0 <= it <= 7
+type Notice = Int where -2 <= it <= 12
+type Small = Int where 1 <= it <= 3
+type Strength = weak | mild | strong | stronger
+type Kind = estimate | weaker | steady | end
+
+data TimedEntry { pause: Pause, jitter: Jitter, kind: Kind, regions: [(Strength, Notice); 5] }
+
+fn drill_of(entries: [TimedEntry], last_pause: Int) -> List<Step> {
+  var history = alert.History.new(450), time = 0, forecasts = List<Forecast>()
+  for entry in entries {
+    time += max(1000 * entry.pause + entry.jitter, 1)
+    if entry.kind is not :steady or forecasts.is_empty() {
+      forecasts = entry.regions.map(((strength, notice)) => Forecast {
+        intensity: i32((if entry.kind is :weaker { 440 } else { 448 }) + Int(strength)),
+        arrival: time + 1000 * notice,
+      })
+    }
+
+    history.add(
+      Bulletin { time, news: if entry.kind is :end { :end } else { :estimate(quake) } },
+      forecasts,
+    )
+  }
+
+  history.add(Bulletin { time: time + last_pause, news: :cancel }, [])
+  history.steps
+}
+
+fn joined(listed: [Listing]) -> Text { listed.map(listing => names[listing.region]).join(" / ") }
+
+fn on_air(step: Step, turns: [Turn], now: Int) -> List<Listing> {
+  turn = turns.first_where(turn => turn.start <= now < turn.end) else return []
+  step.listed.filter(listing => turn.regions.has(listing.region))
+}
+
+fn is_handover(turns: [Turn], turn: Turn) -> Bool {
+  not turns.any(last => last.end == turn.start and last.regions == turn.regions)
+}
+
+// The report without turns, with the lines that they add to each bulletin's part.
+fn expected_report(steps: [Step], turns: [Turn]) -> Text {
+  plain = desk.report(steps, running_order.plan(steps, 1, none), names)
+  var parts = plain.split_text("\nBulletin ").map(part => "{part}")
+  for i, step in steps {
+    for turn in turns {
+      if step_at(steps, turn.start) != step or not is_handover(turns, turn) { continue }
+      shown = joined(on_air(step, turns, turn.start))
+      parts[i + 1].add("  on air at {F64(turn.start) / 1000.0} s: {shown}\n")
+    }
+
+    if i == 0 or step.bulletin.news is :estimate(_) { continue }
+    missed = steps[i - 1].listed.filter(listing => {
+      plain_turns.last_counted(listing, turns, step.bulletin.time) is none
+    })
+
+    if not missed.is_empty() { parts[i + 1].add("  missed: {joined(missed)}\n") }
+  }
+
+  parts.join("\nBulletin ")
+}
+
+test "the captions and the running order have the plain version's turns" (
+  entries: [TimedEntry; 7],
+  lines: Small,
+  seconds: Small,
+) {
+  steps = drill_of(entries, 999)
+  turns = plain_turns.turns(steps, lines, seconds)
+  expect desk.report(steps, running_order.plan(steps, lines, seconds), names)
+    == expected_report(steps, turns)
+
+  cues = cues_for(steps, names, lines, turn: seconds).filter(cue => cue.lines.size > 1)
+  for i, cue in cues {
+    for now in [cue.start, cue.end - 1] {
+      step = step_at(steps, now)
+      count = if lines < step.listed.size { " ({lines} of {step.listed.size} regions)" } else { "" }
+      expect cue.lines[0] == "訓練 DRILL: earthquake alert{count}"
+      expect cue.lines[1..]
+        == on_air(step, turns, now).map(listing => expected_line(listing, step, now))
+    }
+
+    // A cue begins at each handover, and otherwise only for a bulletin or a countdown.
+    expect not turns.any(turn => cue.start < turn.start < cue.end and is_handover(turns, turn))
+    if i > 0 and step_at(steps, cue.start).bulletin.time != cue.start {
+      expect cues[i - 1].end == cue.start and cues[i - 1].lines != cue.lines
+    }
+  }
+
+  expect cues.sum(cue => cue.end - cue.start) == turns.sum(turn => turn.end - turn.start)
+  expect cues_for(steps, names, lines, :ja, seconds).map(cue => (cue.start, cue.end))
+    == cues_for(steps, names, lines, :en, seconds).map(cue => (cue.start, cue.end))
+}
+
+test "once announcements stop, every region is named, and for at least a second" (
+  entries: [TimedEntry; 5],
+  lines: Small,
+  seconds: Small,
+) {
+  // There's time for the running turn, and then just enough turns for five regions.
+  steps = drill_of(entries, 1000 * seconds * (1 + 5.ceil_div(lines)))
+  cues = cues_for(steps, names, lines, turn: seconds)
+  for listing in steps[steps.size - 2].listed {
+    named = cues.filter(cue => {
+      cue.start >= listing.announced_at
+        and cue.lines[1..].any(line => line.trim_prefix("NEW ").starts_with(names[listing.region]))
+    })
+
+    expect named.sum(cue => cue.end - cue.start) >= 1000
+  }
+
+  expect desk.report(steps, running_order.plan(steps, lines, seconds), names)
+    .ends_with("canceled\n  nothing to announce\n")
 }
