@@ -13,7 +13,7 @@ pub data Step { bulletin: Bulletin, listed: List<Listing> }
 
 pub fn Step.is_new(self, listing: Listing) -> Bool { listing.announced_at == @bulletin.time }
 
-spec fn is_listed(listed: [Listing], region: Int) -> Bool {
+pub spec fn is_listed(listed: [Listing], region: Int) -> Bool {
   any listing in listed { listing.region == region }
 }
 
@@ -24,7 +24,7 @@ spec fn misses_nobody(listed: [Listing], forecasts: [Forecast], threshold: Int) 
   }
 }
 
-spec fn drops_nobody(before: [Listing], listed: [Listing]) -> Bool {
+pub spec fn drops_nobody(before: [Listing], listed: [Listing]) -> Bool {
   every earlier in before { is_listed(listed, earlier.region) }
 }
 
@@ -85,8 +85,14 @@ spec fn follows(step: Step, before: [Listing], forecasts: [Forecast], threshold:
   }
 }
 
-spec fn list_before(steps: [Step], i: Int) -> [Listing] {
+pub spec fn list_before(steps: [Step], i: Int) -> [Listing] {
   if 0 < i <= steps.size { steps[i - 1].listed } else { [] }
+}
+
+pub spec fn is_in_order(steps: [Step]) -> Bool {
+  every j in 0..steps.size {
+    every i in 0..j { steps[i].bulletin.time < steps[j].bulletin.time }
+  }
 }
 
 // A drill's steps so far. Other modules can only add a bulletin, so none can lose or swap a list.

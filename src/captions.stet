@@ -16,12 +16,6 @@ data Cue { start: Int, end: Int, screen: Screen }
 type Screen = alert(shown: List<Line>, listed: Size) | ended | canceled
 data Line { region: Size, is_new: Bool, intensity: i32, left: Countdown }
 
-spec fn is_in_order(steps: [Step]) -> Bool {
-  every j in 0..steps.size {
-    every i in 0..j { steps[i].bulletin.time < steps[j].bulletin.time }
-  }
-}
-
 // When step i's list is replaced.
 spec fn end_of(steps: [Step], i: Int) -> Int {
   if 0 <= i + 1 < steps.size { steps[i + 1].bulletin.time } else { end_of_time }
@@ -35,18 +29,21 @@ spec fn Line.counts_down(self, now: Int, arrival: Int) -> Bool {
   }
 }
 
-// The cue has the lineup's regions and no others, and is right in every millisecond.
+// The line has the region at that place in the list, and is right in every millisecond.
+spec fn Line.is_right(self, step: Step, place: Int, from: Int, until: Int) -> Bool {
+  step.listed.get(place) is some(listing)
+    and @region == listing.region
+    and @intensity == listing.forecast.intensity
+    and @is_new == (listing.announced_at == step.bulletin.time)
+    and every now in from..until { @counts_down(now, listing.forecast.arrival) }
+}
+
+// The cue has the lineup's regions and no others.
 spec fn Cue.shows_lineup(self, step: Step, lineup: Lineup) -> Bool {
   @screen is :alert(shown, listed)
     and listed == step.listed.size
     and 0 < shown.size == lineup.places.size
-    and every at, line in shown {
-      step.listed.get(lineup.places[at]) is some(listing)
-        and line.region == listing.region
-        and line.intensity == listing.forecast.intensity
-        and line.is_new == (listing.announced_at == step.bulletin.time)
-        and every now in @start..@end { line.counts_down(now, listing.forecast.arrival) }
-    }
+    and every at, line in shown { line.is_right(step, lineup.places[at], @start, @end) }
 }
 
 // From its start to its end, the cue shows the lineup that's on the air.
@@ -112,7 +109,7 @@ pub fn write<E>(
   language: Language,
   add: fn([u8]) fails E,
 ) {
-  proved require is_in_order(steps)
+  proved require alert.is_in_order(steps) and running_order.covers(segments, steps)
   proved require every step in steps {
     step.bulletin.news is :estimate(_) or step.listed.is_empty()
   }
@@ -156,12 +153,17 @@ pub fn write<E>(
 
 // Returns the cue that begins now, and lasts until its regions or one of its countdowns change.
 fn alert_cue(step: Step, segment: Segment, now: Int, until: Int) -> Cue {
-  proved require now < until and not step.listed.is_empty()
+  proved require segment.covers(step, until) and not step.listed.is_empty()
+  proved require step.bulletin.time <= now < until
   claim result.start == now and now < result.end <= until and result.shows(step, segment)
 
-  next = segment.lineups.partition_point(lineup => lineup.start <= now)
+  next = segment.lineups.partition_point(each => each.start <= now)
   var shown = List<Line>(), end = segment.lineups.get(next)?.start else until
-  for place in segment.lineups[next - 1].places {
+  lineup = segment.lineups[next - 1]
+  for at, place in lineup.places {
+    invariant now < end <= (segment.lineups.get(next)?.start else until) and shown.size == at
+    invariant every done, line in shown { line.is_right(step, lineup.places[done], now, end) }
+
     listing = step.listed[place]
     end = min(end, countdown.next_change(now, listing.forecast.arrival) else end)
     shown.push(Line {

@@ -4,6 +4,7 @@ import ./turn_queue { LastTurns, Queue }
 
 pub type Lines = Int where it >= 1, "must be at least 1"
 pub type TurnSeconds = Int where 1 <= it <= 60, "must be 1 to 60"
+type TurnMs = Int where 1000 <= it <= 60_000
 
 // A turn counts if it lasted this long.
 const counted_ms = 1000
@@ -27,8 +28,83 @@ pub data Segment {
 // When step i's list is replaced.
 pub fn end_of(steps: [Step], i: Size) -> Int { steps.get(i + 1)?.bulletin.time else end_of_time }
 
+// While any region is listed there's a lineup, and it has some of them, in the desk's order.
+pub spec fn Segment.covers(self, step: Step, until: Int) -> Bool {
+  @lineups.is_empty() == step.listed.is_empty()
+    and (@lineups.is_empty() or @lineups[0].start == step.bulletin.time)
+    and every k, lineup in @lineups {
+      lineup.start < until
+        and (every earlier in 0..k { @lineups[earlier].start < lineup.start })
+        and not lineup.places.is_empty()
+        and turn_queue.are_places(lineup.places, step.listed)
+    }
+}
+
+pub spec fn covers(segments: [Segment], steps: [Step]) -> Bool {
+  segments.size == steps.size
+    and every i, segment in segments { segment.covers(steps[i], end_of(steps, i)) }
+}
+
+// Within an alert, a list has all of the last one's regions, and the first has a new one.
+spec fn only_grows(steps: [Step]) -> Bool {
+  every i, step in steps {
+    before = alert.list_before(steps, i)
+    step.listed.is_empty()
+      or (alert.drops_nobody(before, step.listed)
+        and (not before.is_empty() or step.is_new(step.listed[0])))
+  }
+}
+
+spec fn Lineup.has(self, step: Step, region: Size) -> Bool {
+  any place in @places { step.listed.get(place)?.region == region }
+}
+
+// Whether the region is in the last of the first `count` lineups.
+spec fn is_left_on_air(lineups: [Lineup], count: Int, step: Step, region: Size) -> Bool {
+  lineups.get(count - 1) is some(lineup) and lineup.has(step, region)
+}
+
+// Whether the region is on the air just before the kth lineup of segment i.
+spec fn was_on_air(segments: [Segment], steps: [Step], i: Int, k: Int, region: Size) -> Bool {
+  from = if k > 0 { i } else { i - 1 }
+  segments.get(from) is some(segment)
+    and steps.get(from) is some(step)
+    and is_left_on_air(segment.lineups, if k > 0 { k } else { segment.lineups.size }, step, region)
+}
+
+// The regions on the air change only at a handover, which is what the desk is told of.
+spec fn marks_every_change(segments: [Segment], steps: [Step]) -> Bool {
+  segments.size <= steps.size and every i, segment in segments {
+    every k, lineup in segment.lineups {
+      lineup.is_handover or every region: Size {
+        lineup.has(steps[i], region) == was_on_air(segments, steps, i, k, region)
+      }
+    }
+  }
+}
+
+// Each bulletin has one lineup, with as many regions as fit from the top of its list.
+spec fn shows_the_top(segments: [Segment], steps: [Step], lines: Int) -> Bool {
+  segments.size == steps.size and every i, segment in segments {
+    segment.lineups.size <= 1 and segment.missed.is_empty() and every lineup in segment.lineups {
+      not lineup.is_handover
+        and lineup.places.size == min(lines, steps[i].listed.size)
+        and every at, place in lineup.places { place == at }
+    }
+  }
+}
+
 // Returns a segment for each step.
 pub fn plan(steps: [Step], lines: Lines, turn: TurnSeconds?) -> List<Segment> {
+  proved require alert.is_in_order(steps) and only_grows(steps)
+  claim covers(result, steps)
+  claim if turn is none {
+    shows_the_top(result, steps, lines)
+  } else {
+    marks_every_change(result, steps)
+      and every i, segment in result { are_chosen(segment.lineups, steps[i], lines) }
+  }
+
   if turn is some(seconds) {
     in_turns(steps, lines, 1000 * seconds)
   } else {
@@ -64,9 +140,26 @@ fn top_of(listed: [Listing], lines: Lines) -> List<Size> {
   List.filled_by(min(lines, listed.size), place => Size(place))
 }
 
-fn in_turns(steps: [Step], lines: Lines, turn_ms: Int) -> List<Segment> {
+fn in_turns(steps: [Step], lines: Lines, turn_ms: TurnMs) -> List<Segment> {
+  proved require alert.is_in_order(steps) and only_grows(steps)
+  claim covers(result, steps) and marks_every_change(result, steps)
+  claim every i, segment in result { are_chosen(segment.lineups, steps[i], lines) }
+
   var segments = List<Segment>(), rota = Rota {}
   for i, step in steps {
+    invariant segments.size == i and marks_every_change(segments, steps)
+    invariant every done in 0..i { segments[done].covers(steps[done], end_of(steps, done)) }
+    invariant every done in 0..i { are_chosen(segments[done].lineups, steps[done], lines) }
+    invariant every region: Size {
+      rota.turn.regions.has(region) == was_on_air(segments, steps, i, 0, region)
+    }
+
+    invariant if i < steps.size {
+      rota.turn.start <= steps[i].bulletin.time
+        and (alert.list_before(steps, i).is_empty()
+          or (steps[i].bulletin.time <= rota.turn.end and not rota.turn.regions.is_empty()))
+    }
+
     if step.listed.is_empty() {
       last_list = if i > 0 { steps[i - 1].listed[..] } else { [] }
       rota.end_turn(step.bulletin.time)
@@ -84,10 +177,44 @@ data Turn { start: Int = 0, end: Int = 0, regions: Set<Size> = Set() }
 
 // An alert's turns so far. The latest isn't in `last_turns` until it's over.
 type Rota { turn: Turn = Turn {}, last_turns: LastTurns = Map() }
+  claim every _, start in @last_turns { start <= @turn.start }
+
+spec fn follow_on(lineups: [Lineup], step: Step, before: Set<Size>) -> Bool {
+  every k, lineup in lineups {
+    lineup.is_handover or every region: Size {
+      lineup.has(step, region)
+        == if k > 0 { lineups[k - 1].has(step, region) } else { before.has(region) }
+    }
+  }
+}
+
+// Each handover has the queue's choice from the list that stands, for that moment and all the
+// lines.
+spec fn are_chosen(lineups: [Lineup], step: Step, lines: Int) -> Bool {
+  every lineup in lineups {
+    not lineup.is_handover
+      or any Queue.choose(_, listed, _, now, room) returned places {
+        listed == step.listed and now == lineup.start and room == lines and places == lineup.places
+      }
+  }
+}
 
 // Returns the lineups from the step's bulletin until just before `until`. A turn that ends at that
 // very time is left running, so that the next bulletin is applied first.
-fn Rota.air(edit self, step: Step, until: Int, lines: Lines, turn_ms: Int) -> List<Lineup> {
+fn Rota.air(edit self, step: Step, until: Int, lines: Lines, turn_ms: TurnMs) -> List<Lineup> {
+  proved require @turn.start <= step.bulletin.time < until and not step.listed.is_empty()
+  proved require every region in @turn.regions { alert.is_listed(step.listed, region) }
+  proved require step.is_new(step.listed[0])
+    or (step.bulletin.time <= @turn.end and not @turn.regions.is_empty())
+  claim Segment { lineups: result }.covers(step, until)
+  claim @turn.start <= until <= @turn.end and not @turn.regions.is_empty()
+  claim every region: Size {
+    @turn.regions.has(region) == is_left_on_air(result, result.size, step, region)
+  }
+
+  claim follow_on(result, step, old @turn.regions)
+  claim are_chosen(result, step, lines)
+
   listed = step.listed
   var now = if listed.any(listing => step.is_new(listing)) {
     Int(step.bulletin.time)
@@ -101,7 +228,22 @@ fn Rota.air(edit self, step: Step, until: Int, lines: Lines, turn_ms: Int) -> Li
   }
 
   while now < until {
+    invariant @turn.start <= min(now, until) and queue.is_for(listed, @last_turns, now)
+    invariant follow_on(lineups, step, old @turn.regions) and are_chosen(lineups, step, lines)
+    invariant if lineups.is_empty() {
+      now == step.bulletin.time and @turn.regions == old @turn.regions
+    } else {
+      now == @turn.end
+        and not @turn.regions.is_empty()
+        and Segment { lineups }.covers(step, min(now, until))
+        and every region: Size {
+          @turn.regions.has(region) == is_left_on_air(lineups, lineups.size, step, region)
+        }
+    }
+
+    spec before = @last_turns
     @end_turn(now)
+    proof turn_queue.still_serves(queue, listed, before, now, @last_turns, now)
     places = queue.choose(listed, @last_turns, now, lines)
     regions = Set.of(places.map(place => listed[place].region))
     is_handover = regions != @turn.regions
@@ -117,6 +259,7 @@ fn Rota.air(edit self, step: Step, until: Int, lines: Lines, turn_ms: Int) -> Li
 
     length = if is_settled { (until - now).round_up(turn_ms) } else { turn_ms }
     @turn = Turn { start: now, end: now + length, regions }
+    proof turn_queue.still_serves(queue, listed, @last_turns, now, @last_turns, @turn.end)
     now = @turn.end
   }
 
@@ -124,6 +267,18 @@ fn Rota.air(edit self, step: Step, until: Int, lines: Lines, turn_ms: Int) -> Li
 }
 
 fn Rota.end_turn(edit self, now: Int) {
+  claim identical(@turn, old @turn)
+
+  // A region stops waiting just when it has been in a turn of at least a second.
+  claim every region: Size {
+    @last_turns.get(region)
+      == if now - @turn.start >= 1000 and @turn.regions.has(region) {
+        @turn.start
+      } else {
+        (old @last_turns).get(region)
+      }
+  }
+
   if now - @turn.start < counted_ms { return }
   for region in @turn.regions { @last_turns[region] = @turn.start }
 }
@@ -133,6 +288,9 @@ fn Rota.still_waiting(self, listed: [Listing]) -> List<Size> {
 }
 
 fn places_of(regions: Set<Size>, listed: [Listing]) -> List<Size> {
+  claim turn_queue.are_places(result, listed)
+  claim every place, listing in listed { result.has(place) == regions.has(listing.region) }
+
   var places = List<Size>()
   for place, listing in listed {
     if regions.has(listing.region) { places.push(place) }
