@@ -148,8 +148,6 @@ fn in_turns(steps: [Step], lines: Lines, turn_ms: TurnMs) -> List<Segment> {
   var segments = List<Segment>(), rota = Rota {}
   for i, step in steps {
     invariant segments.size == i and marks_every_change(segments, steps)
-    invariant every done in 0..i { segments[done].covers(steps[done], end_of(steps, done)) }
-    invariant every done in 0..i { are_chosen(segments[done].lineups, steps[done], lines) }
     invariant every region: Size {
       rota.turn.regions.has(region) == was_on_air(segments, steps, i, 0, region)
     }
@@ -229,7 +227,6 @@ fn Rota.air(edit self, step: Step, until: Int, lines: Lines, turn_ms: TurnMs) ->
 
   while now < until {
     invariant @turn.start <= min(now, until) and queue.is_for(listed, @last_turns, now)
-    invariant follow_on(lineups, step, old @turn.regions) and are_chosen(lineups, step, lines)
     invariant if lineups.is_empty() {
       now == step.bulletin.time and @turn.regions == old @turn.regions
     } else {

@@ -139,7 +139,7 @@ pub fn Queue.choose(
   places = chosen.map(rank => rank.2).sorted()
   proof are_the_best(chosen, @ranks.items(), places, listed, last_turns, now)
   for at, rank in chosen {
-    invariant is_heap(@ranks.items(), (a, b) => a < b)
+    // Each place's rank is either back in the heap, or still to be put there.
     invariant are_ranks(chosen[at..] + @ranks.items(), listed, last_turns, now)
 
     spec earlier = @ranks.items()

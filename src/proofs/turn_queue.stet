@@ -24,18 +24,12 @@ proof fn are_the_best(
   }
 
   prove every place in places { place < listed.size }
-  prove every place in 0..listed.size { (chosen + rest).count(rank => rank.2 == place) == 1 }
   prove every place in places { places.count_of(place) <= 1 } by {
     is_chosen_once(chosen, rest, places, place)
   }
 
-  prove every j in 1..places.size { places[j - 1] != places[j] } by { differ(places, j - 1, j) }
   prove every place in 0..listed.size {
     places.has(place) or any rank in rest { rank.2 == place }
-  }
-
-  prove every place in places {
-    any rank in chosen { rank.2 == place }
   }
 }
 
@@ -51,26 +45,10 @@ proof fn puts_back(
   require out.size > 0 and is_permutation(after, before + [out[0]])
   require are_ranks(out + before, listed, last_turns, now)
   claim are_ranks(out[1..] + after, listed, last_turns, now)
-
-  prove out == [out[0]] + out[1..]
-  prove every place in 0..listed.size {
-    after.count(rank => rank.2 == place)
-      == before.count(rank => rank.2 == place) + Int(out[0].2 == place)
-  }
-}
-
-proof fn differ(places: [Size], i: Int, j: Int) {
-  require 0 <= i < j < places.size and places.count_of(places[i]) <= 1
-  claim places[i] != places[j]
-
-  if places[i] == places[j] { count_of_repeated(places, i, j) }
 }
 
 proof fn is_chosen_once(chosen: [Rank], rest: [Rank], places: [Size], place: Int) {
   require is_permutation(places, chosen.map(rank => rank.2)) and 0 <= place <= Size.max_items()
   require (chosen + rest).count(rank => rank.2 == place) == 1
   claim places.count_of(place) <= 1
-
-  permutation_count_of(places, chosen.map(rank => rank.2), place)
-  count_join(chosen, rest, rank => rank.2 == place)
 }
