@@ -210,7 +210,7 @@ fn alert_text(shown: [Line], listed: Size, regions: [Text], language: Language) 
   if shown.size < listed { text.add(language.count(shown.size, listed)) }
   for line in shown {
     text.add("\n")
-    if line.is_new { text.add("{language.new} ") }
+    if line.is_new { text.add(language.new_mark) }
     intensity = language.intensity(scale.class_of(line.intensity))
     text.add("{escape(regions[line.region])}  {intensity}  {language.time_left(line.left)}")
   }

@@ -27,7 +27,7 @@ pub fn next_change(now: Int, arrival: Int) -> Int? {
   min(arrival, now + (arrival - now) % 1000 + 1)
 }
 
-Countdown is Shown {
+pub Countdown is Shown {
   fn text(self) -> Text {
     match self {
       :seconds(n) => "{n} s"

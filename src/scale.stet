@@ -1,16 +1,16 @@
 // The Japan Meteorological Agency's ten classes of seismic intensity.
 
-pub table Class | label: Str {
-  zero          | "0"
-  one           | "1"
-  two           | "2"
-  three         | "3"
-  four          | "4"
-  five_lower    | "5-"
-  five_upper    | "5+"
-  six_lower     | "6-"
-  six_upper     | "6+"
-  seven         | "7"
+pub table Class | label: Str | japanese: Str {
+  zero          | "0"        | "震度0"
+  one           | "1"        | "震度1"
+  two           | "2"        | "震度2"
+  three         | "3"        | "震度3"
+  four          | "4"        | "震度4"
+  five_lower    | "5-"       | "震度5弱"
+  five_upper    | "5+"       | "震度5強"
+  six_lower     | "6-"       | "震度6弱"
+  six_upper     | "6+"       | "震度6強"
+  seven         | "7"        | "震度7"
 }
 
 pub table class_of(hundredths: i32) -> Class {

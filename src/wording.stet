@@ -2,9 +2,9 @@
 import ./countdown { Countdown }
 import ./scale { Class }
 
-pub table Language | alert: Str         | new: Str | ended: Str            | canceled: Str {
-  en               | "earthquake alert" | "NEW"    | "the alert has ended" | "the alert is canceled"
-  ja               | "緊急地震速報"     | "新"     | "速報は終了しました"  | "速報は取り消されました"
+pub table Language | alert: Str         | new_mark: Str | ended: Str            | canceled: Str {
+  en               | "earthquake alert" | "NEW "        | "the alert has ended" | "the alert is canceled"
+  ja               | "緊急地震速報"     | "新 "         | "速報は終了しました"  | "速報は取り消されました"
 }
 
 // Follows the heading when regions are left out.
@@ -15,20 +15,20 @@ pub fn Language.count(self, shown: Size, listed: Size) -> Text {
   }
 }
 
-pub fn Language.intensity(self, class: Class) -> Text {
+pub fn Language.intensity(self, class: Class) -> Str {
   match self {
     :en => class.label
-    :ja => "震度" + class.label.replace("-", "弱").replace("+", "強")
+    :ja => class.japanese
   }
 }
 
 pub fn Language.time_left(self, left: Countdown) -> Text {
   match (self, left) {
-    (:en, _) => "{left}"
+    (:en, _) => left.text()
     (:ja, :seconds(n)) => "あと{n}秒"
     (:ja, :arrived) => "到達"
   }
 }
 
-expect Class.all.map(class => Language.ja.intensity(class)).join(" ")
+expect Class.all.map(class => "{Language.ja.intensity(class)}").join(" ")
   == "震度0 震度1 震度2 震度3 震度4 震度5弱 震度5強 震度6弱 震度6強 震度7"
