@@ -1,7 +1,8 @@
 # Notes
 
 ## Open questions
-None.
+- **Should a region's name be allowed to contain " / "?** It is, and is printed as given. So in an
+  "on air" or "missed" line, the desk could read it as two regions.
 
 ## Rules that must always hold
 1. A region is announced by the first bulletin that brings any of its cells to the threshold, and
