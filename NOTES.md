@@ -1,8 +1,10 @@
 # Notes
 
 ## Open questions
-- **Should a region's name be allowed to contain " / "?** It is, and is printed as given. So in an
-  "on air" or "missed" line, the desk could read it as two regions.
+- **May a heading leave out 訓練 or DRILL?** The ticket lets `--heading` replace the only line that
+  says a caption is a drill, and doesn't mention rule 6. So that rule is kept: a heading is refused
+  unless it has both words, as all of the ticket's do, since a viewer may read only one language.
+  Only the words are looked for, so staff must still avoid wording such as "NOT A DRILL".
 
 ## Rules that must always hold
 1. A region is announced by the first bulletin that brings any of its cells to the threshold, and
@@ -27,6 +29,8 @@
     enough. A region is waiting from its announcement until it has been in a turn of a second or more.
 13. The desk's running order names exactly the regions that the captions show, at every moment.
 14. Language never changes a cue's times or regions. Neither it nor `--turn` changes a map or a list.
+15. The heading never changes a cue's times or its regions' lines, a map, or the desk's report.
+16. Whatever heading is accepted, the captions are valid WebVTT, with one line of heading in each cue.
 
 ## Other rules
 - The staff's coefficients belong to the formula in README.md, which has the usual Japanese form
@@ -55,6 +59,10 @@
   caption during a turn adds no line to the running order.
 - No turn begins at 999:00:00 or later, and an alert that's never ended has no "missed" line.
 - A caption in English has the mark 訓練 (drill) too, and one in Japanese has DRILL.
+- In a heading, as in a region's name, the spaces that are dropped from its ends include wide spaces,
+  tabs and line breaks. Line and paragraph separators and marks that change the text's direction
+  count as control characters. A heading that isn't UTF-8 is refused.
+- A heading may have the invisible characters that a name may not. They count toward its 40.
 - A pixel that several cells share shows their highest intensity and their earliest arrival.
 - All of a drill's maps have the same view, which widens to show epicenters near the grid. One that's
   out of view, or within about 10 pixels of a panel's edge, is only given in the heading. Maps don't
