@@ -1,0 +1,26 @@
+// The staff's own first line for an alert's captions.
+import unicode
+
+const max_chars = 40
+
+// The text isn't escaped yet.
+pub type Heading { pub readonly text: Text }
+
+pub table Problem | message: LogLine {
+  wrong_length    | "must have 1 to 40 characters, apart from spaces around them"
+  has_control     | "must be UTF-8 with no control character, such as a line break"
+  unmarked        | "must have both 訓練 and DRILL, so that nobody takes it for a real alert"
+}
+
+pub fn Heading.parse(given: Str) -> Heading {
+  text = unicode.trim(given)
+  if text.chars.any(c => c.is_unsafe_to_print()) { fail Problem.has_control }
+  if not (1 <= text.char_count() <= max_chars) { fail Problem.wrong_length }
+  if not is_marked_as_drill(text) { fail Problem.unmarked }
+  Heading { text }
+}
+
+// No other line of a caption says that it's a drill, and a viewer may read only one language.
+fn is_marked_as_drill(text: Str) -> Bool {
+  text.contains("訓練") and text.lower_ascii().contains("drill")
+}
