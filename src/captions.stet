@@ -4,12 +4,16 @@
 // ticked together once a second, each would promise too much time until the next tick.
 import ./alert { Step }
 import ./countdown { Countdown }
+import ./heading { Heading }
 import ./running_order { Lineup, Segment, end_of_time }
 import ./scale
 import ./wording { Language }
 
 // How long viewers are told that an alert is over, unless another one begins first.
 const closing_ms = 5000
+
+// Begins each cue, except under the staff's own heading, which has these words somewhere.
+const drill_mark = "訓練 DRILL: "
 
 // What's on the screen from `start` until just before `end`.
 data Cue { start: Int, end: Int, screen: Screen }
@@ -66,12 +70,14 @@ spec fn Cue.is_from(self, steps: [Step], i: Int, segment: Segment) -> Bool {
 }
 
 spec fn all_cues_end_by(time: Int) -> Bool {
-  every add_cue(cue, _, _, _) returned _ { cue.end <= time }
+  every add_cue(cue, _, _, _, _) returned _ { cue.end <= time }
 }
 
 spec fn is_captioned(step: Step, segment: Segment, from: Int, until: Int) -> Bool {
   every now in from..until {
-    any add_cue(cue, _, _, _) returned _ { cue.start <= now < cue.end and cue.shows(step, segment) }
+    any add_cue(cue, _, _, _, _) returned _ {
+      cue.start <= now < cue.end and cue.shows(step, segment)
+    }
   }
 }
 
@@ -97,7 +103,7 @@ spec fn Cue.closes(self, later: [Step]) -> Bool {
 spec fn are_closed(steps: [Step], count: Int) -> Bool {
   every i in 0..min(count, steps.size - 1) {
     if not steps[i].listed.is_empty() and steps[i + 1].bulletin.news is :end | :cancel {
-      any add_cue(cue, _, _, _) returned _ { cue.closes(steps[i + 1..]) }
+      any add_cue(cue, _, _, _, _) returned _ { cue.closes(steps[i + 1..]) }
     }
   }
 }
@@ -107,6 +113,7 @@ pub fn write<E>(
   segments: [Segment],
   regions: [Text],
   language: Language,
+  heading: Heading?,
   add: fn([u8]) fails E,
 ) {
   proved require alert.is_in_order(steps) and running_order.covers(segments, steps)
@@ -115,10 +122,10 @@ pub fn write<E>(
   }
 
   // The cues are in order, and none is empty or overlaps another.
-  claim before add_cue(cue, _, _, _) { cue.start < cue.end and all_cues_end_by(cue.start) }
+  claim before add_cue(cue, _, _, _, _) { cue.start < cue.end and all_cues_end_by(cue.start) }
 
   // No cue says anything that isn't so.
-  claim before add_cue(cue, _, _, _) {
+  claim before add_cue(cue, _, _, _, _) {
     any i in 0..steps.size { cue.is_from(steps, i, segments[i]) }
   }
 
@@ -143,11 +150,11 @@ pub fn write<E>(
       invariant is_captioned(step, segments[i], step.bulletin.time, now)
 
       cue = alert_cue(step, segments[i], now, until)
-      add_cue(cue, regions, language, add)
+      add_cue(cue, regions, language, heading, add)
       now = cue.end
     }
 
-    if closing_cue(steps[i + 1..]) is some(cue) { add_cue(cue, regions, language, add) }
+    if closing_cue(steps[i + 1..]) is some(cue) { add_cue(cue, regions, language, heading, add) }
   }
 }
 
@@ -195,18 +202,30 @@ fn closing_cue(later: [Step]) -> Cue? {
 }
 
 // Every cue is written here, so that `write`'s claims cover it, and it has the mark of a drill.
-fn add_cue<E>(cue: Cue, regions: [Text], language: Language, add: fn([u8]) fails E) {
+fn add_cue<E>(
+  cue: Cue,
+  regions: [Text],
+  language: Language,
+  heading: Heading?,
+  add: fn([u8]) fails E,
+) {
   text = match cue.screen {
-    :alert(shown, listed) => alert_text(shown, listed, regions, language)
-    :ended => language.ended
-    :canceled => language.canceled
+    :alert(shown, listed) => alert_text(shown, listed, regions, language, heading)
+    :ended => drill_mark + language.ended
+    :canceled => drill_mark + language.canceled
   }
 
-  add("\n{timestamp(cue.start)} --> {timestamp(cue.end)}\n訓練 DRILL: {text}\n")
+  add("\n{timestamp(cue.start)} --> {timestamp(cue.end)}\n{text}\n")
 }
 
-fn alert_text(shown: [Line], listed: Size, regions: [Text], language: Language) -> Text {
-  var text: Text = language.alert
+fn alert_text(
+  shown: [Line],
+  listed: Size,
+  regions: [Text],
+  language: Language,
+  heading: Heading?,
+) -> Text {
+  var text = if heading is some(own) { escape(own.text) } else { drill_mark + language.alert }
   if shown.size < listed { text.add(language.count(shown.size, listed)) }
   for line in shown {
     text.add("\n")
@@ -223,6 +242,6 @@ fn timestamp(ms: Int) -> Text {
   "{hours.zero_pad(2)}:{minutes.zero_pad(2)}:{seconds.zero_pad(2)}.{(ms % 1000).zero_pad(3)}"
 }
 
-fn escape(name: Str) -> Text {
-  name.replace("&", "&amp;").replace("<", "&lt;").replace(">", "&gt;")
+fn escape(text: Str) -> Text {
+  text.replace("&", "&amp;").replace("<", "&lt;").replace(">", "&gt;")
 }

@@ -32,6 +32,7 @@ fn cues_for(
   lines: Lines,
   language: Language = :en,
   turn: TurnSeconds? = none,
+  heading: Heading? = none,
 ) -> List<WrittenCue> {
   var bytes = List<u8>()
   write(
@@ -39,6 +40,7 @@ fn cues_for(
     running_order.plan(steps, lines, turn),
     regions,
     language,
+    heading,
     piece => bytes.extend(piece),
   )
   file = bytes.into_text() else panic("the file is UTF-8")

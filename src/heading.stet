@@ -6,7 +6,7 @@ const max_chars = 40
 // The text isn't escaped yet.
 pub type Heading { pub readonly text: Text }
 
-pub table Problem | message: LogLine {
+pub table Problem | message: Str {
   wrong_length    | "must have 1 to 40 characters, apart from spaces around them"
   has_control     | "must be UTF-8 with no control character, such as a line break"
   unmarked        | "must have both 訓練 and DRILL, so that nobody takes it for a real alert"

@@ -1,4 +1,5 @@
 // quakedrill CONFIG GRID BULLETINS --out FOLDER [--lines N] [--turn N] [--language en|ja]
+//   [--heading TEXT]
 import cli
 import io
 import system
@@ -9,6 +10,7 @@ import ./config { Placement }
 import ./desk
 import ./grid { Grid }
 import ./grid_file
+import ./heading { Heading }
 import ./input { Format, Mistake }
 import ./rehearsal
 import ./running_order { Segment }
@@ -24,6 +26,7 @@ data Options {
   lines: running_order.Lines = 4,  // how many regions a caption has room for
   turn: running_order.TurnSeconds?,  // let regions take turns of N seconds, from 1 to 60
   language: Language = :en,  // the captions' language
+  heading: cli.AnyText?,  // an alert caption's first line: up to 40 characters, with 訓練 and DRILL
 }
 
 Options is cli.Cli {
@@ -33,10 +36,18 @@ Options is cli.Cli {
   out as "--out FOLDER",
   lines as "--lines N",
   turn as "--turn N",
-  language as "--language"
+  language as "--language",
+  heading as "--heading TEXT"
 }
 
 data Failure { exit_code: u8, message: Text }
+
+fn read_heading(given: cli.AnyText?) -> Heading? {
+  text = (try given).text()
+  Heading.parse(text) catch e {
+    fail Failure { exit_code: 2, message: "--heading: {e.message}" }
+  }
+}
 
 fn read_input<T: Owned>(file: cli.File, format: Format, parse: fn(Str) -> T fails Mistake) -> T {
   bytes = io.read(file.path()) catch e { fail Failure { exit_code: 2, message: e.unquoted() } }
@@ -102,14 +113,15 @@ spec fn is_planned(segments: [Segment], steps: [Step], options: Options) -> Bool
 }
 
 // Writes all the results, and returns the drill's steps.
-fn rehearse(model: Model, script: [Bulletin], options: Options) -> History {
+fn rehearse(model: Model, script: [Bulletin], options: Options, heading: Heading?) -> History {
   proved require bulletins.is_in_order(script)
 
   // The writers get this drill's own lists, whole, and a running order for the options given.
-  claim before captions.write(steps, segments, regions, language, _) {
+  claim before captions.write(steps, segments, regions, language, its_heading, _) {
     is_drill(steps, regions, model, script)
       and is_planned(segments, steps, options)
       and language == options.language
+      and its_heading == heading
   }
 
   claim before desk.report(steps, segments, regions) {
@@ -130,7 +142,7 @@ fn rehearse(model: Model, script: [Bulletin], options: Options) -> History {
 
   // The captions are saved even if a map couldn't be.
   io.save_with("{folder}/{captions_name}", fill: add => {
-    captions.write(history.steps, segments, model.grid.regions, options.language, add)
+    captions.write(history.steps, segments, model.grid.regions, options.language, heading, add)
   })
 
   _ = take lock  // A slow reader of the list mustn't hold up another run.
@@ -140,10 +152,11 @@ fn rehearse(model: Model, script: [Bulletin], options: Options) -> History {
 }
 
 fn run(options: Options) {
+  heading = read_heading(options.heading)
   drill = read_input(options.config, :json, text => config.parse(text))
   script = read_input(options.bulletins, :csv, bulletins.parse)
   model = Model.new(drill, read_grid(options.grid, drill.grid))
-  history = rehearse(model, script, options) catch io.Error(e) {
+  history = rehearse(model, script, options, heading) catch io.Error(e) {
     fail Failure { exit_code: 3, message: e.unquoted() }
   }
 

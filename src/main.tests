@@ -2,6 +2,7 @@
 import server/scenarios {
   CommandResult, read_file, read_file_bytes, remove_file, run_command, write_file,
 }
+import shlex
 import ./palette
 import ./plain_drill
 import ./plain_maps
@@ -800,5 +801,101 @@ test "an alert that's never ended has a last turn" with scenarios {
   on_five_regions("--lines 4 --turn 5 --language ja", script, (outcome, vtt) => {
     expect outcome.exit_code == 0 and outcome.stdout == expected
     expect vtt.contains("\n00:00:37.000 --> 999:00:00.000\n訓練 DRILL: 緊急地震速報（5地域中4）\n")
+  })
+}
+
+const five_announced = """
+  訓練 DRILL: regions to announce
+
+  Bulletin 1 at 2 s: M7.6 at 35.40N 136.00E, 10 km deep
+    NEW  6- (5.65)      1 s  潮見
+    NEW  6- (5.66)      9 s  青葉
+    NEW  5+ (5.10)     17 s  朝凪
+    NEW  5- (4.87)     24 s  白鷺
+    NEW  5- (4.65)     33 s  北見
+
+  """
+
+// Returns the first line of each cue's text, leaving out any that's the same as the one before.
+fn headings_in(vtt: Str) -> List<Text> {
+  var headings = vtt.split_text("\n\n").list()[1..].map(cue => "{cue.lines()[1]}")
+  headings.dedup()
+  headings
+}
+
+test "the staff's heading is on every alert cue, and an end keeps its words" with scenarios {
+  (options, alert_line, closing_line) = each(
+    (
+      "--lines 5 --language ja --heading '防災の日 訓練 DRILL: 強い揺れに警戒'",
+      "防災の日 訓練 DRILL: 強い揺れに警戒",
+      "訓練 DRILL: 速報は終了しました",
+    ),
+    (
+      "--heading '訓練 DRILL: TV & radio --> <B>'",
+      "訓練 DRILL: TV &amp; radio --&gt; &lt;B&gt; (4 of 5 regions)",
+      "訓練 DRILL: the alert has ended",
+    ),
+    (
+      "--lines 5 --heading '  訓練 DRILL: strong shaking, take cover now '",
+      "訓練 DRILL: strong shaking, take cover now",
+      "訓練 DRILL: the alert has ended",
+    ),
+    ("--lines 5 --heading '--訓練 DRILL--'", "--訓練 DRILL--", "訓練 DRILL: the alert has ended"),
+  )
+  script = "2.000,estimate,0.000,35.4,136.0,10,7.6\n9.000,end,,,,,\n"
+  expected = five_announced + "\nBulletin 2 at 9 s: ended\n  nothing to announce\n"
+  on_five_regions(options, script, (outcome, vtt) => {
+    expect outcome == CommandResult { stdout: expected }
+    expect headings_in(vtt) == [alert_line, closing_line]
+  })
+}
+
+test "the staff's heading lasts through turns, and a cancellation keeps its words" with scenarios {
+  options = "--lines 2 --turn 3 --language ja --heading '【訓練 DRILL】地震速報'"
+  script = "2.000,estimate,0.000,35.4,136.0,10,7.6\n9.000,cancel,,,,,\n"
+  expected = five_announced + """
+      on air at 2 s: 潮見 / 青葉
+      on air at 5 s: 朝凪 / 白鷺
+      on air at 8 s: 青葉 / 北見
+
+    Bulletin 2 at 9 s: canceled
+      nothing to announce
+
+    """
+  on_five_regions(options, script, (outcome, vtt) => {
+    expect outcome == CommandResult { stdout: expected }
+    expect headings_in(vtt)
+      == ["【訓練 DRILL】地震速報（5地域中2）", "訓練 DRILL: 速報は取り消されました"]
+  })
+}
+
+test "a heading leaves the desk's report and the maps as they are" with scenarios {
+  with_tool(() => {
+    without = run_command("{command} --lines 1 --turn 1")
+    maps = saved_results()[1..].map(file => file.1)
+
+    expect run_command("{command} --lines 1 --turn 1 --heading '訓練 DRILL'") == without
+    expect maps.size == 3 and saved_results()[1..].map(file => file.1) == maps
+  })
+}
+
+test "a wrong heading is refused with the reason, and earlier results stay" with scenarios {
+  length = "must have 1 to 40 characters, apart from spaces around them"
+  control = "must be UTF-8 with no control character, such as a line break"
+  mark = "must have both 訓練 and DRILL, so that nobody takes it for a real alert"
+  (text, reason) = each(
+    ("訓練 DRILL: strong shaking, take cover now!", length),
+    ("訓練 DRILL: 地震\n訓練 DRILL: earthquake", control),
+    ("   ", length),
+    ("", length),
+    ("緊急地震速報", mark),
+  )
+  with_tool(() => {
+    write_file("out/captions.vtt", "an earlier drill's")
+    earlier = saved_results()
+
+    expect run_command("{command} {shlex.join(["--heading", text])}")
+      == CommandResult { exit_code: 2, stderr: "quakedrill: --heading: {reason}\n" }
+    expect saved_results() == earlier
   })
 }
