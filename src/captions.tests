@@ -1,3 +1,4 @@
+import arrays
 import ./alert { Listing }
 import ./bulletins { Bulletin, News, Quake }
 import ./desk
@@ -305,4 +306,51 @@ test "once announcements stop, every region is named, and for at least a second"
 
   expect desk.report(steps, running_order.plan(steps, lines, seconds), names)
     .ends_with("canceled\n  nothing to announce\n")
+}
+
+// Parts of a heading that could be taken for a cue's times, a tag, an escape or the end of a line.
+table Piece | text: Str {
+  arrow     | "-->"
+  dashes    | "--"
+  tag       | "<b"
+  entity    | "&lt;"
+  space     | " "
+  line_feed | "\n"
+  carriage  | "\r"
+  nul       | "\u{0}"
+  kanji     | "震"
+}
+
+// Returns what a player shows for a line, which mustn't have any markup.
+fn as_shown(line: Str) -> Text {
+  expect not line.has('<') and not line.has('>') and not line.has('\r') and not line.has(0)
+  expect line.count("&") == line.count("&amp;") + line.count("&lt;") + line.count("&gt;")
+  line.replace("&lt;", "<").replace("&gt;", ">").replace("&amp;", "&")
+}
+
+test "an accepted heading is shown as given, and changes nothing else in the captions" (
+  entries: [TimedEntry; 3],
+  pieces: [Piece; 4],
+  lines: Small,
+  language: Language,
+  has_turns: Bool,
+) {
+  [a, b, c, d] = arrays.map(pieces, piece => piece.text)
+  given = "{a}訓練{b}DRILL{c}{d}"
+  own = Heading.parse(given) catch _ {
+    expect given.trim().chars.any(char => char < ' ')
+    return
+  }
+
+  steps = drill_of(entries, 999)
+  turn: TurnSeconds? = if has_turns { 1 } else { none }
+  usual = cues_for(steps, names, lines, language, turn)
+  cues = cues_for(steps, names, lines, language, turn, own)
+  expect cues.size == usual.size
+  for i, cue in cues {
+    expect cue.start == usual[i].start and cue.end == usual[i].end
+    expect cue.lines[1..] == usual[i].lines[1..]
+    expect as_shown(cue.lines[0])
+      == usual[i].lines[0].replace("訓練 DRILL: {language.alert}", given.trim())
+  }
 }

@@ -7,6 +7,7 @@ demo=$(dirname "$0")/../demo
 grep -q "NEW .* 潮見半島" list
 grep -q "the alert has ended" drill/captions.vtt
 "$PROGRAM" --help | grep -q usage
+"$PROGRAM" --help | grep -q -e "--heading TEXT .*訓練 and DRILL"
 
 # A grid can come from a pipe, which can only be read once.
 mkfifo pipe.csv
@@ -33,3 +34,11 @@ for grid in pipe.csv excel.csv; do
   grep -q "$grid: .* line 2\. .*\"CSV UTF-8\"" error
   test ! -e refused
 done
+
+# So that the captions stay UTF-8, a heading that's typed in Shift JIS is a wrong option.
+code=0
+"$PROGRAM" "$demo/config.json" "$demo/grid.csv" "$demo/bulletins.csv" --out refused \
+  --heading "$(printf '訓練 DRILL \222n\220k')" 2> error || code=$?
+test $code = 2
+grep -q -e "--heading: must be UTF-8" error
+test ! -e refused
