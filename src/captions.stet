@@ -243,5 +243,8 @@ fn timestamp(ms: Int) -> Text {
 }
 
 fn escape(text: Str) -> Text {
+  // Nothing in it can open a tag, or be taken for the arrow between a cue's times.
+  claim not result.bytes.has('<') and not result.bytes.has('>')
+
   text.replace("&", "&amp;").replace("<", "&lt;").replace(">", "&gt;")
 }

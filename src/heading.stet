@@ -5,6 +5,15 @@ const max_chars = 40
 
 // The text isn't escaped yet.
 pub type Heading { pub readonly text: Text }
+  claim is_fit_for_air(@text)
+
+// It's one short line, and tells a reader of either language that this is a drill.
+spec fn is_fit_for_air(text: Str) -> Bool {
+  1 <= text.char_count() <= 40
+    and not text.chars.any(c => c.is_unsafe_to_print())
+    and text.contains("訓練")
+    and text.lower_ascii().contains("drill")
+}
 
 pub table Problem | message: Str {
   wrong_length    | "must have 1 to 40 characters, apart from spaces around them"
@@ -13,6 +22,9 @@ pub table Problem | message: Str {
 }
 
 pub fn Heading.parse(given: Str) -> Heading {
+  claim succeeds == is_fit_for_air(unicode.trim(given))
+  claim if succeeds { result.text == unicode.trim(given) }
+
   text = unicode.trim(given)
   if text.chars.any(c => c.is_unsafe_to_print()) { fail Problem.has_control }
   if not (1 <= text.char_count() <= max_chars) { fail Problem.wrong_length }
