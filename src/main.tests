@@ -899,3 +899,10 @@ test "a wrong heading is refused with the reason, and earlier results stay" with
     expect saved_results() == earlier
   })
 }
+
+test "a name that has the running order's separator is printed as given" with scenarios {
+  with_tool(() => {
+    write_file("grid.csv", grid_header + "0,0,1,北 / 南\n")
+    expect run_command("{command} --turn 1").stdout.contains("\n  on air at 1 s: 北 / 南\n")
+  })
+}
