@@ -1,4 +1,3 @@
-import arrays
 import ./alert { Listing }
 import ./bulletins { Bulletin, News, Quake }
 import ./desk
@@ -335,8 +334,7 @@ test "an accepted heading is shown as given, and changes nothing else in the cap
   language: Language,
   has_turns: Bool,
 ) {
-  [a, b, c, d] = arrays.map(pieces, piece => piece.text)
-  given = "{a}訓練{b}DRILL{c}{d}"
+  given = "{pieces[0].text}訓練{pieces[1].text}DRILL{pieces[2].text}{pieces[3].text}"
   own = Heading.parse(given) catch _ {
     expect given.trim().chars.any(char => char < ' ')
     return
