@@ -51,3 +51,68 @@ Earlier tickets accepted these, and they're still as README.md says:
   second.
 - Two runs into one folder, a run that's interrupted, a grid overwritten while it's read, a full
   standard output, and links, a pipe, a folder and a Shift JIS name inside `--out`.
+
+## 2027-01-08, at 178ac3c
+This review looked where the one above didn't. It found three bugs, all about the `--out` folder, and
+no wrong list, caption or map. The commands run from the project's top, after `stet build` and
+`python3 bench/make_day.py tmp/day`, and each begins with no tmp/drill.
+
+### Bug 1: two drills are mixed if the folder is put aside during a run
+    tmp/main tmp/day/config.json tmp/day/grid.csv tmp/day/bulletins.csv --out tmp/drill >/dev/null &
+    until [ -e tmp/drill/map-001.png ]; do :; done; mv tmp/drill tmp/old
+    tmp/main demo/config.json demo/grid.csv demo/bulletins.csv --out tmp/drill; wait
+
+- **The right answer:** tmp/drill has one drill's results. That's NOTES.md's rule 8, and README.md
+  says that a run waits for another that's writing to the folder.
+- **What it did:** in 20 tries of 20, tmp/drill had the demo's maps with the national drill's
+  captions, and in 9 some of the national drill's maps too. The demo's run always exited with 0. The
+  national one exited with 3 in 16 tries, for a map that it couldn't save, and with 0 in the other 4.
+  The runs have to overlap, so this takes a script or a long drill.
+
+### Bug 2: an input can't be read through a link that's in the `--out` folder
+    mkdir tmp/drill; ln -s ../../demo/grid.csv tmp/drill/grid.csv
+    tmp/main demo/config.json tmp/drill/grid.csv demo/bulletins.csv --out tmp/drill
+
+- **The right answer:** the demo's results, as with any other `--out`, or with a copy in the link's
+  place. NOTES.md refuses an input there only under a result's name. Staff would meet this with a
+  folder for each drill, a link in it to one large shared grid, and `--out .`.
+- **What it did:** exited with 2 and "tmp/drill/grid.csv: access is denied", though the file can be
+  read, and told the user to edit package.stet. A link to a folder of inputs does the same.
+
+### Bug 3: an interrupted drill's maps stay in the folder, as hidden files
+    timeout -s INT 0.1 tmp/main tmp/day/config.json tmp/day/grid.csv tmp/day/bulletins.csv --out tmp/drill
+    tmp/main demo/config.json demo/grid.csv demo/bulletins.csv --out tmp/drill; ls -A tmp/drill
+
+- **The right answer:** only the demo's five maps and its captions. README.md says that the maps an
+  earlier run left are removed, and rule 8 holds "however a run ends".
+- **What it did:** in about one try of four, files such as `.map-199.png.213caa8a63d00164.saving~`
+  were still there. Most were cut short, but one was the national drill's whole map. SIGTERM, SIGHUP
+  and SIGKILL do the same. The harm is small, since `*.png` doesn't match them.
+
+### For the owner to decide
+These use demo/config.json, and NOTES.md gives the rules behind the first two.
+1. **A region can read "arrived" while its only cell in danger still has time.** With the cells
+   `2,8,0.6,wide` and `2,14,2.5,wide`, and `9,estimate,0,35.4,136.1,10,6.8`, the caption is
+   "NEW wide  5-  arrived". What has arrived is intensity 4, and the 5- is 7 s away. With `--turn`,
+   such a region also goes behind those that have time.
+2. **A cancellation just after an end is never shown.** With an end at 2 s and a cancellation at 3 s,
+   the desk is told of both, but the caption says "the alert has ended" until 7 s.
+3. **An outline can hide a small region that isn't announced,** in both panels. With the cells
+   `0,0,0.01,far`, `759,0,0.01,far`, `365,0,3,island` and `367,0,1,town`, and
+   `1,estimate,0,20.3,136.5,10,7`, "town" has intensity 4 and no pixel. README.md warns only of the
+   cross.
+
+### What was tried
+- 800 generated drills against a new Python version: the lists, and every pixel of both panels in
+  the first and last maps, with the borders, outlines and cross. Each of those PNGs' checksums was
+  checked. The grids were ragged, had from many pixels a cell to many cells a pixel, and varied in
+  order, quoting and the softness's decimals. 262 were large enough to be read in parts. All agreed.
+- The code for processors without AVX-512, by running under valgrind: 32 of those drills and the
+  benchmark's gave the same bytes.
+- The benchmark's cells as about 2,000 towns and as a region for each square kilometer, with a column
+  of geometry that made the file 2.7 GB, with extreme coefficients, and with every cell at a rounding
+  tie. 10,000 alerts on the demo's grid. None took over 6 s.
+- A grid's pipe, the report's reader and the folder's lock, each stalled for 75 s. Closed standard
+  streams, and failures of reading, syncing, locking, renaming and removing.
+- `--out` as a link, as `.`, empty, and with odd or Shift JIS names. Mixed line endings, short and
+  empty rows, spaces before quotes, columns that differ only in case, and wrong configurations.
