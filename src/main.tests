@@ -906,3 +906,49 @@ test "a name that has the running order's separator is printed as given" with sc
     expect run_command("{command} --turn 1").stdout.contains("\n  on air at 1 s: 北 / 南\n")
   })
 }
+
+const two_regions = grid_header + "0,0,1.2,潮見\n0,8,2.6,青葉\n"
+const one_alert = header + "2,estimate,0,35.4,136.0,10,7.6\n9,end,,,,,\n"
+const two_announced = """
+  訓練 DRILL: regions to announce
+
+  Bulletin 1 at 2 s: M7.6 at 35.40N 136.00E, 10 km deep
+    NEW  6- (5.65)      1 s  潮見
+    NEW  6- (5.66)      9 s  青葉
+
+  Bulletin 2 at 9 s: ended
+    nothing to announce
+
+  """
+
+fn with_two_regions(scene: fn()) {
+  with_tool(() => {
+    write_file("config.json", demo_config)
+    write_file("grid.csv", two_regions)
+    write_file("bulletins.csv", one_alert)
+    scene()
+  })
+}
+
+test "a heading that denies the drill, or has DRILL only inside a word, is refused" with scenarios {
+  denial = "must not have 訓練ではありません, 訓練ではない, 訓練ではなく or NOT A DRILL"
+  (text, reason) = each(
+    ("これは訓練ではありません NOT A DRILL", denial),
+    ("これは訓練ではありません DRILL", denial),
+    ("訓練 DRILL: this is Not a Drill", denial),
+    ("訓練 mandrill", "must have a DRILL with no letter A to Z directly before or after it"),
+  )
+  with_two_regions(() => {
+    expect run_command("{command} --heading '{text}'")
+      == CommandResult { exit_code: 2, stderr: "quakedrill: --heading: {reason}\n" }
+    expect not scenarios.main_host().edit_disk(disk => disk.is_folder("out"))
+  })
+}
+
+test "a heading may deny that the earthquake is real" with scenarios {
+  text = "訓練DRILL 実際の地震ではありません"
+  with_two_regions(() => {
+    expect run_command("{command} --heading '{text}'") == CommandResult { stdout: two_announced }
+    expect headings_in(read_file("out/captions.vtt") else "")[0] == text
+  })
+}
