@@ -12,7 +12,24 @@ spec fn is_fit_for_air(text: Str) -> Bool {
   1 <= text.char_count() <= 40
     and not text.chars.any(c => c.is_unsafe_to_print())
     and text.contains("訓練")
-    and text.lower_ascii().contains("drill")
+    and has_word(text.lower_ascii(), "drill")
+    and not text.contains("訓練ではありません")
+    and not text.contains("訓練ではない")
+    and not text.contains("訓練ではなく")
+    and not text.lower_ascii().contains("not a drill")
+}
+
+// Somewhere, it has no letter directly before or after it.
+spec fn has_word(text: [u8], word: [u8]) -> Bool {
+  any at in 0..text.size {
+    appears_at(text, word, at)
+      and not is_letter_at(text, at - 1)
+      and not is_letter_at(text, at + word.size)
+  }
+}
+
+spec fn is_letter_at(text: [u8], at: Int) -> Bool {
+  0 <= at < text.size and text[at] is 'a'..='z' | 'A'..='Z'
 }
 
 pub table Problem | message: Str {
