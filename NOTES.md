@@ -1,10 +1,7 @@
 # Notes
 
 ## Open questions
-- **May a heading leave out 訓練 or DRILL?** The ticket lets `--heading` replace the only line that
-  says a caption is a drill, and doesn't mention rule 6. So that rule is kept: a heading is refused
-  unless it has both words, as all of the ticket's do, since a viewer may read only one language.
-  Only the words are looked for, so staff must still avoid wording such as "NOT A DRILL".
+None.
 
 ## Rules that must always hold
 1. A region is announced by the first bulletin that brings any of its cells to the threshold, and
@@ -15,7 +12,8 @@
    With `--turn`, that applies only among waiting regions (rule 12).
 4. A countdown rounds down to whole seconds, so it never promises time that people don't have.
 5. The SIMD estimates agree with the plain formula at every cell, within tolerance.
-6. Nobody can take a caption or a map for a real alert: each says that it's a drill.
+6. Nobody can take a caption or a map for a real alert: each says that it's a drill. No accepted
+   heading has one of README.md's denials, or lacks either 訓練 or the word DRILL.
 7. While any region is listed, exactly one caption is up, in either language, and its countdowns are
    right in every millisecond.
 8. The `--out` folder never has results of two drills, however a run ends.
@@ -62,7 +60,8 @@
 - In a heading, as in a region's name, the spaces that are dropped from its ends include wide spaces,
   tabs and line breaks. Line and paragraph separators and marks that change the text's direction
   count as control characters. A heading that isn't UTF-8 is refused.
-- A heading may have the invisible characters that a name may not. They count toward its 40.
+- A heading may have the invisible characters that a name may not. They count toward its 40, and a
+  denial that has one inside it isn't recognized.
 - A pixel that several cells share shows their highest intensity and their earliest arrival.
 - All of a drill's maps have the same view, which widens to show epicenters near the grid. One that's
   out of view, or within about 10 pixels of a panel's edge, is only given in the heading. Maps don't
