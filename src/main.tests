@@ -315,7 +315,7 @@ test "an input that has a result's place is refused, and nothing is touched" wit
     ("grid.csv", simple_grid[..]),
     ("bulletins.csv", simple_bulletins[..]),
   )
-  place = "out/{each("captions.vtt", "map-002.png", "map-1000.png")}"
+  place = "out/{each("captions.vtt", "map-002.png", "map-1000.png", "map-99999.png")}"
   given = "{each("", "./out/../")}{place}"
   with_tool(() => {
     write_file("out/map-001.png", "an earlier drill's")
@@ -950,5 +950,31 @@ test "a heading may deny that the earthquake is real" with scenarios {
   with_two_regions(() => {
     expect run_command("{command} --heading '{text}'") == CommandResult { stdout: two_announced }
     expect headings_in(read_file("out/captions.vtt") else "")[0] == text
+  })
+}
+
+test "a file with a longer number than any map's stays, and may be an input" with scenarios {
+  cells = grid_header + "0,14,2.0,朝凪\n0,20,2.2,白鷺\n"
+  script = header + "3,estimate,0,35.4,136.0,10,7.8\n9,end,,,,,\n"
+  expected = """
+    訓練 DRILL: regions to announce
+
+    Bulletin 1 at 3 s: M7.8 at 35.40N 136.00E, 10 km deep
+      NEW  5+ (5.26)     16 s  朝凪
+      NEW  5+ (5.04)     23 s  白鷺
+
+    Bulletin 2 at 9 s: ended
+      nothing to announce
+
+    """
+  with_two_regions(() => {
+    write_file("out/.settings", demo_config)
+    write_file("out/map-20270108.png", cells)
+    write_file("out/map-100000.png", script)
+    expect run_command(command) == CommandResult { stdout: two_announced }
+    expect read_file("out/map-20270108.png") == cells
+    expect run_command("out/.settings out/map-20270108.png out/map-100000.png --out out")
+      == CommandResult { stdout: expected }
+    expect read_file("out/map-100000.png") == script
   })
 }
