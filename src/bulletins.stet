@@ -75,6 +75,7 @@ pub spec fn is_in_order(script: [Bulletin]) -> Bool {
 
 pub fn parse(text: Str) -> List<Bulletin> {
   claim if succeeds { is_in_order(result) }
+  claim if succeeds { result.size <= 99_999 }  // So no map has a name that staff may use.
 
   var bulletins = List<Bulletin>()
   input.each_row<Row>(text, (take row, line) => {

@@ -242,6 +242,42 @@ test "an earlier drill's maps are removed, and no other file is" with scenarios 
   })
 }
 
+// A run gives names from map-001.png to map-99999.png.
+fn is_given_by_a_run(name: Str) -> Bool {
+  if name == "captions.vtt" { return true }
+  digits = name.strip_prefix("map-")?.strip_suffix(".png") else return false
+  if not digits.bytes.all(byte => byte.is_digit()) { return false }
+  match digits.size {
+    3 => digits != "000"
+    4 | 5 => not digits.starts_with("0")
+    else => false
+  }
+}
+
+// These are the results' names, and others that are near them, with numbers of every length.
+fn names_like_results() -> List<Text> {
+  var stems: List<Text> = ["captions.vtt", "map-+12.png", "map--12.png", "map-1e3.png", "map-.png"]
+  for size in 0..=20 {
+    zeros = "0".repeat(size)
+    for digits in ["1{zeros}", "0{zeros}", "0{zeros}1", "9".repeat(size + 1)] {
+      stems.push("map-{digits}.png")
+    }
+  }
+
+  stems.flat_map(name => [name, name.upper_ascii(), ".{name}", "map-{name}", "{name}.png"])
+}
+
+test "a run removes just the files that have a result's name" with scenarios {
+  names = names_like_results()
+  with_tool(() => {
+    for name in names { write_file("out/{name}", "earlier") }
+    write_file("bulletins.csv", header + "1,end,,,,,")
+    expect run_command(command).exit_code == 0
+    expect names.filter(name => (read_file("out/{name}") != "earlier") != is_given_by_a_run(name))
+      == []
+  })
+}
+
 test "a map that can't be saved is reported, and the captions are still this drill's"
     with scenarios {
   with_tool(() => {
