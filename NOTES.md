@@ -29,6 +29,7 @@ None.
 14. Language never changes a cue's times or regions. Neither it nor `--turn` changes a map or a list.
 15. The heading never changes a cue's times or its regions' lines, a map, or the desk's report.
 16. Whatever heading is accepted, the captions are valid WebVTT, with one line of heading in each cue.
+17. A run never removes or replaces an input, or any file without the name of a result.
 
 ## Other rules
 - The staff's coefficients belong to the formula in README.md, which has the usual Japanese form

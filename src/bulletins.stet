@@ -8,6 +8,9 @@ pub const clock_limit = 1_000_000_000
 pub type IssueTime = Int where 0 <= it <= clock_limit
 pub type OriginTime = Int where -clock_limit <= it <= clock_limit
 
+// A map's name has its bulletin's number, and names with longer numbers are left to the staff.
+pub const max_count = 99_999
+
 pub type Depth = F64 where 0.0 <= it <= 1000.0, "must be 0 to 1000"
 pub type Magnitude = F64 where 0.0 <= it <= 10.0, "must be 0 to 10"
 
@@ -75,10 +78,14 @@ pub spec fn is_in_order(script: [Bulletin]) -> Bool {
 
 pub fn parse(text: Str) -> List<Bulletin> {
   claim if succeeds { is_in_order(result) }
-  claim if succeeds { result.size <= 99_999 }  // So no map has a name that staff may use.
+  claim if succeeds { result.size <= 99_999 }
 
   var bulletins = List<Bulletin>()
   input.each_row<Row>(text, (take row, line) => {
+    if bulletins.size >= max_count {
+      fail Mistake.on_line(line, "there are more than {max_count.with_commas()} bulletins")
+    }
+
     time = row.time.units
 
     // A bulletin that shared its time with the next one would never be on the air.

@@ -76,7 +76,7 @@ fn map_name(number: Int) -> Text { "map-{number.zero_pad(3)}.png" }
 fn is_result(name: Str) -> Bool {
   if name == captions_name { return true }
   number = name.trim_prefix("map-").trim_suffix(".png").to_int() else return false
-  number >= 1 and name == map_name(number)
+  1 <= number <= bulletins.max_count and name == map_name(number)
 }
 
 // What's left of an earlier drill would pass for this one's, if this run were cut short.
