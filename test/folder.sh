@@ -1,0 +1,33 @@
+#!/bin/sh
+# Tries the --out folder on a real disk, where the limits in package.stet apply too.
+set -eu
+demo=$(dirname "$0")/../demo
+
+awk 'BEGIN {
+  print "time,kind,origin_time,latitude,longitude,depth_km,magnitude"
+  for (time = 1; time <= 2000; time++) print time ",estimate,0,34,137,20,7"
+  print "2001,end,,,,,"
+}' > long.csv
+
+run_demo() {
+  "$PROGRAM" "$demo/config.json" "$demo/grid.csv" "$demo/bulletins.csv" --out "$1" > list
+}
+
+# Starts a long drill, and returns once it has saved a map.
+start_long() {
+  "$PROGRAM" "$demo/config.json" "$demo/grid.csv" long.csv --out "$1" > /dev/null &
+  long=$!
+  until [ -e "$1/map-001.png" ]; do kill -0 $long; done
+}
+
+run_demo expected
+
+# A run whose folder is renamed finishes there, and leaves alone the one that takes its place.
+start_long drill
+kill -STOP $long
+mv drill aside
+run_demo drill || { kill -KILL $long; exit 1; }
+kill -CONT $long
+wait $long
+diff -rq expected drill
+test "$(ls -A aside | wc -l)" = 2001
