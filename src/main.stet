@@ -17,6 +17,19 @@ import ./running_order { Segment }
 import ./shaking { Model }
 import ./wording { Language }
 
+// A path can come to name another folder during a run, so files are changed only in one that's open.
+claim never uses files except [
+  files.read,
+  io.Folder.open_or_create,
+  io.Folder.lock,
+  io.Folder.remove,
+  io.Folder.save,
+  io.Folder.save_with,
+  io.Folder.sync,
+]
+
+claim before io.Folder.open_or_create(_) { not io.Folder.open_or_create called }
+
 // Turns the bulletins of a practice earthquake into maps, captions and regions to announce.
 data Options {
   config: cli.File,  // JSON: the threshold, the coefficients and where the grid lies

@@ -3,6 +3,7 @@ import server/scenarios {
   CommandResult, read_file, read_file_bytes, remove_file, run_command, write_file,
 }
 import shlex
+import sim
 import ./palette
 import ./plain_drill
 import ./plain_maps
@@ -342,6 +343,63 @@ test "two runs that share a folder leave one drill's results" with scenarios {
     write_file("bulletins.csv", one_drill)
     write_file("another.csv", another_drill)
     scenarios.check_concurrent(command, command.replace("bulletins.csv", "another.csv"))
+  })
+}
+
+// Returns the name and contents of each file in the folder, hidden or not.
+fn files_in(folder: Str) -> List<(Text, List<u8>)> {
+  scenarios.main_host().edit_disk(disk => {
+    files = disk.files.filter_map((path, contents) => {
+      ("{try path.strip_prefix("{folder}/")}", copy contents)
+    })
+
+    files.sorted_by(file => file.0)
+  })
+}
+
+// Does something to the machine's files, as the staff might.
+fn by_hand(change: fn() fails io.Error) {
+  scenarios.main_host().run_function(() => change() catch e { panic("{e}") })
+}
+
+const most_file_operations = 90
+
+test "whenever its folder is renamed or removed, a run keeps out of the new one" with scenarios {
+  set_time_limit(120s)
+  is_removed = each(false, true)
+  operation = each(1..=most_file_operations)
+  another = command.replace("bulletins.csv", "another.csv")
+  with_tool(() => {
+    write_file("bulletins.csv", one_drill)
+    write_file("another.csv", another_drill)
+    expect run_command(command).exit_code == 0
+    own = files_in("out")
+    expect run_command(another).exit_code == 0
+    others = files_in("out")
+
+    (outcome, second) = sim.pause_at_file_operation(
+      operation,
+      1m,
+      () => run_command(command),
+      _ => {
+        by_hand(() => if is_removed { io.remove_tree("out") } else { io.rename("out", "aside") })
+        run_command(another).exit_code
+      },
+    )
+
+    if operation == most_file_operations { expect second is none }  // So none was left out.
+    if second is none { return }
+    expect second == 0 and outcome.exit_code is 0 | 3
+
+    (out, aside) = (files_in("out"), files_in("aside"))
+    if out == own {
+      // It hadn't begun on the old folder, and so it came after the other run in the new one.
+      expect outcome.exit_code == 0 and (is_removed or aside == others)
+    } else {
+      expect out == others
+      expect aside.all(file => own.has(file)) or aside.all(file => others.has(file))
+      if outcome.exit_code == 0 and not is_removed { expect aside == own }
+    }
   })
 }
 
