@@ -16,7 +16,8 @@ None.
    heading has one of README.md's denials, or lacks either 訓練 or the word DRILL.
 7. While any region is listed, exactly one caption is up, in either language, and its countdowns are
    right in every millisecond.
-8. The `--out` folder never has results of two drills, however a run ends.
+8. No folder ever has results of two drills, however a run ends, and even if its folder is renamed or
+   removed. A run that exits with 0 has saved all of its own in one folder.
 9. The epicenter's cross never hides a pixel within 10 pixels, across and down, of the epicenter,
    and never leaves its panel.
 10. A region's name that has one of README.md's invisible characters, or only spaces and variation
@@ -69,6 +70,8 @@ None.
   name regions.
 - The captions are saved after the maps, even if a map can't be. Some later maps may be saved too.
 - Maps needn't survive a power cut, so they aren't synced to the disk. The captions are.
+- A run exits with 3 if its folder is renamed while it waits for another run. If it has begun to
+  write, it finishes in the renamed folder.
 - An input that's in the `--out` folder under a result's name is refused, with exit code 2.
 - Regions are the same only if their names are spelled alike, apart from spaces around them.
 - These are refused before anything is written: a cell given twice or off the Earth, a region's name

@@ -17,7 +17,7 @@ import ./running_order { Segment }
 import ./shaking { Model }
 import ./wording { Language }
 
-// A path can come to name another folder during a run, so files are changed only in one that's open.
+// A path can come to name another folder during a run, so only an open folder is ever changed.
 claim never uses files except [
   files.read,
   io.Folder.open_or_create,
@@ -93,19 +93,26 @@ fn is_result(name: Str) -> Bool {
 }
 
 // What's left of an earlier drill would pass for this one's, if this run were cut short.
-fn remove_old_results(folder: Path, inputs: [cli.File]) {
-  results = io.list(folder).filter(entry => is_result(entry.name))
-  for entry in results {
-    if entry.stat.kind is not :file { continue }  // Removing a link leaves its file.
-    for file in inputs {
-      if io.is_same_file(file.path(), "{folder}/{entry.name}") {
-        fail Failure { exit_code: 2, message: "{file.text()}: the results would replace this file" }
-      }
+fn remove_old_results(folder: io.Folder, options: Options) {
+  results = folder.list().filter(entry => is_result(entry.name))
+  for file in [options.config, options.grid, options.bulletins] {
+    stat = io.stat(file.path()) else continue
+    if results.any(entry => entry.stat.kind is :file and entry.stat.is_same_file(stat)) {
+      fail Failure { exit_code: 2, message: "{file.text()}: the results would replace this file" }
     }
   }
 
-  for entry in results { io.remove("{folder}/{entry.name}", durable: false) }
-  io.sync(folder)
+  // An input that had moved with the folder wouldn't have been found above.
+  if not is_still_at(folder, options.out.path()) {
+    fail Failure { exit_code: 3, message: "{folder.name}: the folder was renamed or removed" }
+  }
+
+  for entry in results { folder.remove(entry.name, durable: false) }
+  folder.sync()
+}
+
+fn is_still_at(folder: io.Folder, path: Path) -> Bool {
+  folder.stat() is some(opened) and io.stat(path) is some(named) and opened.is_same_file(named)
 }
 
 spec fn is_drill(steps: [Step], regions: [Text], model: Model, script: [Bulletin]) -> Bool {
@@ -143,18 +150,17 @@ fn rehearse(model: Model, script: [Bulletin], options: Options, heading: Heading
 
   claim if succeeds { captions.write returned _ and desk.report returned _ }
 
-  folder = options.out.path()
-  io.make_folders(folder)
-  lock = io.lock("{folder}/")  // Runs that share a folder take turns.
-  remove_old_results(folder, [options.config, options.grid, options.bulletins])
+  folder = io.Folder.open_or_create(options.out.path())
+  lock = folder.lock()  // Runs that share a folder take turns.
+  remove_old_results(folder, options)
   (history, unsaved) = rehearsal.run(model, script, (number, file) => {
-    io.save("{folder}/{map_name(number)}", file, durable: false)
+    folder.save(map_name(number), file, durable: false)
   })
 
   segments = running_order.plan(history.steps, options.lines, options.turn)
 
   // The captions are saved even if a map couldn't be.
-  io.save_with("{folder}/{captions_name}", fill: add => {
+  folder.save_with(captions_name, fill: add => {
     captions.write(history.steps, segments, model.grid.regions, options.language, heading, add)
   })
 

@@ -428,6 +428,22 @@ test "an input that has a result's place is refused, and nothing is touched" wit
   })
 }
 
+test "an input that has a result's place is kept, whenever the folder is renamed" with scenarios {
+  operation = each(1..=most_file_operations)
+  with_tool(() => {
+    write_file("out/map-002.png", simple_grid)
+    (_, renamed) = sim.pause_at_file_operation(
+      operation,
+      1m,
+      () => run_command(command.replace("grid.csv", "out/map-002.png")),
+      _ => by_hand(() => io.rename("out", "aside")),
+    )
+
+    folder = if renamed is none { "out" } else { "aside" }
+    expect read_file("{folder}/map-002.png") == simple_grid
+  })
+}
+
 test "a drill with no estimate has no maps" with scenarios {
   with_tool(() => {
     write_file("bulletins.csv", header + "1,end,,,,,")
