@@ -31,3 +31,17 @@ kill -CONT $long
 wait $long
 diff -rq expected drill
 test "$(ls -A aside | wc -l)" = 2001
+
+# An input under a result's name is refused, even if it's a link or a pipe.
+mkdir named
+cp "$demo/grid.csv" named
+ln -s grid.csv named/map-001.png
+mkfifo named/map-002.png
+timeout 60 cp "$demo/grid.csv" named/map-002.png &
+for grid in named/map-002.png named/map-001.png; do
+  code=0
+  "$PROGRAM" "$demo/config.json" $grid "$demo/bulletins.csv" --out named > list 2> error || code=$?
+  test $code = 2
+  test "$(cat error)" = "quakedrill: $grid: the results would replace this file"
+  test -L named/map-001.png -a -p named/map-002.png
+done
