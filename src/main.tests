@@ -1,4 +1,5 @@
 // These tests run the real main on a simulated machine.
+import file_details
 import server/scenarios {
   CommandResult, read_file, read_file_bytes, remove_file, run_command, write_file,
 }
@@ -425,6 +426,27 @@ test "an input that has a result's place is refused, and nothing is touched" wit
     write_file("out/{name}", contents)
     expect run_command(command.replace(name, "out/{name}")).exit_code == 0
     expect read_file("out/{name}") == contents
+  })
+}
+
+test "however an input is linked and named, it reads the same after a run" with scenarios {
+  names = ["grid.csv", "link.csv", "map-001.png", "captions.vtt"]
+  (file, link) = (names[each(0..names.size)], names[each(0..names.size)])
+  if file == link { return }
+  is_symbolic = each(true, false)
+  given = "out/{each(file, link)}"
+  with_tool(() => {
+    write_file("out/{file}", simple_grid)
+    by_hand(() => if is_symbolic {
+      file_details.make_symlink_below(io.Folder.open_to_edit("out"), link, file)
+    } else {
+      file_details.make_hard_link("out/{file}", "out/{link}")
+    })
+
+    outcome = run_command(command.replace("grid.csv", given))
+    by_hand(() => { expect io.read(system.any_path(given)) == simple_grid.bytes })
+    expect outcome.exit_code == 0
+      or outcome.stderr == "quakedrill: {given}: the results would replace this file\n"
   })
 }
 
