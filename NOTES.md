@@ -72,7 +72,8 @@ None.
 - Maps needn't survive a power cut, so they aren't synced to the disk. The captions are.
 - A run exits with 3 if its folder is renamed while it waits for another run. If it has begun to
   write, it finishes in the renamed folder.
-- An input that's in the `--out` folder under a result's name is refused, with exit code 2.
+- An input that's in the `--out` folder under a result's name is refused, with exit code 2, even if
+  it's a link or a pipe. Any other link under such a name is removed, and what it leads to stays.
 - Regions are the same only if their names are spelled alike, apart from spaces around them.
 - These are refused before anything is written: a cell given twice or off the Earth, a region's name
   that's empty or has a control character, an origin after its bulletin, and a file with no rows.

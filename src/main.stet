@@ -96,8 +96,9 @@ fn is_result(name: Str) -> Bool {
 fn remove_old_results(folder: io.Folder, options: Options) {
   results = folder.list().filter(entry => is_result(entry.name))
   for file in [options.config, options.grid, options.bulletins] {
-    stat = io.stat(file.path()) else continue
-    if results.any(entry => entry.stat.kind is :file and entry.stat.is_same_file(stat)) {
+    // If it's a link, both the link and its file have to stay.
+    stats = [io.stat_no_follow(file.path()), io.stat(file.path())].filter_map(stat => stat)
+    if results.any(entry => stats.any(stat => stat.is_same_file(entry.stat))) {
       fail Failure { exit_code: 2, message: "{file.text()}: the results would replace this file" }
     }
   }
