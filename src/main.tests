@@ -697,6 +697,15 @@ test "each file that's missing has exit code 2" with scenarios {
   })
 }
 
+test "a file that the user may not read isn't blamed on a link" with scenarios {
+  name = each("config.json", "grid.csv", "bulletins.csv")
+  with_tool(() => {
+    scenarios.main_host().edit_disk(disk => disk.denied.push(name))
+    expect run_command(command)
+      == CommandResult { exit_code: 2, stderr: "quakedrill: {name}: access is denied\n" }
+  })
+}
+
 const five_regions = grid_header + """
   0,0,1.2,潮見
   0,8,2.6,青葉
