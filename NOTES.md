@@ -31,6 +31,7 @@ None.
 15. The heading never changes a cue's times or its regions' lines, a map, or the desk's report.
 16. Whatever heading is accepted, the captions are valid WebVTT, with one line of heading in each cue.
 17. A run never removes or replaces an input, or any file without the name of a result.
+18. The program can read no file outside the places that its command line names.
 
 ## Other rules
 - The staff's coefficients belong to the formula in README.md, which has the usual Japanese form

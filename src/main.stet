@@ -3,6 +3,7 @@
 import cli
 import io
 import system
+import unix { FileInfo }
 import ./alert { History, Step }
 import ./bulletins { Bulletin }
 import ./captions
@@ -63,8 +64,20 @@ fn read_heading(given: cli.AnyText?) -> Heading? {
 }
 
 fn read_input<T: Owned>(file: cli.File, format: Format, parse: fn(Str) -> T fails Mistake) -> T {
-  bytes = io.read(file.path()) catch e { fail Failure { exit_code: 2, message: e.unquoted() } }
+  FileInfo.forget_causes()
+  bytes = io.read(file.path()) catch e { fail Failure { exit_code: 2, message: why_unread(e) } }
   parse(input.text_of(bytes, format)) catch e { fail mistake_in(file, e) }
+}
+
+// The limits in package.stet allow every input, but no link out of a folder that may be edited.
+// Their refusal is told from the system's by having no cause.
+fn why_unread(error: io.Error) -> Text {
+  if error.reason is not :denied or FileInfo.take_cause(error.reason) is not none {
+    return error.unquoted()
+  }
+
+  "{error.path}: a link leads out of the --out folder. "
+    + "Give the path that the link leads to, or another --out"
 }
 
 fn mistake_in(file: cli.File, mistake: Mistake) -> Failure {
