@@ -1094,6 +1094,18 @@ test "a heading may deny that the earthquake is real" with scenarios {
   })
 }
 
+test "an earlier run's unfinished map is removed" with scenarios {
+  unfinished = "out/.map-028.png.f7d300c4f97f701f.saving~"
+  with_two_regions(() => {
+    write_file(unfinished, two_regions)
+    expect run_command(command) == CommandResult { stdout: two_announced }
+    expect run_command("config.json {unfinished} bulletins.csv --out p") == CommandResult {
+      exit_code: 2,
+      stderr: "quakedrill: {unfinished}: no such file or folder\n",
+    }
+  })
+}
+
 test "a file with a longer number than any map's stays, and may be an input" with scenarios {
   cells = grid_header + "0,14,2.0,朝凪\n0,20,2.2,白鷺\n"
   script = header + "3,estimate,0,35.4,136.0,10,7.8\n9,end,,,,,\n"
