@@ -269,14 +269,26 @@ fn names_like_results() -> List<Text> {
   stems.flat_map(name => [name, name.upper_ascii(), ".{name}", "map-{name}", "{name}.png"])
 }
 
-test "a run removes just the files that have a result's name" with scenarios {
-  names = names_like_results()
+// This is the kind of name that a file has until it's saved.
+fn unfinished(name: Str) -> Text { ".{name}.f7d300c4f97f701f.saving~" }
+
+test "a run removes just the files that have a finished or unfinished result's name"
+    with scenarios {
+  var is_removed = Map<Text, Bool>()
+  for name in names_like_results() {
+    for own in [name, unfinished(name)] { is_removed[own] = is_given_by_a_run(name) }
+    for other in [".{name}.swp", ".{name}.mine.saving~", "{unfinished(name)}.bak"] {
+      is_removed[other] = false
+    }
+  }
+
   with_tool(() => {
-    for name in names { write_file("out/{name}", "earlier") }
+    for name, _ in is_removed { write_file("out/{name}", "earlier") }
     write_file("bulletins.csv", header + "1,end,,,,,")
     expect run_command(command).exit_code == 0
-    expect names.filter(name => (read_file("out/{name}") != "earlier") != is_given_by_a_run(name))
-      == []
+    for name, expected in is_removed {
+      expect (name, read_file("out/{name}") != "earlier") == (name, expected)
+    }
   })
 }
 
@@ -404,13 +416,31 @@ test "whenever its folder is renamed or removed, a run keeps out of the new one"
   })
 }
 
+test "whenever a run is killed, the next leaves only its own results" with scenarios {
+  set_time_limit(120s)
+  operation = each(1..=most_file_operations)
+  another = command.replace("bulletins.csv", "another.csv")
+  with_tool(() => {
+    write_file("bulletins.csv", one_drill)
+    write_file("another.csv", another_drill)
+    expect run_command(another).exit_code == 0
+    expected = files_in("out")
+
+    (_, killed) = sim.pause_at_file_operation(operation, 1m, () => run_command(command), sim.kill)
+    if operation == most_file_operations { expect killed is none }  // So none was left out.
+    expect run_command(another).exit_code == 0
+    expect files_in("out").map(file => file.0) == expected.map(file => file.0)
+    expect files_in("out") == expected
+  })
+}
+
 test "an input that has a result's place is refused, and nothing is touched" with scenarios {
   (name, contents) = each(
     ("config.json", simple_config[..]),
     ("grid.csv", simple_grid[..]),
     ("bulletins.csv", simple_bulletins[..]),
   )
-  place = "out/{each("captions.vtt", "map-002.png", "map-1000.png", "map-99999.png")}"
+  place = "out/{each("captions.vtt", "map-002.png", "map-1000.png", "map-99999.png", unfinished("map-002.png"))}"
   given = "{each("", "./out/../")}{place}"
   with_tool(() => {
     write_file("out/map-001.png", "an earlier drill's")
@@ -1095,14 +1125,12 @@ test "a heading may deny that the earthquake is real" with scenarios {
 }
 
 test "an earlier run's unfinished map is removed" with scenarios {
-  unfinished = "out/.map-028.png.f7d300c4f97f701f.saving~"
+  path = "out/{unfinished("map-028.png")}"
   with_two_regions(() => {
-    write_file(unfinished, two_regions)
+    write_file(path, two_regions)
     expect run_command(command) == CommandResult { stdout: two_announced }
-    expect run_command("config.json {unfinished} bulletins.csv --out p") == CommandResult {
-      exit_code: 2,
-      stderr: "quakedrill: {unfinished}: no such file or folder\n",
-    }
+    expect run_command("config.json {path} bulletins.csv --out p")
+      == CommandResult { exit_code: 2, stderr: "quakedrill: {path}: no such file or folder\n" }
   })
 }
 
