@@ -30,7 +30,8 @@ None.
 14. Language never changes a cue's times or regions. Neither it nor `--turn` changes a map or a list.
 15. The heading never changes a cue's times or its regions' lines, a map, or the desk's report.
 16. Whatever heading is accepted, the captions are valid WebVTT, with one line of heading in each cue.
-17. A run never removes or replaces an input, or any file without the name of a result.
+17. A run never removes or replaces an input, or any file without the name of a finished or
+    unfinished result.
 18. The program can read no file outside the places that its command line names.
 
 ## Other rules
@@ -73,8 +74,9 @@ None.
 - Maps needn't survive a power cut, so they aren't synced to the disk. The captions are.
 - A run exits with 3 if its folder is renamed while it waits for another run. If it has begun to
   write, it finishes in the renamed folder.
-- An input that's in the `--out` folder under a result's name is refused, with exit code 2, even if
-  it's a link or a pipe. Any other link under such a name is removed, and what it leads to stays.
+- An input that's in the `--out` folder under a finished or unfinished result's name is refused, with
+  exit code 2, even if it's a link or a pipe. Any other link under such a name is removed, even one
+  that an input's path goes through, and what it leads to stays.
 - Regions are the same only if their names are spelled alike, apart from spaces around them.
 - These are refused before anything is written: a cell given twice or off the Earth, a region's name
   that's empty or has a control character, an origin after its bulletin, and a file with no rows.

@@ -1,6 +1,7 @@
 // quakedrill CONFIG GRID BULLETINS --out FOLDER [--lines N] [--turn N] [--language en|ja]
 //   [--heading TEXT]
 import cli
+import file_trees
 import io
 import system
 import unix { FileInfo }
@@ -105,9 +106,15 @@ fn is_result(name: Str) -> Bool {
   1 <= number <= bulletins.max_count and name == map_name(number)
 }
 
+// A run that's stopped while it saves NAME leaves .NAME.TAG.saving~ behind.
+fn is_unfinished_result(name: Str) -> Bool {
+  (saved_as, _) = name.trim_prefix(".").trim_suffix(".saving~").cut_last('.')
+  file_trees.is_unfinished(name) and is_result(saved_as)
+}
+
 // What's left of an earlier drill would pass for this one's, if this run were cut short.
 fn remove_old_results(folder: io.Folder, options: Options) {
-  results = folder.list().filter(entry => is_result(entry.name))
+  results = folder.list().filter(entry => is_result(entry.name) or is_unfinished_result(entry.name))
   for file in [options.config, options.grid, options.bulletins] {
     // If it's a link, both the link and its file have to stay.
     stats = [io.stat_no_follow(file.path()), io.stat(file.path())].filter_map(stat => stat)
