@@ -13,21 +13,20 @@ run_demo() {
   "$PROGRAM" "$demo/config.json" "$demo/grid.csv" "$demo/bulletins.csv" --out "$1" > list
 }
 
-# Starts a long drill, and returns once it has saved a map.
-start_long() {
-  "$PROGRAM" "$demo/config.json" "$demo/grid.csv" long.csv --out "$1" > /dev/null &
-  long=$!
-  until [ -e "$1/map-001.png" ]; do kill -0 $long; done
-}
-
 run_demo expected
 
 # A run whose folder is renamed finishes there, and leaves alone the one that takes its place.
-start_long drill
+# The long drill's report is too big for the pipe, so that run can't end before it's stopped.
+mkfifo report
+"$PROGRAM" "$demo/config.json" "$demo/grid.csv" long.csv --out drill > report &
+long=$!
+exec 3< report
+until [ -e drill/map-001.png ]; do kill -0 $long; done
 kill -STOP $long
 mv drill aside
 run_demo drill || { kill -KILL $long; exit 1; }
 kill -CONT $long
+cat <&3 > /dev/null
 wait $long
 diff -rq expected drill
 test "$(ls -A aside | wc -l)" = 2001
