@@ -2,6 +2,7 @@ import random
 import ./bulletins { Quake }
 import ./config { Config }
 import ./grid
+import ./samples { grid_header, model_of }
 
 type Fraction = F64 where 0.0 <= it <= 1.0
 
@@ -12,7 +13,7 @@ test "a line is within its error of the formula, across its whole range" (
   spread: Fraction,
 ) {
   placement = config.Placement { ..drill.grid, north: 0.0 }
-  model = Model.new(drill, grid.parse("row,column,softness,region\n0,0,1,a", placement))
+  model = model_of(grid_header + "0,0,1,a", Config { ..drill, grid: placement })
   terms = Batch.new(model, [], [Bulletin { time: 0, news: :estimate(quake) }])
   least = F32(F64(10).pow(8.0 * distance))
   most = least * F32(1.0 + F64(10).pow(1.0 - 6.0 * spread))

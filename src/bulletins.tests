@@ -1,6 +1,6 @@
-fn parse_rows(rows: Str) -> List<Bulletin> {
-  parse("time,kind,origin_time,latitude,longitude,depth_km,magnitude\n{rows}")
-}
+import ./samples { bulletins_header }
+
+fn parse_rows(rows: Str) -> List<Bulletin> { parse(bulletins_header + rows) }
 
 test "each kind of bulletin is read" {
   quake = Quake {

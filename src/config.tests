@@ -1,14 +1,14 @@
-const demo: Str = embed "../demo/config.json"
+import ./samples { demo_config }
 
 test "the demo's configuration is read" {
-  config = parse(demo)
+  config = parse(demo_config)
   expect config.threshold.units == 450
   expect config.fading.near_km == 0.0028
   expect config.grid.cell_width_arcsec == 180.0
 }
 
 fn mistake_after(from: Str, to: Str) -> Text {
-  _ = parse(demo.replace(from, to)) catch mistake { return mistake.message }
+  _ = parse(demo_config.replace(from, to)) catch mistake { return mistake.message }
   "accepted"
 }
 

@@ -1,3 +1,5 @@
+import ./samples { grid_header }
+
 const whole_degrees = Placement {
   north: 40.0,
   west: 135.0,
@@ -5,7 +7,7 @@ const whole_degrees = Placement {
   cell_width_arcsec: 3600.0,
 }
 
-fn parse_rows(rows: Str) -> Grid { parse("row,column,softness,region\n{rows}", whole_degrees) }
+fn parse_rows(rows: Str) -> Grid { parse(grid_header + rows, whole_degrees) }
 
 test "neighbors in one region are joined, whatever the file's order" {
   grid = parse_rows("2,4,1.5,東\n1,3,2,西\n1,2,1, 西　\n1,4,3,東\n1,6,4,東\n")

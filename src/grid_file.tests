@@ -3,12 +3,11 @@ import sim
 import system { FakeDisk }
 import ./config { Placement }
 import ./grid { Grid }
+import ./samples { demo_grid, grid_header }
 
 with Fs, Disk, FileInfo, FileControl = FakeDisk.new()
 
 const fine = Placement { north: 40.0, west: 135.0, cell_height_arcsec: 0.1, cell_width_arcsec: 0.1 }
-const demo_grid: Str = embed "../demo/grid.csv"
-const header = "row,column,softness,region\n"
 
 fn describe(found: Grid) -> Text { "{found.regions} {found.strips} {found.softness.list()}" }
 
@@ -28,7 +27,7 @@ test "the demo's grid is the same, wherever its file is cut" {
 }
 
 test "no line is lost or read twice, with parts of every size" {
-  text = header + "0,0,1,a\r\n\n0,1,2,b\n0,2,3,a" + each("", "\n")
+  text = grid_header + "0,0,1,a\r\n\n0,1,2,b\n0,2,3,a" + each("", "\n")
   io.save("grid.csv", text)
   for part in 1..=text.size {
     expect_plain_answer(scan_file("grid.csv", Sizes { part, buffer: 12 }), text)
@@ -42,7 +41,7 @@ test "a line inside quotes isn't taken for a cell, wherever the file is cut" {
 
 test "a missing file and a very long line are left to the plain reader" {
   expect scan_file("grid.csv") is none
-  io.save("grid.csv", header + "0,0,1,{"a".repeat(3000)}\n0,1,1,a")
+  io.save("grid.csv", grid_header + "0,0,1,{"a".repeat(3000)}\n0,1,1,a")
   expect scan_file("grid.csv", each(Sizes { part: 100 }, Sizes { buffer: 100 })) is none
 }
 
@@ -78,10 +77,10 @@ test "generated files of usual lines are read as the plain reader reads them" (s
 
 test "whatever byte of a line is damaged, the scanner gives up or agrees" {
   set_time_limit(120s)
-  var text = copy header.bytes
+  var text = copy grid_header.bytes
   ground = each("0.10", "0.1", "10.25")
   for column in 100..112 { text.extend("7,{column},{ground},北\n") }
-  at = header.size + each(0..32)
+  at = grid_header.size + each(0..32)
   for byte in concat(["019/:.,\"-+e \t\r\n", [0, 0x80, 0xb0, 0xff]]) {
     var changed = text, longer = text
     changed[at] = byte
@@ -127,7 +126,7 @@ test "the scanner takes just the headers that the plain reader does, and the sam
 }
 
 test "a row can't run past the last column" {
-  var text = "{header}"
+  var text = "{grid_header}"
   for column in 999_990..1_000_020 { text.add("0,{column.zero_pad(7)},1.00,a\n") }
   expect scan_text(text) is none
 }

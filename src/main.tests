@@ -9,6 +9,7 @@ import ./palette
 import ./plain_drill
 import ./plain_maps
 import ./plain_png
+import ./samples { bulletins_header, demo_config, demo_grid, grid_header, model_of }
 
 // Cells are a degree apart, and the intensity is M - X / 100 + log10(S), to be checked by hand.
 const simple_config = `
@@ -31,8 +32,7 @@ const simple_grid = """
   3,0,100,南
   """
 
-const header = "time,kind,origin_time,latitude,longitude,depth_km,magnitude\n"
-const simple_bulletins = header + """
+const simple_bulletins = bulletins_header + """
   0.5,estimate,0,35,135,0,4.49
   1,estimate,0,35,135,0,4.5
   1.5,estimate,0,35,135,0,5.9
@@ -192,7 +192,7 @@ test "a wrong value is refused by its option's name, and nothing is written" wit
 
 test "an alert that's never ended gets a warning" with scenarios {
   with_tool(() => {
-    write_file("bulletins.csv", header + "1,estimate,0,35,135,0,4.5")
+    write_file("bulletins.csv", bulletins_header + "1,estimate,0,35,135,0,4.5")
     outcome = run_command(command)
     expect outcome.exit_code == 0
     expect outcome.stderr
@@ -218,7 +218,7 @@ test "each estimate gets a map, which has its bulletin's number" with scenarios 
   with_tool(() => {
     write_file(
       "bulletins.csv",
-      header + "1,estimate,0,35,135,0,5\n2,end,,,,,\n3,estimate,0,35,135,0,4",
+      bulletins_header + "1,estimate,0,35,135,0,5\n2,end,,,,,\n3,estimate,0,35,135,0,4",
     )
     expect run_command(command).exit_code == 0
     expect saved_maps() == [1, 3]
@@ -232,11 +232,11 @@ test "an earlier drill's maps are removed, and no other file is" with scenarios 
     for name in others { write_file("out/{name}", "mine") }
 
     // A run that's refused leaves the folder alone.
-    write_file("bulletins.csv", header)
+    write_file("bulletins.csv", bulletins_header)
     expect run_command(command).exit_code == 1
     expect saved_maps() == [1, 2, 3, 4]
 
-    write_file("bulletins.csv", header + "1,end,,,,,\n2,estimate,0,35,135,0,4")
+    write_file("bulletins.csv", bulletins_header + "1,end,,,,,\n2,estimate,0,35,135,0,4")
     expect run_command(command).exit_code == 0
     expect saved_maps() == [2]
     expect read_file("out/captions.vtt") == "WEBVTT\n"
@@ -284,7 +284,7 @@ test "a run removes just the files that have a finished or unfinished result's n
 
   with_tool(() => {
     for name, _ in is_removed { write_file("out/{name}", "earlier") }
-    write_file("bulletins.csv", header + "1,end,,,,,")
+    write_file("bulletins.csv", bulletins_header + "1,end,,,,,")
     expect run_command(command).exit_code == 0
     for name, expected in is_removed {
       expect (name, read_file("out/{name}") != "earlier") == (name, expected)
@@ -309,7 +309,7 @@ test "an earlier drill's captions are gone, even if this one's can't be saved" w
 
     // A slow wave makes countdowns that take more room than a map.
     write_file("config.json", simple_config.replace(": 50,", ": 0.1,"))
-    write_file("bulletins.csv", header + "1,estimate,0,35,135,0,9\n3000,end,,,,,")
+    write_file("bulletins.csv", bulletins_header + "1,estimate,0,35,135,0,9\n3000,end,,,,,")
     scenarios.main_host().edit_disk(disk => disk.max_file_size = 100_000)
     expect run_command(command)
       == CommandResult { exit_code: 3, stderr: "quakedrill: out/captions.vtt: it's too large\n" }
@@ -319,8 +319,10 @@ test "an earlier drill's captions are gone, even if this one's can't be saved" w
 }
 
 // These drills have no result in common. Each has a map that the other hasn't.
-const one_drill = header + "1,estimate,0,35,135,0,5\n2,estimate,0,35,135,0,6\n3,end,,,,,"
-const another_drill = header + "1,estimate,0,32,135,0,5\n2,cancel,,,,,\n3,estimate,0,32,135,0,1"
+const one_drill = bulletins_header + "1,estimate,0,35,135,0,5\n2,estimate,0,35,135,0,6\n3,end,,,,,"
+
+const another_drill =
+  bulletins_header + "1,estimate,0,32,135,0,5\n2,cancel,,,,,\n3,estimate,0,32,135,0,1"
 
 // Returns each one's path and contents.
 fn saved_results() -> List<(Text, List<u8>)> {
@@ -498,7 +500,7 @@ test "an input that has a result's place is kept, whenever the folder is renamed
 
 test "a drill with no estimate has no maps" with scenarios {
   with_tool(() => {
-    write_file("bulletins.csv", header + "1,end,,,,,")
+    write_file("bulletins.csv", bulletins_header + "1,end,,,,,")
     expect run_command(command).stdout
       .ends_with("Bulletin 1 at 1 s: ended\n  nothing to announce\n")
     expect saved_maps() == []
@@ -506,7 +508,7 @@ test "a drill with no estimate has no maps" with scenarios {
 }
 
 test "a region stays listed from one batch of estimates to the next" with scenarios {
-  var script = header + "0,cancel,,,,,\n1,estimate,0,35,135,0,4.5\n"
+  var script = bulletins_header + "0,cancel,,,,,\n1,estimate,0,35,135,0,4.5\n"
   for time in 2..=33 {
     script.add("{time},estimate,0,35,135,0,4.{time.zero_pad(2)}\n")
   }
@@ -518,14 +520,11 @@ test "a region stays listed from one batch of estimates to the next" with scenar
   })
 }
 
-const demo_config: Str = embed "../demo/config.json"
-const demo_grid: Str = embed "../demo/grid.csv"
-
 // These make three batches, which begin at bulletins 1, 35 and 68. An alert runs on into the
 // second, and one is ended just before the third. Each estimate has its own size, place and
 // countdowns.
 fn long_script() -> Text {
-  var script = "{header}"
+  var script = "{bulletins_header}"
   for n in 1..=70 {
     place = "{F64(3420 + n * 37 % 90) / 100.0},{F64(13_660 + n * 53 % 130) / 100.0},{10 + n % 20}"
     magnitude = if n is 12 | 35 | 70 { 40 } else { 55 + n * 5 % 12 }
@@ -541,8 +540,7 @@ fn long_script() -> Text {
 
 test "a long drill's saved maps and lists are the plain version's" with scenarios {
   set_time_limit(120s)
-  drill = config.parse(demo_config)
-  model = Model.new(drill, grid.parse(demo_grid, drill.grid))
+  model = model_of(demo_grid)
   script = bulletins.parse(long_script())
   steps = plain_drill.steps(model, script)
 
@@ -584,8 +582,8 @@ test "a region of one pixel at the epicenter shows, with its outline" with scena
     .replace(": 136.0,", ": 129,")
     .replace(": 150", ": 7.5")
     .replace(": 180", ": 11.25")
-  cells = "row,column,softness,region\n0,4800,1,北\n6599,0,1,南\n4300,3767,2.4,内陸\n"
-  script = header + "1,estimate,0,36.04,140.77,5,4.9\n9,end,,,,,\n"
+  cells = grid_header + "0,4800,1,北\n6599,0,1,南\n4300,3767,2.4,内陸\n"
+  script = bulletins_header + "1,estimate,0,36.04,140.77,5,4.9\n9,end,,,,,\n"
   expected = """
     訓練 DRILL: regions to announce
 
@@ -597,8 +595,7 @@ test "a region of one pixel at the epicenter shows, with its outline" with scena
 
     """
 
-  drill = config.parse(national_config)
-  model = Model.new(drill, grid.parse(cells, drill.grid))
+  model = model_of(cells, config.parse(national_config))
   steps = plain_drill.steps(model, bulletins.parse(script))
   quake = steps[0].bulletin.quake() else panic("the first bulletin is an estimate")
   frame = plain_maps.Atlas.new(model, [quake]).draw(model, 1, steps[0], quake)
@@ -631,8 +628,6 @@ fn expect_refused(name: Str, contents: [u8], message: Str) {
     expect saved_results() == earlier
   })
 }
-
-const grid_header = "row,column,softness,region\n"
 
 test "a name with an invisible character is refused, with its line and its code" with scenarios {
   (cells, code, line) = each(
@@ -680,7 +675,7 @@ test "a variation selector or a wide space in a name is shown as given" with sce
       "grid.csv",
       "\u{feff}{grid_header}0,0,1.5,葛\u{e0100}城\n0,10,1.5,青葉\u{3000}湾岸\n",
     )
-    write_file("bulletins.csv", header + "4,estimate,0,35.4,136.1,10,7.0\n9,end,,,,,\n")
+    write_file("bulletins.csv", bulletins_header + "4,estimate,0,35.4,136.1,10,7.0\n9,end,,,,,\n")
     expect run_command(command) == CommandResult { stdout: expected }
     expect (read_file("out/captions.vtt") else "").contains(
       "NEW 葛\u{e0100}城  5+  0 s\nNEW 青葉\u{3000}湾岸  5-  7 s\n"
@@ -749,7 +744,7 @@ fn on_five_regions(options: Str, script: Str, inspect: fn(CommandResult, Str)) {
   with_tool(() => {
     write_file("config.json", demo_config)
     write_file("grid.csv", five_regions)
-    write_file("bulletins.csv", header + script)
+    write_file("bulletins.csv", bulletins_header + script)
     outcome = run_command("{command} {options}")
     inspect(outcome, read_file("out/captions.vtt") else panic("the captions are saved"))
   })
@@ -1079,7 +1074,7 @@ test "a name that has the running order's separator is printed as given" with sc
 }
 
 const two_regions = grid_header + "0,0,1.2,潮見\n0,8,2.6,青葉\n"
-const one_alert = header + "2,estimate,0,35.4,136.0,10,7.6\n9,end,,,,,\n"
+const one_alert = bulletins_header + "2,estimate,0,35.4,136.0,10,7.6\n9,end,,,,,\n"
 const two_announced = """
   訓練 DRILL: regions to announce
 
@@ -1136,7 +1131,7 @@ test "an earlier run's unfinished map is removed" with scenarios {
 
 test "a file with a longer number than any map's stays, and may be an input" with scenarios {
   cells = grid_header + "0,14,2.0,朝凪\n0,20,2.2,白鷺\n"
-  script = header + "3,estimate,0,35.4,136.0,10,7.8\n9,end,,,,,\n"
+  script = bulletins_header + "3,estimate,0,35.4,136.0,10,7.8\n9,end,,,,,\n"
   expected = """
     訓練 DRILL: regions to announce
 

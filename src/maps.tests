@@ -1,14 +1,12 @@
 import ./bulletins { Bulletin }
-import ./config
 import ./plain_drill
 import ./plain_maps
 import ./plain_png
+import ./samples { demo_grid, grid_header, model_of }
 import ./shaking { Model }
 
-const demo_config: Str = embed "../demo/config.json"
-
 // The two cells are a degree apart, from north to south.
-const two_cells = "row,column,softness,region\n0,0,1,near\n24,0,1,far"
+const two_cells = grid_header + "0,0,1,near\n24,0,1,far"
 
 // Returns a map's pixels as the plain version draws them, having checked that the file has those.
 fn draw(
@@ -28,11 +26,6 @@ fn draw(
   expect atlas.draw(model.grid, number, steps[0], zones, 0)
     == plain_png.encode(frame.width, frame.pixels, palette.colors)
   frame
-}
-
-fn model_of(cells: Str) -> Model {
-  drill = config.parse(demo_config)
-  Model.new(drill, grid.parse(cells, drill.grid))
 }
 
 fn draw_two_cells(number: Int, time: bulletins.IssueTime, quake: Quake) -> Canvas {
@@ -93,13 +86,11 @@ test "the longest heading fits, with an epicenter that's out of view" {
 }
 
 test "a border is where two regions meet, and not at the coast" {
-  ground = model_of("row,column,softness,region\n0,0,1,a\n1,0,1,b").grid
+  ground = model_of(grid_header + "0,0,1,a\n1,0,1,b").grid
   panel = View.new(ground, [], panel_width, panel_height)
   rows = borders.map_rows(ground, panel, (y, is_border) => (y, is_border[450]))
   expect rows.filter(row => row.1).map(row => row.0) == [399, 400]
 }
-
-const demo_grid: Str = embed "../demo/grid.csv"
 
 test "the demo's island is drawn as the plain version draws it" {
   quake = Quake {
@@ -117,7 +108,7 @@ test "the demo's island is drawn as the plain version draws it" {
 // Puts the epicenter at this pixel of the panels, and checks each pixel that its cross changes.
 fn expect_open_cross(x: Int, y: Int) {
   // The one cell is 760 pixels high, and 742.6 wide.
-  model = model_of("row,column,softness,region\n0,0,1,a")
+  model = model_of(grid_header + "0,0,1,a")
   quake = Quake {
     origin_time: 0,
     latitude: 35.5 - F64(y - 20) / 760.0 / 24.0,

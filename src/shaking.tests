@@ -4,16 +4,10 @@ import ./config { Fading, Placement }
 import ./input
 import ./plain
 import ./reference
+import ./samples { demo_grid, grid_header, model_of }
 import ./sweep
 import ./tiling { Tiling }
 import ./view { View }
-
-const demo_config: Str = embed "../demo/config.json"
-const demo_grid: Str = embed "../demo/grid.csv"
-
-fn model_of(drill: Config, rows: Str) -> Model {
-  Model.new(drill, grid.parse("row,column,softness,region\n{rows}", drill.grid))
-}
 
 fn forecast(model: Model, quake: Quake) -> List<Forecast> {
   tiles = Tiling.new(model.grid, View.new(model.grid, [], 80, 80), 500)
@@ -79,7 +73,7 @@ test "a case that was worked out by hand" {
   // Row 0 is 35 km above the hypocenter: 0.46 + 7 + 0.2275 - 1.72 * log10(43.854) - 0.119 = 4.744.
   // Row 24 is a degree south, 116.28 km away: 7.6875 + 0.518 - 1.72 * log10(125.13) - 0.395 =
   // 4.202.
-  model = model_of(config.parse(demo_config), "0,0,1,above\n24,0,2,south")
+  model = model_of(grid_header + "0,0,1,above\n24,0,2,south")
   quake = Quake {
     origin_time: -500,
     latitude: 35.5 - 75.0 / 3600.0,
@@ -100,7 +94,6 @@ test "the demo's island agrees with the plain version" (
   depth_km: Depth,
   magnitude: Magnitude,
 ) {
-  drill = config.parse(demo_config)
   quake = Quake {
     origin_time: 0,
     latitude: 35.5 - 2.0 * south,
@@ -109,7 +102,7 @@ test "the demo's island agrees with the plain version" (
     magnitude,
   }
 
-  expect_plain_answers(Model.new(drill, grid.parse(demo_grid, drill.grid)), quake)
+  expect_plain_answers(model_of(demo_grid), quake)
 }
 
 // A run of cells, which may be longer than two vectors.
@@ -133,9 +126,9 @@ test "any coefficients, place and earthquake agree with the plain version" (
   is_on_earth = drill.grid.north - 1.5 * drill.grid.cell_height_arcsec / 3600.0 >= -90.0
     and (F64(column) - 0.5) * drill.grid.cell_width_arcsec <= 360.0 * 3600.0
   if is_on_earth {
-    expect_plain_answers(model_of(drill, rows), quake)
+    expect_plain_answers(model_of(grid_header + rows, drill), quake)
   } else {
-    expect model_of(drill, rows) fails input.Mistake { .. }
+    expect model_of(grid_header + rows, drill) fails input.Mistake { .. }
   }
 }
 
@@ -180,7 +173,7 @@ test "the ends of every range agree with the plain version, from pole to pole" {
     magnitude: each(0.0, 10.0),
   }
 
-  expect_plain_answers(model_of(drill, rows), quake)
+  expect_plain_answers(model_of(grid_header + rows, drill), quake)
 }
 
 test "the fast logarithm is within 0.00001" {

@@ -6,12 +6,9 @@ import ./countdown
 import ./grid { Cells, Grid }
 import ./palette
 import ./reference
+import ./samples { demo, demo_bulletins, demo_grid, model_of }
 import ./scale
 import ./view { View }
-
-const demo_config: Str = embed "../demo/config.json"
-const demo_grid: Str = embed "../demo/grid.csv"
-const demo_bulletins: Str = embed "../demo/bulletins.csv"
 
 fn expect_reference_answers(model: Model, script: [Bulletin], panel_size: Size, zone_cells: Int) {
   panel = View.new(model.grid, [], panel_size, panel_size)
@@ -57,8 +54,7 @@ fn expect_reference_answers(model: Model, script: [Bulletin], panel_size: Size, 
 }
 
 test "the demo has the reference's answers" {
-  drill = config.parse(demo_config)
-  model = Model.new(drill, grid.parse(demo_grid, drill.grid))
+  model = model_of(demo_grid)
   expect_reference_answers(model, bulletins.parse(demo_bulletins), each(47, 140), each(1, 9999))
 }
 
@@ -83,7 +79,7 @@ fn any_placement() -> Placement {
 }
 
 test "earthquakes in and near a grid have the reference's answers, in every lane" (count: Lane) {
-  drill = Config { ..config.parse(demo_config), grid: any_placement() }
+  drill = Config { ..demo, grid: any_placement() }
   step = sim.one_of([0.0001, 0.001, 0.004])
   script = List.filled_by(count + 1, i => Bulletin {
     time: 1000 * i,
@@ -116,7 +112,7 @@ test "next to the hypocenter, where no line will do, in few lanes or in many" {
     cell_width_arcsec: 7.5,
   }
 
-  drill = Config { ..config.parse(demo_config), grid: placement }
+  drill = Config { ..demo, grid: placement }
   quake = Quake {
     origin_time: 0,
     latitude: 34.97,
@@ -130,7 +126,7 @@ test "next to the hypocenter, where no line will do, in few lanes or in many" {
     news: :estimate(Quake { ..quake, magnitude: 4.0 + F64(i) / 7.0 }),
   })
 
-  expect_reference_answers(Model.new(drill, grid.parse(demo_grid, placement)), script, 60, 300)
+  expect_reference_answers(model_of(demo_grid, drill), script, 60, 300)
 }
 
 test "each level begins at its own hundredth, though 0.02 isn't exact" {
@@ -167,7 +163,7 @@ test "a cell is announced when it's just at the threshold, and not when it's jus
     cell_width_arcsec: size,
   }
 
-  model = any_ground(Config { ..config.parse(demo_config), grid: placement })
+  model = any_ground(Config { ..demo, grid: placement })
   quake = Quake {
     origin_time: 0,
     latitude: 34.8 + 0.4 * rng.float(),

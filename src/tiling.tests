@@ -1,5 +1,6 @@
 import sim
 import ./config { Placement }
+import ./samples { grid_header }
 
 const placement = Placement {
   north: 40.0,
@@ -9,7 +10,7 @@ const placement = Placement {
 }
 
 test "each cell is in a patch of its own region, and no patch is empty" (size: u8, zone_cells: u8) {
-  var text = "row,column,softness,region\n9,0,1,a\n"
+  var text = grid_header + "9,0,1,a\n"
   for cell in 0..120 {
     if Sim.below(4) > 0 {
       text.add("{cell / 40},{cell % 40},1,{sim.one_of(["a", "b"])}\n")

@@ -1,15 +1,6 @@
 import ./config { Config, Placement }
 import ./reference
-import ./shaking { Model }
-
-const demo_config: Str = embed "../demo/config.json"
-
-fn model_of(placement: Placement, rows: Str) -> Model {
-  Model.new(
-    Config { ..config.parse(demo_config), grid: placement },
-    grid.parse("row,column,softness,region\n{rows}", placement),
-  )
-}
+import ./samples { demo, grid_header, model_of }
 
 fn quake_at(latitude: F64, longitude: F64) -> Quake {
   Quake { origin_time: 0, latitude, longitude, depth_km: 10.0, magnitude: 7.0 }
@@ -23,8 +14,10 @@ const across_date_line = Placement {
   cell_width_arcsec: 7200.0,
 }
 
+const two_cells = grid_header + "0,0,1,a\n1,1,1,b"
+
 test "north is up, square cells are square, and the date line is no edge" {
-  model = model_of(across_date_line, "0,0,1,a\n1,1,1,b")
+  model = model_of(two_cells, Config { ..demo, grid: across_date_line })
   view = View.new(model.grid, [], 140, 240)
   expect [view.across.span(0), view.across.span(1)] == [(20, 70), (70, 120)]
   expect [view.down.span(0), view.down.span(1)] == [(70, 120), (120, 170)]
@@ -33,7 +26,7 @@ test "north is up, square cells are square, and the date line is no edge" {
 }
 
 test "the view widens for an epicenter offshore, but not for one across the ocean" {
-  model = model_of(across_date_line, "0,0,1,a\n1,1,1,b")
+  model = model_of(two_cells, Config { ..demo, grid: across_date_line })
   (offshore, distant) = (quake_at(60.0, -174.0), quake_at(-33.0, -72.0))
   view = View.new(model.grid, [offshore, distant], 140, 140)
   expect view.across.span(0) == (20, 45)
@@ -51,10 +44,8 @@ test "one soft cell shows, though it shares its pixel with dozens" (soft: Column
     }
   }
 
-  model = model_of(
-    Placement { ..across_date_line, cell_height_arcsec: 30.0, cell_width_arcsec: 45.0 },
-    rows,
-  )
+  placement = Placement { ..across_date_line, cell_height_arcsec: 30.0, cell_width_arcsec: 45.0 }
+  model = model_of(grid_header + rows, Config { ..demo, grid: placement })
   quake = quake_at(60.9, 178.5)
   pixels = reference.gather(View.new(model.grid, [quake], 45, 45), model, quake)
   forecast = reference.forecast(model, quake)[0]
@@ -74,10 +65,8 @@ test "any grid and epicenter fit, and a strip fills the pixels of its cells" (
   columns = (360.0 * 3600.0 / placement.cell_width_arcsec).to_int() else panic("it's finite")
   if rows == 0 { return }
   west = column % 500 % (columns - 2)
-  model = model_of(
-    placement,
-    "0,0,1,a\n{row % 500 % rows},{west + 1},1,b\n{row % 500 % rows},{west + 2},1,b",
-  )
+  cells = "0,0,1,a\n{row % 500 % rows},{west + 1},1,b\n{row % 500 % rows},{west + 2},1,b"
+  model = model_of(grid_header + cells, Config { ..demo, grid: placement })
 
   view = View.new(model.grid, [quake], 60, 50)
   check_covers(view.row_bins(), model.grid.rows)
