@@ -42,13 +42,19 @@ const simple_bulletins = bulletins_header + """
 
 const command = "config.json grid.csv bulletins.csv --out out"
 
-fn with_tool(scene: fn()) {
-  files: [(Str, [u8])] = [
-    ("config.json", simple_config),
-    ("grid.csv", simple_grid),
-    ("bulletins.csv", simple_bulletins),
-  ]
+// Runs the scene on a machine that has the three files that `command` names.
+fn with_drill(
+  config: Str = simple_config,
+  grid: Str = simple_grid,
+  bulletins: Str = simple_bulletins,
+  scene: fn(),
+) {
+  files: [(Str, [u8])] = [("config.json", config), ("grid.csv", grid), ("bulletins.csv", bulletins)]
   scenarios.run(main, autostart: false, files: files, scene)
+}
+
+fn saved_captions() -> Text {
+  read_file("out/captions.vtt") else panic("the captions are saved")
 }
 
 test "the desk gets the whole list after each bulletin" with scenarios {
@@ -75,13 +81,13 @@ test "the desk gets the whole list after each bulletin" with scenarios {
       nothing to announce
 
     """
-  with_tool(() => {
+  with_drill(() => {
     expect run_command(command) == CommandResult { stdout: expected }
   })
 }
 
 test "a file that can't be used is named" with scenarios {
-  with_tool(() => {
+  with_drill(() => {
     expect run_command(command.replace("grid.csv", "x"))
       == CommandResult { exit_code: 2, stderr: "quakedrill: x: no such file or folder\n" }
     write_file("config.json", "\{}")
@@ -93,8 +99,7 @@ test "a file that can't be used is named" with scenarios {
 }
 
 test "a grid with two columns of softness is refused" with scenarios {
-  with_tool(() => {
-    write_file("grid.csv", "row,column,softness,region,softness \n0,0,1,北,100\n")
+  with_drill(grid: "row,column,softness,region,softness \n0,0,1,北,100\n", () => {
     expect run_command(command) == CommandResult {
       exit_code: 1,
       stderr: "quakedrill: grid.csv: softness : appears twice, on line 2\n",
@@ -126,7 +131,7 @@ test "a caption with room for one region names the newest" with scenarios {
     訓練 DRILL: the alert is canceled
 
     """
-  with_tool(() => {
+  with_drill(() => {
     expect run_command("{command} --lines 1").exit_code == 0
     expect read_file("out/captions.vtt") == expected
     expect run_command("{command} --lines 0").exit_code == 2
@@ -157,9 +162,9 @@ test "captions in Japanese leave the desk's report and the maps as they are" wit
     訓練 DRILL: 速報は取り消されました
 
     """
-  with_tool(() => {
+  with_drill(() => {
     in_english = run_command("{command} --lines 1 --language en")
-    expect (read_file("out/captions.vtt") else "").ends_with("the alert is canceled\n")
+    expect saved_captions().ends_with("the alert is canceled\n")
     maps = saved_results()[1..].map(file => file.1)
 
     expect run_command("{command} --lines 1 --language ja") == in_english
@@ -183,7 +188,7 @@ test "a wrong value is refused by its option's name, and nothing is written" wit
     ("--turn", "99999999999999999999"),
     ("--turn", ""),
   )
-  with_tool(() => {
+  with_drill(() => {
     outcome = run_command("{command} {option}={value}")
     expect outcome.exit_code == 2 and outcome.stdout == "" and outcome.stderr.contains(option)
     expect saved_results() == []
@@ -191,8 +196,7 @@ test "a wrong value is refused by its option's name, and nothing is written" wit
 }
 
 test "an alert that's never ended gets a warning" with scenarios {
-  with_tool(() => {
-    write_file("bulletins.csv", bulletins_header + "1,estimate,0,35,135,0,4.5")
+  with_drill(bulletins: bulletins_header + "1,estimate,0,35,135,0,4.5", () => {
     outcome = run_command(command)
     expect outcome.exit_code == 0
     expect outcome.stderr
@@ -201,7 +205,7 @@ test "an alert that's never ended gets a warning" with scenarios {
 }
 
 test "a folder that can't be made is reported, with no list" with scenarios {
-  with_tool(() => {
+  with_drill(() => {
     write_file("out", "a file")
     outcome = run_command(command)
     expect outcome.exit_code == 3
@@ -215,11 +219,8 @@ fn saved_maps() -> List<Int> {
 }
 
 test "each estimate gets a map, which has its bulletin's number" with scenarios {
-  with_tool(() => {
-    write_file(
-      "bulletins.csv",
-      bulletins_header + "1,estimate,0,35,135,0,5\n2,end,,,,,\n3,estimate,0,35,135,0,4",
-    )
+  script = bulletins_header + "1,estimate,0,35,135,0,5\n2,end,,,,,\n3,estimate,0,35,135,0,4"
+  with_drill(bulletins: script, () => {
     expect run_command(command).exit_code == 0
     expect saved_maps() == [1, 3]
   })
@@ -227,7 +228,7 @@ test "each estimate gets a map, which has its bulletin's number" with scenarios 
 
 test "an earlier drill's maps are removed, and no other file is" with scenarios {
   others = ["map-5.png", "map-000.png", "map-key.png", "map-005.png.bak", "005"]
-  with_tool(() => {
+  with_drill(() => {
     expect run_command(command).exit_code == 0
     for name in others { write_file("out/{name}", "mine") }
 
@@ -282,7 +283,7 @@ test "a run removes just the files that have a finished or unfinished result's n
     }
   }
 
-  with_tool(() => {
+  with_drill(() => {
     for name, _ in is_removed { write_file("out/{name}", "earlier") }
     write_file("bulletins.csv", bulletins_header + "1,end,,,,,")
     expect run_command(command).exit_code == 0
@@ -294,17 +295,17 @@ test "a run removes just the files that have a finished or unfinished result's n
 
 test "a map that can't be saved is reported, and the captions are still this drill's"
     with scenarios {
-  with_tool(() => {
+  with_drill(() => {
     scenarios.main_host().edit_disk(disk => disk.max_file_size = 10_000)
     outcome = run_command(command)
     expect outcome.exit_code == 3 and outcome.stdout == ""
     expect outcome.stderr.starts_with("quakedrill: out/map-001.png: ")
-    expect (read_file("out/captions.vtt") else "").ends_with("the alert is canceled\n")
+    expect saved_captions().ends_with("the alert is canceled\n")
   })
 }
 
 test "an earlier drill's captions are gone, even if this one's can't be saved" with scenarios {
-  with_tool(() => {
+  with_drill(() => {
     expect run_command(command).exit_code == 0
 
     // A slow wave makes countdowns that take more room than a map.
@@ -332,8 +333,7 @@ fn saved_results() -> List<(Text, List<u8>)> {
 
 test "whatever stops a run, the folder never has results of two drills" with scenarios {
   set_time_limit(120s)
-  with_tool(() => {
-    write_file("bulletins.csv", one_drill)
+  with_drill(bulletins: one_drill, () => {
     expect run_command(command).exit_code == 0
     earlier = saved_results()
 
@@ -354,8 +354,7 @@ test "whatever stops a run, the folder never has results of two drills" with sce
 
 test "two runs that share a folder leave one drill's results" with scenarios {
   set_time_limit(120s)
-  with_tool(() => {
-    write_file("bulletins.csv", one_drill)
+  with_drill(bulletins: one_drill, () => {
     write_file("another.csv", another_drill)
     scenarios.check_concurrent(command, command.replace("bulletins.csv", "another.csv"))
   })
@@ -384,8 +383,7 @@ test "whenever its folder is renamed or removed, a run keeps out of the new one"
   is_removed = each(false, true)
   operation = each(1..=most_file_operations)
   another = command.replace("bulletins.csv", "another.csv")
-  with_tool(() => {
-    write_file("bulletins.csv", one_drill)
+  with_drill(bulletins: one_drill, () => {
     write_file("another.csv", another_drill)
     expect run_command(command).exit_code == 0
     own = files_in("out")
@@ -422,8 +420,7 @@ test "whenever a run is killed, the next leaves only its own results" with scena
   set_time_limit(120s)
   operation = each(1..=most_file_operations)
   another = command.replace("bulletins.csv", "another.csv")
-  with_tool(() => {
-    write_file("bulletins.csv", one_drill)
+  with_drill(bulletins: one_drill, () => {
     write_file("another.csv", another_drill)
     expect run_command(another).exit_code == 0
     expected = files_in("out")
@@ -444,7 +441,7 @@ test "an input that has a result's place is refused, and nothing is touched" wit
   )
   place = "out/{each("captions.vtt", "map-002.png", "map-1000.png", "map-99999.png", unfinished("map-002.png"))}"
   given = "{each("", "./out/../")}{place}"
-  with_tool(() => {
+  with_drill(() => {
     write_file("out/map-001.png", "an earlier drill's")
     write_file(place, contents)
     expect run_command(command.replace(name, given)) == CommandResult {
@@ -467,7 +464,7 @@ test "however an input is linked and named, it reads the same after a run" with 
   if file == link { return }
   is_symbolic = each(true, false)
   given = "out/{each(file, link)}"
-  with_tool(() => {
+  with_drill(() => {
     write_file("out/{file}", simple_grid)
     by_hand(() => if is_symbolic {
       file_details.make_symlink_below(io.Folder.open_to_edit("out"), link, file)
@@ -484,7 +481,7 @@ test "however an input is linked and named, it reads the same after a run" with 
 
 test "an input that has a result's place is kept, whenever the folder is renamed" with scenarios {
   operation = each(1..=most_file_operations)
-  with_tool(() => {
+  with_drill(() => {
     write_file("out/map-002.png", simple_grid)
     (_, renamed) = sim.pause_at_file_operation(
       operation,
@@ -499,8 +496,7 @@ test "an input that has a result's place is kept, whenever the folder is renamed
 }
 
 test "a drill with no estimate has no maps" with scenarios {
-  with_tool(() => {
-    write_file("bulletins.csv", bulletins_header + "1,end,,,,,")
+  with_drill(bulletins: bulletins_header + "1,end,,,,,", () => {
     expect run_command(command).stdout
       .ends_with("Bulletin 1 at 1 s: ended\n  nothing to announce\n")
     expect saved_maps() == []
@@ -513,8 +509,7 @@ test "a region stays listed from one batch of estimates to the next" with scenar
     script.add("{time},estimate,0,35,135,0,4.{time.zero_pad(2)}\n")
   }
 
-  with_tool(() => {
-    write_file("bulletins.csv", script)
+  with_drill(bulletins: script, () => {
     expect run_command(command).stdout.ends_with("0 km deep\n       4  (4.33)  arrived  北\n")
     for number in 2..=34 { expect read_file_bytes("out/{map_name(number)}") is not none }
   })
@@ -557,10 +552,7 @@ test "a long drill's saved maps and lists are the plain version's" with scenario
   }
 
   atlas = plain_maps.Atlas.new(model, script.filter_map(Bulletin.quake))
-  with_tool(() => {
-    write_file("config.json", demo_config)
-    write_file("grid.csv", demo_grid)
-    write_file("bulletins.csv", long_script())
+  with_drill(demo_config, demo_grid, long_script(), () => {
     outcome = run_command(command)
     no_turns = List.filled(steps.size, Segment {})
     expect outcome.exit_code == 0
@@ -599,10 +591,7 @@ test "a region of one pixel at the epicenter shows, with its outline" with scena
   steps = plain_drill.steps(model, bulletins.parse(script))
   quake = steps[0].bulletin.quake() else panic("the first bulletin is an estimate")
   frame = plain_maps.Atlas.new(model, [quake]).draw(model, 1, steps[0], quake)
-  with_tool(() => {
-    write_file("config.json", national_config)
-    write_file("grid.csv", cells)
-    write_file("bulletins.csv", script)
+  with_drill(national_config, cells, script, () => {
     expect run_command(command) == CommandResult { stdout: expected }
     expect read_file_bytes("out/map-001.png")
       == plain_png.encode(frame.width, frame.pixels, palette.colors)
@@ -615,18 +604,15 @@ test "a region of one pixel at the epicenter shows, with its outline" with scena
   expect panels.count(color => color == palette.outline) == 2 * (7 * 7 - 1)
 }
 
-// Runs a drill, and then again with these contents in one file, which has to leave its results.
-fn expect_refused(name: Str, contents: [u8], message: Str) {
-  with_tool(() => {
-    write_file("bulletins.csv", one_drill)
-    expect run_command(command).exit_code == 0
-    earlier = saved_results()
+// Runs the drill, and then again with these contents in one file, which has to leave its results.
+fn expect_mistake(name: Str, contents: [u8], message: Str) {
+  expect run_command(command).exit_code == 0
+  earlier = saved_results()
 
-    write_file(name, contents)
-    expect run_command(command)
-      == CommandResult { exit_code: 1, stderr: "quakedrill: {name}: {message}\n" }
-    expect saved_results() == earlier
-  })
+  write_file(name, contents)
+  expect run_command(command)
+    == CommandResult { exit_code: 1, stderr: "quakedrill: {name}: {message}\n" }
+  expect saved_results() == earlier
 }
 
 test "a name with an invisible character is refused, with its line and its code" with scenarios {
@@ -645,16 +631,15 @@ test "a name with an invisible character is refused, with its line and its code"
       3,
     ),
   )
-  expect_refused(
-    "grid.csv",
-    cells,
-    "the region's name has the invisible character {code}, on line {line}",
-  )
+  message = "the region's name has the invisible character {code}, on line {line}"
+  with_drill(bulletins: one_drill, () => { expect_mistake("grid.csv", cells, message) })
 }
 
 test "a name of only variation selectors and spaces is no region" with scenarios {
   cells = grid_header + "0,0,1.5,\u{fe00} \u{e0100}\n"
-  expect_refused("grid.csv", cells, "the cell has no region, on line 2")
+  with_drill(bulletins: one_drill, () => {
+    expect_mistake("grid.csv", cells, "the cell has no region, on line 2")
+  })
 }
 
 test "a variation selector or a wide space in a name is shown as given" with scenarios {
@@ -669,17 +654,11 @@ test "a variation selector or a wide space in a name is shown as given" with sce
       nothing to announce
 
     """
-  with_tool(() => {
-    write_file("config.json", demo_config)
-    write_file(
-      "grid.csv",
-      "\u{feff}{grid_header}0,0,1.5,葛\u{e0100}城\n0,10,1.5,青葉\u{3000}湾岸\n",
-    )
-    write_file("bulletins.csv", bulletins_header + "4,estimate,0,35.4,136.1,10,7.0\n9,end,,,,,\n")
+  cells = "\u{feff}{grid_header}0,0,1.5,葛\u{e0100}城\n0,10,1.5,青葉\u{3000}湾岸\n"
+  script = bulletins_header + "4,estimate,0,35.4,136.1,10,7.0\n9,end,,,,,\n"
+  with_drill(demo_config, cells, script, () => {
     expect run_command(command) == CommandResult { stdout: expected }
-    expect (read_file("out/captions.vtt") else "").contains(
-      "NEW 葛\u{e0100}城  5+  0 s\nNEW 青葉\u{3000}湾岸  5-  7 s\n"
-    )
+    expect saved_captions().contains("NEW 葛\u{e0100}城  5+  0 s\nNEW 青葉\u{3000}湾岸  5-  7 s\n")
   })
 }
 
@@ -688,7 +667,9 @@ const csv_advice = `Save it as UTF-8, which in Excel is "CSV UTF-8"`
 test "a grid in Shift JIS is a mistake, with its line and how to mend it" with scenarios {
   // This is how the demo's grid begins, with 月ヶ岳.
   cells = concat([grid_header, "4,31,2.3,", [0x8c, 0x8e, 0x83, 0x96, 0x8a, 0x78], "\n"])
-  expect_refused("grid.csv", cells, "it isn't UTF-8 text, on line 2. {csv_advice}")
+  with_drill(bulletins: one_drill, () => {
+    expect_mistake("grid.csv", cells, "it isn't UTF-8 text, on line 2. {csv_advice}")
+  })
 }
 
 test "each file that isn't UTF-8 is refused at the line of its first bad byte" with scenarios {
@@ -710,12 +691,14 @@ test "each file that isn't UTF-8 is refused at the line of its first bad byte" w
     (concat(["\u{feff}", lines[..3].join(ending), ending, flaw, lines[3..].join(ending)]), 4),
     (concat([lines.join(ending), flaw]), lines.size),
   )
-  expect_refused(name, contents, "it isn't UTF-8 text, on line {line}. {advice}")
+  with_drill(bulletins: one_drill, () => {
+    expect_mistake(name, contents, "it isn't UTF-8 text, on line {line}. {advice}")
+  })
 }
 
 test "each file that's missing has exit code 2" with scenarios {
   name = each("config.json", "grid.csv", "bulletins.csv")
-  with_tool(() => {
+  with_drill(() => {
     remove_file(name)
     expect run_command(command)
       == CommandResult { exit_code: 2, stderr: "quakedrill: {name}: no such file or folder\n" }
@@ -724,7 +707,7 @@ test "each file that's missing has exit code 2" with scenarios {
 
 test "a file that the user may not read isn't blamed on a link" with scenarios {
   name = each("config.json", "grid.csv", "bulletins.csv")
-  with_tool(() => {
+  with_drill(() => {
     scenarios.main_host().edit_disk(disk => disk.denied.push(name))
     expect run_command(command)
       == CommandResult { exit_code: 2, stderr: "quakedrill: {name}: access is denied\n" }
@@ -738,17 +721,6 @@ const five_regions = grid_header + """
   0,20,2.2,白鷺
   0,27,2.4,北見
   """
-
-// Runs a drill on five regions in a row, and passes its outcome and its captions to `inspect`.
-fn on_five_regions(options: Str, script: Str, inspect: fn(CommandResult, Str)) {
-  with_tool(() => {
-    write_file("config.json", demo_config)
-    write_file("grid.csv", five_regions)
-    write_file("bulletins.csv", bulletins_header + script)
-    outcome = run_command("{command} {options}")
-    inspect(outcome, read_file("out/captions.vtt") else panic("the captions are saved"))
-  })
-}
 
 test "regions that have time take turns, and then the strongest stay" with scenarios {
   script = """
@@ -778,8 +750,8 @@ test "regions that have time take turns, and then the strongest stay" with scena
       nothing to announce
 
     """
-  on_five_regions("--lines 2 --turn 3", script, (outcome, _) => {
-    expect outcome == CommandResult { stdout: expected }
+  with_drill(demo_config, five_regions, bulletins_header + script, () => {
+    expect run_command("{command} --lines 2 --turn 3") == CommandResult { stdout: expected }
   })
 }
 
@@ -824,8 +796,8 @@ test "only an estimate that announces a region cuts a turn short" with scenarios
       nothing to announce
 
     """
-  on_five_regions("--lines 2 --turn 3", script, (outcome, _) => {
-    expect outcome == CommandResult { stdout: expected }
+  with_drill(demo_config, five_regions, bulletins_header + script, () => {
+    expect run_command("{command} --lines 2 --turn 3") == CommandResult { stdout: expected }
   })
 }
 
@@ -857,8 +829,8 @@ test "a turn of 999 ms doesn't count, and the desk is told who was missed" with 
       missed: 北見 / 潮見 / 青葉
 
     """
-  on_five_regions("--lines 2 --turn 3", script, (outcome, _) => {
-    expect outcome == CommandResult { stdout: expected }
+  with_drill(demo_config, five_regions, bulletins_header + script, () => {
+    expect run_command("{command} --lines 2 --turn 3") == CommandResult { stdout: expected }
   })
 }
 
@@ -906,8 +878,10 @@ test "a turn of one second counts, and the next alert starts afresh" with scenar
     青葉  震度6弱  あと5秒
 
     """
-  on_five_regions("--lines 2 --turn 3 --language ja", script, (outcome, vtt) => {
-    expect outcome == CommandResult { stdout: expected }
+  with_drill(demo_config, five_regions, bulletins_header + script, () => {
+    expect run_command("{command} --lines 2 --turn 3 --language ja")
+      == CommandResult { stdout: expected }
+    vtt = saved_captions()
     expect vtt.contains(at_six_seconds)
     expect vtt.contains("00:00:07.000 --> 00:00:08.000\n訓練 DRILL: 速報は取り消されました\n")
     expect vtt.ends_with("00:00:10.000 --> 00:00:15.000\n訓練 DRILL: 速報は終了しました\n")
@@ -939,8 +913,8 @@ test "a bulletin at the end of a turn is applied before the next is chosen" with
       nothing to announce
 
     """
-  on_five_regions("--lines 1 --turn 2", script, (outcome, _) => {
-    expect outcome == CommandResult { stdout: expected }
+  with_drill(demo_config, five_regions, bulletins_header + script, () => {
+    expect run_command("{command} --lines 1 --turn 2") == CommandResult { stdout: expected }
   })
 }
 
@@ -964,9 +938,11 @@ test "an alert that's never ended has a last turn" with scenarios {
       on air at 37 s: 潮見 / 青葉 / 朝凪 / 白鷺
 
     """
-  on_five_regions("--lines 4 --turn 5 --language ja", script, (outcome, vtt) => {
+  with_drill(demo_config, five_regions, bulletins_header + script, () => {
+    outcome = run_command("{command} --lines 4 --turn 5 --language ja")
     expect outcome.exit_code == 0 and outcome.stdout == expected
-    expect vtt.contains("\n00:00:37.000 --> 999:00:00.000\n訓練 DRILL: 緊急地震速報（5地域中4）\n")
+    expect saved_captions()
+      .contains("\n00:00:37.000 --> 999:00:00.000\n訓練 DRILL: 緊急地震速報（5地域中4）\n")
   })
 }
 
@@ -1010,9 +986,9 @@ test "the staff's heading is on every alert cue, and an end keeps its words" wit
   )
   script = "2.000,estimate,0.000,35.4,136.0,10,7.6\n9.000,end,,,,,\n"
   expected = five_announced + "\nBulletin 2 at 9 s: ended\n  nothing to announce\n"
-  on_five_regions(options, script, (outcome, vtt) => {
-    expect outcome == CommandResult { stdout: expected }
-    expect headings_in(vtt) == [alert_line, closing_line]
+  with_drill(demo_config, five_regions, bulletins_header + script, () => {
+    expect run_command("{command} {options}") == CommandResult { stdout: expected }
+    expect headings_in(saved_captions()) == [alert_line, closing_line]
   })
 }
 
@@ -1028,15 +1004,15 @@ test "the staff's heading lasts through turns, and a cancellation keeps its word
       nothing to announce
 
     """
-  on_five_regions(options, script, (outcome, vtt) => {
-    expect outcome == CommandResult { stdout: expected }
-    expect headings_in(vtt)
+  with_drill(demo_config, five_regions, bulletins_header + script, () => {
+    expect run_command("{command} {options}") == CommandResult { stdout: expected }
+    expect headings_in(saved_captions())
       == ["【訓練 DRILL】地震速報（5地域中2）", "訓練 DRILL: 速報は取り消されました"]
   })
 }
 
 test "a heading leaves the desk's report and the maps as they are" with scenarios {
-  with_tool(() => {
+  with_drill(() => {
     without = run_command("{command} --lines 1 --turn 1")
     maps = saved_results()[1..].map(file => file.1)
 
@@ -1056,7 +1032,7 @@ test "a wrong heading is refused with the reason, and earlier results stay" with
     ("", length),
     ("緊急地震速報", mark),
   )
-  with_tool(() => {
+  with_drill(() => {
     write_file("out/captions.vtt", "an earlier drill's")
     earlier = saved_results()
 
@@ -1067,8 +1043,7 @@ test "a wrong heading is refused with the reason, and earlier results stay" with
 }
 
 test "a name that has the running order's separator is printed as given" with scenarios {
-  with_tool(() => {
-    write_file("grid.csv", grid_header + "0,0,1,北 / 南\n")
+  with_drill(grid: grid_header + "0,0,1,北 / 南\n", () => {
     expect run_command("{command} --turn 1").stdout.contains("\n  on air at 1 s: 北 / 南\n")
   })
 }
@@ -1087,15 +1062,6 @@ const two_announced = """
 
   """
 
-fn with_two_regions(scene: fn()) {
-  with_tool(() => {
-    write_file("config.json", demo_config)
-    write_file("grid.csv", two_regions)
-    write_file("bulletins.csv", one_alert)
-    scene()
-  })
-}
-
 test "a heading that denies the drill, or has DRILL only inside a word, is refused" with scenarios {
   denial = "must not have 訓練ではありません, 訓練ではない, 訓練ではなく or NOT A DRILL"
   (text, reason) = each(
@@ -1104,7 +1070,7 @@ test "a heading that denies the drill, or has DRILL only inside a word, is refus
     ("訓練 DRILL: this is Not a Drill", denial),
     ("訓練 mandrill", "must have a DRILL with no letter A to Z directly before or after it"),
   )
-  with_two_regions(() => {
+  with_drill(demo_config, two_regions, one_alert, () => {
     expect run_command("{command} --heading '{text}'")
       == CommandResult { exit_code: 2, stderr: "quakedrill: --heading: {reason}\n" }
     expect not scenarios.main_host().edit_disk(disk => disk.is_folder("out"))
@@ -1113,15 +1079,15 @@ test "a heading that denies the drill, or has DRILL only inside a word, is refus
 
 test "a heading may deny that the earthquake is real" with scenarios {
   text = "訓練DRILL 実際の地震ではありません"
-  with_two_regions(() => {
+  with_drill(demo_config, two_regions, one_alert, () => {
     expect run_command("{command} --heading '{text}'") == CommandResult { stdout: two_announced }
-    expect headings_in(read_file("out/captions.vtt") else "")[0] == text
+    expect headings_in(saved_captions())[0] == text
   })
 }
 
 test "an earlier run's unfinished map is removed" with scenarios {
   path = "out/{unfinished("map-028.png")}"
-  with_two_regions(() => {
+  with_drill(demo_config, two_regions, one_alert, () => {
     write_file(path, two_regions)
     expect run_command(command) == CommandResult { stdout: two_announced }
     expect run_command("config.json {path} bulletins.csv --out p")
@@ -1143,7 +1109,7 @@ test "a file with a longer number than any map's stays, and may be an input" wit
       nothing to announce
 
     """
-  with_two_regions(() => {
+  with_drill(demo_config, two_regions, one_alert, () => {
     write_file("out/.settings", demo_config)
     write_file("out/map-20270108.png", cells)
     write_file("out/map-100000.png", script)
