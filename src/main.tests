@@ -57,6 +57,37 @@ fn saved_captions() -> Text {
   read_file("out/captions.vtt") else panic("the captions are saved")
 }
 
+// Returns the contents of every file in the folder, hidden or not, in the order of their names.
+fn files_in(folder: Str) -> Map<Text, List<u8>> {
+  scenarios.main_host().edit_disk(disk => {
+    files = disk.files.filter_map((path, contents) => {
+      ("{try path.strip_prefix("{folder}/")}", copy contents)
+    })
+
+    Map.of_pairs(files.sorted_by(file => file.0))
+  })
+}
+
+// The command has to print only this message, and neither make the --out folder nor change it.
+fn expect_refused(arguments: Str, exit_code: u8, message: Str) {
+  before = (has_out_folder(), files_in("out"))
+  expect run_command(arguments) == CommandResult { exit_code, stderr: "quakedrill: {message}\n" }
+  expect (has_out_folder(), files_in("out")) == before
+}
+
+// The --out folder has to have the simple drill's four maps, just as it did earlier.
+fn expect_same_maps(earlier: Map<Text, List<u8>>) {
+  later = files_in("out")
+  expect later.keys() == earlier.keys() and later.size == 5
+  for name, contents in later {
+    expect name == "captions.vtt" or earlier.get(name) == contents
+  }
+}
+
+fn has_out_folder() -> Bool {
+  scenarios.main_host().edit_disk(disk => disk.is_folder("out"))
+}
+
 test "the desk gets the whole list after each bulletin" with scenarios {
   expected = """
     訓練 DRILL: regions to announce
@@ -88,22 +119,15 @@ test "the desk gets the whole list after each bulletin" with scenarios {
 
 test "a file that can't be used is named" with scenarios {
   with_drill(() => {
-    expect run_command(command.replace("grid.csv", "x"))
-      == CommandResult { exit_code: 2, stderr: "quakedrill: x: no such file or folder\n" }
+    expect_refused(command.replace("grid.csv", "x"), 2, "x: no such file or folder")
     write_file("config.json", "\{}")
-    expect run_command(command) == CommandResult {
-      exit_code: 1,
-      stderr: "quakedrill: config.json: \"threshold\": is needed\n",
-    }
+    expect_refused(command, 1, `config.json: "threshold": is needed`)
   })
 }
 
 test "a grid with two columns of softness is refused" with scenarios {
   with_drill(grid: "row,column,softness,region,softness \n0,0,1,北,100\n", () => {
-    expect run_command(command) == CommandResult {
-      exit_code: 1,
-      stderr: "quakedrill: grid.csv: softness : appears twice, on line 2\n",
-    }
+    expect_refused(command, 1, "grid.csv: softness : appears twice, on line 2")
   })
 }
 
@@ -133,7 +157,7 @@ test "a caption with room for one region names the newest" with scenarios {
     """
   with_drill(() => {
     expect run_command("{command} --lines 1").exit_code == 0
-    expect read_file("out/captions.vtt") == expected
+    expect saved_captions() == expected
     expect run_command("{command} --lines 0").exit_code == 2
   })
 }
@@ -165,11 +189,11 @@ test "captions in Japanese leave the desk's report and the maps as they are" wit
   with_drill(() => {
     in_english = run_command("{command} --lines 1 --language en")
     expect saved_captions().ends_with("the alert is canceled\n")
-    maps = saved_results()[1..].map(file => file.1)
+    earlier = files_in("out")
 
     expect run_command("{command} --lines 1 --language ja") == in_english
-    expect read_file("out/captions.vtt") == expected
-    expect saved_results()[1..].map(file => file.1) == maps
+    expect saved_captions() == expected
+    expect_same_maps(earlier)
   })
 }
 
@@ -191,7 +215,7 @@ test "a wrong value is refused by its option's name, and nothing is written" wit
   with_drill(() => {
     outcome = run_command("{command} {option}={value}")
     expect outcome.exit_code == 2 and outcome.stdout == "" and outcome.stderr.contains(option)
-    expect saved_results() == []
+    expect files_in("out").is_empty()
   })
 }
 
@@ -214,33 +238,30 @@ test "a folder that can't be made is reported, with no list" with scenarios {
   })
 }
 
-fn saved_maps() -> List<Int> {
-  [1, 2, 3, 4, 5].filter(number => read_file_bytes("out/map-00{number}.png") is not none)
-}
-
 test "each estimate gets a map, which has its bulletin's number" with scenarios {
   script = bulletins_header + "1,estimate,0,35,135,0,5\n2,end,,,,,\n3,estimate,0,35,135,0,4"
   with_drill(bulletins: script, () => {
     expect run_command(command).exit_code == 0
-    expect saved_maps() == [1, 3]
+    expect files_in("out").keys() == ["captions.vtt", "map-001.png", "map-003.png"]
   })
 }
 
 test "an earlier drill's maps are removed, and no other file is" with scenarios {
-  others = ["map-5.png", "map-000.png", "map-key.png", "map-005.png.bak", "005"]
+  others: List<Text> = ["map-5.png", "map-000.png", "map-key.png", "map-005.png.bak", "005"]
   with_drill(() => {
     expect run_command(command).exit_code == 0
+    expect files_in("out").keys()
+      == ["captions.vtt", "map-001.png", "map-002.png", "map-003.png", "map-004.png"]
     for name in others { write_file("out/{name}", "mine") }
 
     // A run that's refused leaves the folder alone.
     write_file("bulletins.csv", bulletins_header)
-    expect run_command(command).exit_code == 1
-    expect saved_maps() == [1, 2, 3, 4]
+    expect_refused(command, 1, "bulletins.csv: there are no bulletins")
 
     write_file("bulletins.csv", bulletins_header + "1,end,,,,,\n2,estimate,0,35,135,0,4")
     expect run_command(command).exit_code == 0
-    expect saved_maps() == [2]
-    expect read_file("out/captions.vtt") == "WEBVTT\n"
+    expect files_in("out").keys() == (others + ["captions.vtt", "map-002.png"]).sorted()
+    expect saved_captions() == "WEBVTT\n"
     for name in others { expect read_file("out/{name}") == "mine" }
   })
 }
@@ -314,8 +335,7 @@ test "an earlier drill's captions are gone, even if this one's can't be saved" w
     scenarios.main_host().edit_disk(disk => disk.max_file_size = 100_000)
     expect run_command(command)
       == CommandResult { exit_code: 3, stderr: "quakedrill: out/captions.vtt: it's too large\n" }
-    expect saved_maps() == [1]
-    expect read_file("out/captions.vtt") is none
+    expect files_in("out").keys() == ["map-001.png"]
   })
 }
 
@@ -325,28 +345,22 @@ const one_drill = bulletins_header + "1,estimate,0,35,135,0,5\n2,estimate,0,35,1
 const another_drill =
   bulletins_header + "1,estimate,0,32,135,0,5\n2,cancel,,,,,\n3,estimate,0,32,135,0,1"
 
-// Returns each one's path and contents.
-fn saved_results() -> List<(Text, List<u8>)> {
-  paths = ["captions.vtt", "map-001.png", "map-002.png", "map-003.png"].map(name => "out/{name}")
-  paths.filter_map(path => (path, try read_file_bytes(path)))
-}
-
 test "whatever stops a run, the folder never has results of two drills" with scenarios {
   set_time_limit(120s)
   with_drill(bulletins: one_drill, () => {
     expect run_command(command).exit_code == 0
-    earlier = saved_results()
+    earlier = files_in("out")
 
     // Maps aren't synced, but those of an earlier day have long since reached the disk.
-    for (path, contents) in earlier {
-      remove_file(path)
-      write_file(path, contents)
+    for name, contents in earlier {
+      remove_file("out/{name}")
+      write_file("out/{name}", contents)
     }
 
     write_file("bulletins.csv", another_drill)
     outcome = simulate(() => run_command(command))
-    left = saved_results()
-    stale = left.count(file => earlier.has(file))
+    left = files_in("out")
+    stale = left.count((name, contents) => earlier.get(name) == contents)
     expect stale == 0 or stale == left.size
     if outcome.exit_code == 0 { expect stale == 0 and left.size == 3 }
   })
@@ -357,17 +371,6 @@ test "two runs that share a folder leave one drill's results" with scenarios {
   with_drill(bulletins: one_drill, () => {
     write_file("another.csv", another_drill)
     scenarios.check_concurrent(command, command.replace("bulletins.csv", "another.csv"))
-  })
-}
-
-// Returns the name and contents of each file in the folder, hidden or not.
-fn files_in(folder: Str) -> List<(Text, List<u8>)> {
-  scenarios.main_host().edit_disk(disk => {
-    files = disk.files.filter_map((path, contents) => {
-      ("{try path.strip_prefix("{folder}/")}", copy contents)
-    })
-
-    files.sorted_by(file => file.0)
   })
 }
 
@@ -410,7 +413,7 @@ test "whenever its folder is renamed or removed, a run keeps out of the new one"
       expect outcome.exit_code == 0 and (is_removed or aside == others)
     } else {
       expect out == others
-      expect aside.all(file => own.has(file)) or aside.all(file => others.has(file))
+      expect [own, others].any(drill => aside.all((name, contents) => drill.get(name) == contents))
       if outcome.exit_code == 0 and not is_removed { expect aside == own }
     }
   })
@@ -428,7 +431,7 @@ test "whenever a run is killed, the next leaves only its own results" with scena
     (_, killed) = sim.pause_at_file_operation(operation, 1m, () => run_command(command), sim.kill)
     if operation == most_file_operations { expect killed is none }  // So none was left out.
     expect run_command(another).exit_code == 0
-    expect files_in("out").map(file => file.0) == expected.map(file => file.0)
+    expect files_in("out").keys() == expected.keys()
     expect files_in("out") == expected
   })
 }
@@ -444,12 +447,7 @@ test "an input that has a result's place is refused, and nothing is touched" wit
   with_drill(() => {
     write_file("out/map-001.png", "an earlier drill's")
     write_file(place, contents)
-    expect run_command(command.replace(name, given)) == CommandResult {
-      exit_code: 2,
-      stderr: "quakedrill: {given}: the results would replace this file\n",
-    }
-
-    expect read_file(place) == contents and read_file("out/map-001.png") == "an earlier drill's"
+    expect_refused(command.replace(name, given), 2, "{given}: the results would replace this file")
 
     // Under its own name, it can share the folder.
     write_file("out/{name}", contents)
@@ -499,7 +497,7 @@ test "a drill with no estimate has no maps" with scenarios {
   with_drill(bulletins: bulletins_header + "1,end,,,,,", () => {
     expect run_command(command).stdout
       .ends_with("Bulletin 1 at 1 s: ended\n  nothing to announce\n")
-    expect saved_maps() == []
+    expect files_in("out").keys() == ["captions.vtt"]
   })
 }
 
@@ -607,12 +605,8 @@ test "a region of one pixel at the epicenter shows, with its outline" with scena
 // Runs the drill, and then again with these contents in one file, which has to leave its results.
 fn expect_mistake(name: Str, contents: [u8], message: Str) {
   expect run_command(command).exit_code == 0
-  earlier = saved_results()
-
   write_file(name, contents)
-  expect run_command(command)
-    == CommandResult { exit_code: 1, stderr: "quakedrill: {name}: {message}\n" }
-  expect saved_results() == earlier
+  expect_refused(command, 1, "{name}: {message}")
 }
 
 test "a name with an invisible character is refused, with its line and its code" with scenarios {
@@ -700,8 +694,7 @@ test "each file that's missing has exit code 2" with scenarios {
   name = each("config.json", "grid.csv", "bulletins.csv")
   with_drill(() => {
     remove_file(name)
-    expect run_command(command)
-      == CommandResult { exit_code: 2, stderr: "quakedrill: {name}: no such file or folder\n" }
+    expect_refused(command, 2, "{name}: no such file or folder")
   })
 }
 
@@ -709,8 +702,7 @@ test "a file that the user may not read isn't blamed on a link" with scenarios {
   name = each("config.json", "grid.csv", "bulletins.csv")
   with_drill(() => {
     scenarios.main_host().edit_disk(disk => disk.denied.push(name))
-    expect run_command(command)
-      == CommandResult { exit_code: 2, stderr: "quakedrill: {name}: access is denied\n" }
+    expect_refused(command, 2, "{name}: access is denied")
   })
 }
 
@@ -1014,31 +1006,32 @@ test "the staff's heading lasts through turns, and a cancellation keeps its word
 test "a heading leaves the desk's report and the maps as they are" with scenarios {
   with_drill(() => {
     without = run_command("{command} --lines 1 --turn 1")
-    maps = saved_results()[1..].map(file => file.1)
+    earlier = files_in("out")
 
     expect run_command("{command} --lines 1 --turn 1 --heading '訓練 DRILL'") == without
-    expect maps.size == 3 and saved_results()[1..].map(file => file.1) == maps
+    expect_same_maps(earlier)
   })
 }
 
-test "a wrong heading is refused with the reason, and earlier results stay" with scenarios {
+test "a wrong heading is refused with the reason, and nothing is written" with scenarios {
   length = "must have 1 to 40 characters, apart from spaces around them"
   control = "must be UTF-8 with no control character, such as a line break"
-  mark = "must have both 訓練 and DRILL, so that nobody takes it for a real alert"
+  denial = "must not have 訓練ではありません, 訓練ではない, 訓練ではなく or NOT A DRILL"
   (text, reason) = each(
     ("訓練 DRILL: strong shaking, take cover now!", length),
     ("訓練 DRILL: 地震\n訓練 DRILL: earthquake", control),
     ("   ", length),
     ("", length),
-    ("緊急地震速報", mark),
+    ("緊急地震速報", "must have both 訓練 and DRILL, so that nobody takes it for a real alert"),
+    ("訓練 mandrill", "must have a DRILL with no letter A to Z directly before or after it"),
+    ("これは訓練ではありません NOT A DRILL", denial),
+    ("これは訓練ではありません DRILL", denial),
+    ("訓練 DRILL: this is Not a Drill", denial),
   )
+  has_earlier_results = each(false, true)
   with_drill(() => {
-    write_file("out/captions.vtt", "an earlier drill's")
-    earlier = saved_results()
-
-    expect run_command("{command} {shlex.join(["--heading", text])}")
-      == CommandResult { exit_code: 2, stderr: "quakedrill: --heading: {reason}\n" }
-    expect saved_results() == earlier
+    if has_earlier_results { write_file("out/captions.vtt", "an earlier drill's") }
+    expect_refused("{command} {shlex.join(["--heading", text])}", 2, "--heading: {reason}")
   })
 }
 
@@ -1061,21 +1054,6 @@ const two_announced = """
     nothing to announce
 
   """
-
-test "a heading that denies the drill, or has DRILL only inside a word, is refused" with scenarios {
-  denial = "must not have 訓練ではありません, 訓練ではない, 訓練ではなく or NOT A DRILL"
-  (text, reason) = each(
-    ("これは訓練ではありません NOT A DRILL", denial),
-    ("これは訓練ではありません DRILL", denial),
-    ("訓練 DRILL: this is Not a Drill", denial),
-    ("訓練 mandrill", "must have a DRILL with no letter A to Z directly before or after it"),
-  )
-  with_drill(demo_config, two_regions, one_alert, () => {
-    expect run_command("{command} --heading '{text}'")
-      == CommandResult { exit_code: 2, stderr: "quakedrill: --heading: {reason}\n" }
-    expect not scenarios.main_host().edit_disk(disk => disk.is_folder("out"))
-  })
-}
 
 test "a heading may deny that the earthquake is real" with scenarios {
   text = "訓練DRILL 実際の地震ではありません"
