@@ -4,16 +4,14 @@ import cli
 import file_trees
 import io
 import system
-import unix { FileInfo }
 import ./alert { History, Step }
 import ./bulletins { Bulletin }
 import ./captions
-import ./config { Placement }
+import ./config
 import ./desk
-import ./grid { Grid }
-import ./grid_file
+import ./failure { Failure }
 import ./heading { Heading }
-import ./input { Format, Mistake }
+import ./input_files
 import ./rehearsal
 import ./running_order { Segment }
 import ./shaking { Model }
@@ -55,45 +53,11 @@ Options is cli.Cli {
   heading as "--heading TEXT"
 }
 
-data Failure { exit_code: u8, message: Text }
-
 fn read_heading(given: cli.AnyText?) -> Heading? {
   text = (try given).text()
   Heading.parse(text) catch e {
     fail Failure { exit_code: 2, message: "--heading: {e.message}" }
   }
-}
-
-fn read_input<T: Owned>(file: cli.File, format: Format, parse: fn(Str) -> T fails Mistake) -> T {
-  FileInfo.forget_causes()
-  bytes = io.read(file.path()) catch e { fail Failure { exit_code: 2, message: why_unread(e) } }
-  parse(input.text_of(bytes, format)) catch e { fail mistake_in(file, e) }
-}
-
-// The limits in package.stet allow every input, but no link out of a folder that may be edited.
-// Their refusal is told from the system's by having no cause.
-fn why_unread(error: io.Error) -> Text {
-  if error.reason is not :denied or FileInfo.take_cause(error.reason) is not none {
-    return error.unquoted()
-  }
-
-  "{error.path}: a link leads out of the --out folder. "
-    + "Give the path that the link leads to, or another --out"
-}
-
-fn mistake_in(file: cli.File, mistake: Mistake) -> Failure {
-  Failure { exit_code: 1, message: "{file.text()}: {mistake.message}" }
-}
-
-fn read_grid(file: cli.File, placement: Placement) -> Grid {
-  if grid_file.scan_file(file.path()) is some(cells) {
-    return Grid.new(cells, placement) catch e { fail mistake_in(file, e) }
-  }
-
-  read_input(file, :csv, text => {
-    cells = grid_file.scan_text(text) else return grid.parse(text, placement)
-    Grid.new(cells, placement)
-  })
 }
 
 const captions_name = "captions.vtt"
@@ -193,9 +157,9 @@ fn rehearse(model: Model, script: [Bulletin], options: Options, heading: Heading
 
 fn run(options: Options) {
   heading = read_heading(options.heading)
-  drill = read_input(options.config, :json, text => config.parse(text))
-  script = read_input(options.bulletins, :csv, bulletins.parse)
-  model = Model.new(drill, read_grid(options.grid, drill.grid))
+  drill = input_files.read_whole(options.config, :json, text => config.parse(text))
+  script = input_files.read_whole(options.bulletins, :csv, bulletins.parse)
+  model = Model.new(drill, input_files.read_grid(options.grid, drill.grid))
   history = rehearse(model, script, options, heading) catch io.Error(e) {
     fail Failure { exit_code: 3, message: e.unquoted() }
   }
