@@ -1,7 +1,6 @@
 // quakedrill CONFIG GRID BULLETINS --out FOLDER [--lines N] [--turn N] [--language en|ja]
 //   [--heading TEXT]
 import cli
-import file_trees
 import io
 import system
 import ./alert { History, Step }
@@ -12,12 +11,14 @@ import ./desk
 import ./failure { Failure }
 import ./heading { Heading }
 import ./input_files
+import ./out_folder
 import ./rehearsal
 import ./running_order { Segment }
 import ./shaking { Model }
 import ./wording { Language }
 
 // A path can come to name another folder during a run, so only an open folder is ever changed.
+// These two claims are in main's file so that they cover every module.
 claim never uses files except [
   files.read,
   io.Folder.open_or_create,
@@ -60,46 +61,6 @@ fn read_heading(given: cli.AnyText?) -> Heading? {
   }
 }
 
-const captions_name = "captions.vtt"
-
-fn map_name(number: Int) -> Text { "map-{number.zero_pad(3)}.png" }
-
-fn is_result(name: Str) -> Bool {
-  if name == captions_name { return true }
-  number = name.trim_prefix("map-").trim_suffix(".png").to_int() else return false
-  1 <= number <= bulletins.max_count and name == map_name(number)
-}
-
-// A run that's stopped while it saves NAME leaves .NAME.TAG.saving~ behind.
-fn is_unfinished_result(name: Str) -> Bool {
-  (saved_as, _) = name.trim_prefix(".").trim_suffix(".saving~").cut_last('.')
-  file_trees.is_unfinished(name) and is_result(saved_as)
-}
-
-// What's left of an earlier drill would pass for this one's, if this run were cut short.
-fn remove_old_results(folder: io.Folder, options: Options) {
-  results = folder.list().filter(entry => is_result(entry.name) or is_unfinished_result(entry.name))
-  for file in [options.config, options.grid, options.bulletins] {
-    // If it's a link, both the link and its file have to stay.
-    stats = [io.stat_no_follow(file.path()), io.stat(file.path())].filter_map(stat => stat)
-    if results.any(entry => stats.any(stat => stat.is_same_file(entry.stat))) {
-      fail Failure { exit_code: 2, message: "{file.text()}: the results would replace this file" }
-    }
-  }
-
-  // An input that had moved with the folder wouldn't have been found above.
-  if not is_still_at(folder, options.out.path()) {
-    fail Failure { exit_code: 3, message: "{folder.name}: the folder was renamed or removed" }
-  }
-
-  for entry in results { folder.remove(entry.name, durable: false) }
-  folder.sync()
-}
-
-fn is_still_at(folder: io.Folder, path: Path) -> Bool {
-  folder.stat() is some(opened) and io.stat(path) is some(named) and opened.is_same_file(named)
-}
-
 spec fn is_drill(steps: [Step], regions: [Text], model: Model, script: [Bulletin]) -> Bool {
   regions == model.grid.regions and any rehearsal.run(its_model, its_script, _) returned drill {
     identical(its_model, model)
@@ -137,15 +98,17 @@ fn rehearse(model: Model, script: [Bulletin], options: Options, heading: Heading
 
   folder = io.Folder.open_or_create(options.out.path())
   lock = folder.lock()  // Runs that share a folder take turns.
-  remove_old_results(folder, options)
+  inputs = [options.config, options.grid, options.bulletins]
+  out_folder.check_and_clear(folder, options.out.path(), inputs)
+
   (history, unsaved) = rehearsal.run(model, script, (number, file) => {
-    folder.save(map_name(number), file, durable: false)
+    folder.save(out_folder.map_name(number), file, durable: false)
   })
 
   segments = running_order.plan(history.steps, options.lines, options.turn)
 
   // The captions are saved even if a map couldn't be.
-  folder.save_with(captions_name, fill: add => {
+  folder.save_with(out_folder.captions_name, fill: add => {
     captions.write(history.steps, segments, model.grid.regions, options.language, heading, add)
   })
 

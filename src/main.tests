@@ -509,7 +509,9 @@ test "a region stays listed from one batch of estimates to the next" with scenar
 
   with_drill(bulletins: script, () => {
     expect run_command(command).stdout.ends_with("0 km deep\n       4  (4.33)  arrived  北\n")
-    for number in 2..=34 { expect read_file_bytes("out/{map_name(number)}") is not none }
+    for number in 2..=34 {
+      expect read_file_bytes("out/{out_folder.map_name(number)}") is not none
+    }
   })
 }
 
