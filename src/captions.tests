@@ -1,8 +1,11 @@
+import server/scenarios { run_command }
 import ./alert { Listing }
 import ./bulletins { Bulletin, News, Quake }
 import ./desk
+import ./main { command, expect_same_maps, files_in, saved_captions, with_drill }
 import ./plain_turns { Turn, step_at }
 import ./running_order { Lines, TurnSeconds }
+import ./samples { bulletins_header }
 import ./shaking { Forecast }
 
 const quake = Quake {
@@ -351,4 +354,81 @@ test "an accepted heading is shown as given, and changes nothing else in the cap
     expect as_shown(cue.lines[0])
       == usual[i].lines[0].replace("訓練 DRILL: {language.alert}", given.trim())
   }
+}
+
+// Through the whole command
+
+test "a caption with room for one region names the newest" with scenarios {
+  expected = """
+    WEBVTT
+
+    00:00:01.000 --> 00:00:01.500
+    訓練 DRILL: earthquake alert
+    NEW 北  5-  arrived
+
+    00:00:01.500 --> 00:00:02.224
+    訓練 DRILL: earthquake alert (1 of 3 regions)
+    NEW 中  5-  0 s
+
+    00:00:02.224 --> 00:00:03.000
+    訓練 DRILL: earthquake alert (1 of 3 regions)
+    NEW 中  5-  arrived
+
+    00:00:03.000 --> 00:00:04.000
+    訓練 DRILL: earthquake alert (1 of 3 regions)
+    中  3  arrived
+
+    00:00:04.000 --> 00:00:09.000
+    訓練 DRILL: the alert is canceled
+
+    """
+  with_drill(() => {
+    expect run_command("{command} --lines 1").exit_code == 0
+    expect saved_captions() == expected
+    expect run_command("{command} --lines 0").exit_code == 2
+  })
+}
+
+test "captions in Japanese leave the desk's report and the maps as they are" with scenarios {
+  expected = """
+    WEBVTT
+
+    00:00:01.000 --> 00:00:01.500
+    訓練 DRILL: 緊急地震速報
+    新 北  震度5弱  到達
+
+    00:00:01.500 --> 00:00:02.224
+    訓練 DRILL: 緊急地震速報（3地域中1）
+    新 中  震度5弱  あと0秒
+
+    00:00:02.224 --> 00:00:03.000
+    訓練 DRILL: 緊急地震速報（3地域中1）
+    新 中  震度5弱  到達
+
+    00:00:03.000 --> 00:00:04.000
+    訓練 DRILL: 緊急地震速報（3地域中1）
+    中  震度3  到達
+
+    00:00:04.000 --> 00:00:09.000
+    訓練 DRILL: 速報は取り消されました
+
+    """
+  with_drill(() => {
+    in_english = run_command("{command} --lines 1 --language en")
+    expect saved_captions().ends_with("the alert is canceled\n")
+    earlier = files_in("out")
+
+    expect run_command("{command} --lines 1 --language ja") == in_english
+    expect saved_captions() == expected
+    expect_same_maps(earlier)
+  })
+}
+
+test "an alert that's never ended gets a warning" with scenarios {
+  with_drill(bulletins: bulletins_header + "1,estimate,0,35,135,0,4.5", () => {
+    outcome = run_command(command)
+    expect outcome.exit_code == 0
+    expect outcome.stderr
+      == "quakedrill: no bulletin ends or cancels the alert, so its caption stays up\n"
+  })
 }

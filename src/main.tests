@@ -2,7 +2,6 @@
 import server/scenarios {
   CommandResult, read_file, read_file_bytes, remove_file, run_command, write_file,
 }
-import shlex
 import ./palette
 import ./plain_drill
 import ./plain_maps
@@ -53,6 +52,15 @@ pub const two_announced = """
 
   """
 
+// These are in a row, from west to east, on the demo's configuration.
+pub const five_regions = grid_header + """
+  0,0,1.2,潮見
+  0,8,2.6,青葉
+  0,14,2.0,朝凪
+  0,20,2.2,白鷺
+  0,27,2.4,北見
+  """
+
 pub const command = "config.json grid.csv bulletins.csv --out out"
 
 // Runs the scene on a machine that has the three files that `command` names.
@@ -89,7 +97,7 @@ pub fn expect_refused(arguments: Str, exit_code: u8, message: Str) {
 }
 
 // The --out folder has to have the simple drill's four maps, just as it did earlier.
-fn expect_same_maps(earlier: Map<Text, List<u8>>) {
+pub fn expect_same_maps(earlier: Map<Text, List<u8>>) {
   later = files_in("out")
   expect later.keys() == earlier.keys() and later.size == 5
   for name, contents in later {
@@ -144,72 +152,6 @@ test "a grid with two columns of softness is refused" with scenarios {
   })
 }
 
-test "a caption with room for one region names the newest" with scenarios {
-  expected = """
-    WEBVTT
-
-    00:00:01.000 --> 00:00:01.500
-    訓練 DRILL: earthquake alert
-    NEW 北  5-  arrived
-
-    00:00:01.500 --> 00:00:02.224
-    訓練 DRILL: earthquake alert (1 of 3 regions)
-    NEW 中  5-  0 s
-
-    00:00:02.224 --> 00:00:03.000
-    訓練 DRILL: earthquake alert (1 of 3 regions)
-    NEW 中  5-  arrived
-
-    00:00:03.000 --> 00:00:04.000
-    訓練 DRILL: earthquake alert (1 of 3 regions)
-    中  3  arrived
-
-    00:00:04.000 --> 00:00:09.000
-    訓練 DRILL: the alert is canceled
-
-    """
-  with_drill(() => {
-    expect run_command("{command} --lines 1").exit_code == 0
-    expect saved_captions() == expected
-    expect run_command("{command} --lines 0").exit_code == 2
-  })
-}
-
-test "captions in Japanese leave the desk's report and the maps as they are" with scenarios {
-  expected = """
-    WEBVTT
-
-    00:00:01.000 --> 00:00:01.500
-    訓練 DRILL: 緊急地震速報
-    新 北  震度5弱  到達
-
-    00:00:01.500 --> 00:00:02.224
-    訓練 DRILL: 緊急地震速報（3地域中1）
-    新 中  震度5弱  あと0秒
-
-    00:00:02.224 --> 00:00:03.000
-    訓練 DRILL: 緊急地震速報（3地域中1）
-    新 中  震度5弱  到達
-
-    00:00:03.000 --> 00:00:04.000
-    訓練 DRILL: 緊急地震速報（3地域中1）
-    中  震度3  到達
-
-    00:00:04.000 --> 00:00:09.000
-    訓練 DRILL: 速報は取り消されました
-
-    """
-  with_drill(() => {
-    in_english = run_command("{command} --lines 1 --language en")
-    expect saved_captions().ends_with("the alert is canceled\n")
-    earlier = files_in("out")
-
-    expect run_command("{command} --lines 1 --language ja") == in_english
-    expect saved_captions() == expected
-    expect_same_maps(earlier)
-  })
-}
-
 test "a wrong value is refused by its option's name, and nothing is written" with scenarios {
   (option, value) = each(
     ("--language", "fr"),
@@ -229,15 +171,6 @@ test "a wrong value is refused by its option's name, and nothing is written" wit
     outcome = run_command("{command} {option}={value}")
     expect outcome.exit_code == 2 and outcome.stdout == "" and outcome.stderr.contains(option)
     expect files_in("out").is_empty()
-  })
-}
-
-test "an alert that's never ended gets a warning" with scenarios {
-  with_drill(bulletins: bulletins_header + "1,estimate,0,35,135,0,4.5", () => {
-    outcome = run_command(command)
-    expect outcome.exit_code == 0
-    expect outcome.stderr
-      == "quakedrill: no bulletin ends or cancels the alert, so its caption stays up\n"
   })
 }
 
@@ -461,348 +394,5 @@ test "a file that the user may not read isn't blamed on a link" with scenarios {
   with_drill(() => {
     scenarios.main_host().edit_disk(disk => disk.denied.push(name))
     expect_refused(command, 2, "{name}: access is denied")
-  })
-}
-
-const five_regions = grid_header + """
-  0,0,1.2,潮見
-  0,8,2.6,青葉
-  0,14,2.0,朝凪
-  0,20,2.2,白鷺
-  0,27,2.4,北見
-  """
-
-test "regions that have time take turns, and then the strongest stay" with scenarios {
-  script = """
-    2.000,estimate,0.000,35.4,136.0,10,7.6
-    50.000,end,,,,,
-    """
-  expected = """
-    訓練 DRILL: regions to announce
-
-    Bulletin 1 at 2 s: M7.6 at 35.40N 136.00E, 10 km deep
-      NEW  6- (5.65)      1 s  潮見
-      NEW  6- (5.66)      9 s  青葉
-      NEW  5+ (5.10)     17 s  朝凪
-      NEW  5- (4.87)     24 s  白鷺
-      NEW  5- (4.65)     33 s  北見
-      on air at 2 s: 潮見 / 青葉
-      on air at 5 s: 朝凪 / 白鷺
-      on air at 8 s: 青葉 / 北見
-      on air at 11 s: 朝凪 / 白鷺
-      on air at 14 s: 朝凪 / 北見
-      on air at 17 s: 朝凪 / 白鷺
-      on air at 20 s: 白鷺 / 北見
-      on air at 29 s: 青葉 / 北見
-      on air at 38 s: 潮見 / 青葉
-
-    Bulletin 2 at 50 s: ended
-      nothing to announce
-
-    """
-  with_drill(demo_config, five_regions, bulletins_header + script, () => {
-    expect run_command("{command} --lines 2 --turn 3") == CommandResult { stdout: expected }
-  })
-}
-
-test "only an estimate that announces a region cuts a turn short" with scenarios {
-  script = """
-    2.000,estimate,0.000,35.4,136.0,10,6.8
-    3.000,estimate,0.000,35.4,136.0,10,6.6
-    6.500,estimate,0.000,35.4,136.0,10,7.6
-    7.000,estimate,0.000,35.4,136.0,10,7.4
-    14.000,end,,,,,
-    """
-  expected = """
-    訓練 DRILL: regions to announce
-
-    Bulletin 1 at 2 s: M6.8 at 35.40N 136.00E, 10 km deep
-      NEW  5+ (5.16)      1 s  潮見
-      NEW  5+ (5.01)      9 s  青葉
-      on air at 2 s: 潮見 / 青葉
-
-    Bulletin 2 at 3 s: M6.6 at 35.40N 136.00E, 10 km deep
-           5+ (5.01)      0 s  潮見
-           5- (4.84)      8 s  青葉
-
-    Bulletin 3 at 6.5 s: M7.6 at 35.40N 136.00E, 10 km deep
-      NEW  5+ (5.10)     12 s  朝凪
-      NEW  5- (4.87)     20 s  白鷺
-      NEW  5- (4.65)     29 s  北見
-           6- (5.65)  arrived  潮見
-           6- (5.66)      5 s  青葉
-      on air at 6.5 s: 朝凪 / 白鷺
-
-    Bulletin 4 at 7 s: M7.4 at 35.40N 136.00E, 10 km deep
-           5- (4.93)     12 s  朝凪
-           5- (4.70)     19 s  白鷺
-           4  (4.47)     28 s  北見
-           6- (5.54)  arrived  潮見
-           6- (5.51)      4 s  青葉
-      on air at 9.5 s: 北見 / 青葉
-      on air at 12.5 s: 朝凪 / 白鷺
-
-    Bulletin 5 at 14 s: ended
-      nothing to announce
-
-    """
-  with_drill(demo_config, five_regions, bulletins_header + script, () => {
-    expect run_command("{command} --lines 2 --turn 3") == CommandResult { stdout: expected }
-  })
-}
-
-test "a turn of 999 ms doesn't count, and the desk is told who was missed" with scenarios {
-  script = """
-    2.000,estimate,0.000,35.4,136.0,10,6.8
-    2.999,estimate,0.000,35.4,136.0,10,7.6
-    6.998,cancel,,,,,
-    """
-  expected = """
-    訓練 DRILL: regions to announce
-
-    Bulletin 1 at 2 s: M6.8 at 35.40N 136.00E, 10 km deep
-      NEW  5+ (5.16)      1 s  潮見
-      NEW  5+ (5.01)      9 s  青葉
-      on air at 2 s: 潮見 / 青葉
-
-    Bulletin 2 at 2.999 s: M7.6 at 35.40N 136.00E, 10 km deep
-      NEW  5+ (5.10)     16 s  朝凪
-      NEW  5- (4.87)     23 s  白鷺
-      NEW  5- (4.65)     32 s  北見
-           6- (5.65)      0 s  潮見
-           6- (5.66)      8 s  青葉
-      on air at 2.999 s: 朝凪 / 白鷺
-      on air at 5.999 s: 北見 / 潮見
-
-    Bulletin 3 at 6.998 s: canceled
-      nothing to announce
-      missed: 北見 / 潮見 / 青葉
-
-    """
-  with_drill(demo_config, five_regions, bulletins_header + script, () => {
-    expect run_command("{command} --lines 2 --turn 3") == CommandResult { stdout: expected }
-  })
-}
-
-test "a turn of one second counts, and the next alert starts afresh" with scenarios {
-  script = """
-    2.000,estimate,0.000,35.4,136.0,10,6.8
-    3.000,estimate,0.000,35.4,136.0,10,7.6
-    7.000,cancel,,,,,
-    8.000,estimate,7.000,35.4,136.0,10,6.4
-    10.000,end,,,,,
-    """
-  expected = """
-    訓練 DRILL: regions to announce
-
-    Bulletin 1 at 2 s: M6.8 at 35.40N 136.00E, 10 km deep
-      NEW  5+ (5.16)      1 s  潮見
-      NEW  5+ (5.01)      9 s  青葉
-      on air at 2 s: 潮見 / 青葉
-
-    Bulletin 2 at 3 s: M7.6 at 35.40N 136.00E, 10 km deep
-      NEW  5+ (5.10)     16 s  朝凪
-      NEW  5- (4.87)     23 s  白鷺
-      NEW  5- (4.65)     32 s  北見
-           6- (5.65)      0 s  潮見
-           6- (5.66)      8 s  青葉
-      on air at 3 s: 朝凪 / 白鷺
-      on air at 6 s: 北見 / 青葉
-
-    Bulletin 3 at 7 s: canceled
-      nothing to announce
-
-    Bulletin 4 at 8 s: M6.4 at 35.40N 136.00E, 10 km deep
-      NEW  5- (4.86)      2 s  潮見
-      NEW  5- (4.65)     10 s  青葉
-      on air at 8 s: 潮見 / 青葉
-
-    Bulletin 5 at 10 s: ended
-      nothing to announce
-
-    """
-  at_six_seconds = """
-    00:00:06.000 --> 00:00:06.633
-    訓練 DRILL: 緊急地震速報（5地域中2）
-    新 北見  震度5弱  あと29秒
-    青葉  震度6弱  あと5秒
-
-    """
-  with_drill(demo_config, five_regions, bulletins_header + script, () => {
-    expect run_command("{command} --lines 2 --turn 3 --language ja")
-      == CommandResult { stdout: expected }
-    vtt = saved_captions()
-    expect vtt.contains(at_six_seconds)
-    expect vtt.contains("00:00:07.000 --> 00:00:08.000\n訓練 DRILL: 速報は取り消されました\n")
-    expect vtt.ends_with("00:00:10.000 --> 00:00:15.000\n訓練 DRILL: 速報は終了しました\n")
-  })
-}
-
-test "a bulletin at the end of a turn is applied before the next is chosen" with scenarios {
-  script = """
-    2.000,estimate,0.000,35.4,136.0,10,6.8
-    8.000,estimate,5.000,35.4,136.0,10,6.8
-    11.000,end,,,,,
-    """
-  expected = """
-    訓練 DRILL: regions to announce
-
-    Bulletin 1 at 2 s: M6.8 at 35.40N 136.00E, 10 km deep
-      NEW  5+ (5.16)      1 s  潮見
-      NEW  5+ (5.01)      9 s  青葉
-      on air at 2 s: 潮見
-      on air at 4 s: 青葉
-
-    Bulletin 2 at 8 s: M6.8 at 35.40N 136.00E, 10 km deep
-           5+ (5.16)      0 s  潮見
-           5+ (5.01)      8 s  青葉
-      on air at 8 s: 潮見
-      on air at 10 s: 青葉
-
-    Bulletin 3 at 11 s: ended
-      nothing to announce
-
-    """
-  with_drill(demo_config, five_regions, bulletins_header + script, () => {
-    expect run_command("{command} --lines 1 --turn 2") == CommandResult { stdout: expected }
-  })
-}
-
-test "an alert that's never ended has a last turn" with scenarios {
-  script = """
-    2.000,estimate,0.000,35.4,136.0,10,7.6
-    """
-  expected = """
-    訓練 DRILL: regions to announce
-
-    Bulletin 1 at 2 s: M7.6 at 35.40N 136.00E, 10 km deep
-      NEW  6- (5.65)      1 s  潮見
-      NEW  6- (5.66)      9 s  青葉
-      NEW  5+ (5.10)     17 s  朝凪
-      NEW  5- (4.87)     24 s  白鷺
-      NEW  5- (4.65)     33 s  北見
-      on air at 2 s: 潮見 / 青葉 / 朝凪 / 白鷺
-      on air at 7 s: 青葉 / 朝凪 / 白鷺 / 北見
-      on air at 22 s: 潮見 / 青葉 / 白鷺 / 北見
-      on air at 27 s: 潮見 / 青葉 / 朝凪 / 北見
-      on air at 37 s: 潮見 / 青葉 / 朝凪 / 白鷺
-
-    """
-  with_drill(demo_config, five_regions, bulletins_header + script, () => {
-    outcome = run_command("{command} --lines 4 --turn 5 --language ja")
-    expect outcome.exit_code == 0 and outcome.stdout == expected
-    expect saved_captions()
-      .contains("\n00:00:37.000 --> 999:00:00.000\n訓練 DRILL: 緊急地震速報（5地域中4）\n")
-  })
-}
-
-const five_announced = """
-  訓練 DRILL: regions to announce
-
-  Bulletin 1 at 2 s: M7.6 at 35.40N 136.00E, 10 km deep
-    NEW  6- (5.65)      1 s  潮見
-    NEW  6- (5.66)      9 s  青葉
-    NEW  5+ (5.10)     17 s  朝凪
-    NEW  5- (4.87)     24 s  白鷺
-    NEW  5- (4.65)     33 s  北見
-
-  """
-
-// Returns the first line of each cue's text, leaving out any that's the same as the one before.
-fn headings_in(vtt: Str) -> List<Text> {
-  var headings = vtt.split_text("\n\n").list()[1..].map(cue => "{cue.lines()[1]}")
-  headings.dedup()
-  headings
-}
-
-test "the staff's heading is on every alert cue, and an end keeps its words" with scenarios {
-  (options, alert_line, closing_line) = each(
-    (
-      "--lines 5 --language ja --heading '防災の日 訓練 DRILL: 強い揺れに警戒'",
-      "防災の日 訓練 DRILL: 強い揺れに警戒",
-      "訓練 DRILL: 速報は終了しました",
-    ),
-    (
-      "--heading '訓練 DRILL: TV & radio --> <B>'",
-      "訓練 DRILL: TV &amp; radio --&gt; &lt;B&gt; (4 of 5 regions)",
-      "訓練 DRILL: the alert has ended",
-    ),
-    (
-      "--lines 5 --heading '  訓練 DRILL: strong shaking, take cover now '",
-      "訓練 DRILL: strong shaking, take cover now",
-      "訓練 DRILL: the alert has ended",
-    ),
-    ("--lines 5 --heading '--訓練 DRILL--'", "--訓練 DRILL--", "訓練 DRILL: the alert has ended"),
-  )
-  script = "2.000,estimate,0.000,35.4,136.0,10,7.6\n9.000,end,,,,,\n"
-  expected = five_announced + "\nBulletin 2 at 9 s: ended\n  nothing to announce\n"
-  with_drill(demo_config, five_regions, bulletins_header + script, () => {
-    expect run_command("{command} {options}") == CommandResult { stdout: expected }
-    expect headings_in(saved_captions()) == [alert_line, closing_line]
-  })
-}
-
-test "the staff's heading lasts through turns, and a cancellation keeps its words" with scenarios {
-  options = "--lines 2 --turn 3 --language ja --heading '【訓練 DRILL】地震速報'"
-  script = "2.000,estimate,0.000,35.4,136.0,10,7.6\n9.000,cancel,,,,,\n"
-  expected = five_announced + """
-      on air at 2 s: 潮見 / 青葉
-      on air at 5 s: 朝凪 / 白鷺
-      on air at 8 s: 青葉 / 北見
-
-    Bulletin 2 at 9 s: canceled
-      nothing to announce
-
-    """
-  with_drill(demo_config, five_regions, bulletins_header + script, () => {
-    expect run_command("{command} {options}") == CommandResult { stdout: expected }
-    expect headings_in(saved_captions())
-      == ["【訓練 DRILL】地震速報（5地域中2）", "訓練 DRILL: 速報は取り消されました"]
-  })
-}
-
-test "a heading leaves the desk's report and the maps as they are" with scenarios {
-  with_drill(() => {
-    without = run_command("{command} --lines 1 --turn 1")
-    earlier = files_in("out")
-
-    expect run_command("{command} --lines 1 --turn 1 --heading '訓練 DRILL'") == without
-    expect_same_maps(earlier)
-  })
-}
-
-test "a wrong heading is refused with the reason, and nothing is written" with scenarios {
-  length = "must have 1 to 40 characters, apart from spaces around them"
-  control = "must be UTF-8 with no control character, such as a line break"
-  denial = "must not have 訓練ではありません, 訓練ではない, 訓練ではなく or NOT A DRILL"
-  (text, reason) = each(
-    ("訓練 DRILL: strong shaking, take cover now!", length),
-    ("訓練 DRILL: 地震\n訓練 DRILL: earthquake", control),
-    ("   ", length),
-    ("", length),
-    ("緊急地震速報", "must have both 訓練 and DRILL, so that nobody takes it for a real alert"),
-    ("訓練 mandrill", "must have a DRILL with no letter A to Z directly before or after it"),
-    ("これは訓練ではありません NOT A DRILL", denial),
-    ("これは訓練ではありません DRILL", denial),
-    ("訓練 DRILL: this is Not a Drill", denial),
-  )
-  has_earlier_results = each(false, true)
-  with_drill(() => {
-    if has_earlier_results { write_file("out/captions.vtt", "an earlier drill's") }
-    expect_refused("{command} {shlex.join(["--heading", text])}", 2, "--heading: {reason}")
-  })
-}
-
-test "a name that has the running order's separator is printed as given" with scenarios {
-  with_drill(grid: grid_header + "0,0,1,北 / 南\n", () => {
-    expect run_command("{command} --turn 1").stdout.contains("\n  on air at 1 s: 北 / 南\n")
-  })
-}
-
-test "a heading may deny that the earthquake is real" with scenarios {
-  text = "訓練DRILL 実際の地震ではありません"
-  with_drill(demo_config, two_regions, one_alert, () => {
-    expect run_command("{command} --heading '{text}'") == CommandResult { stdout: two_announced }
-    expect headings_in(saved_captions())[0] == text
   })
 }
