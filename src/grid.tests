@@ -1,4 +1,6 @@
-import ./samples { grid_header }
+import server/scenarios { CommandResult, run_command }
+import ./main { command, expect_mistake, saved_captions, with_drill }
+import ./samples { bulletins_header, demo_config, grid_header }
 
 const whole_degrees = Placement {
   north: 40.0,
@@ -101,3 +103,52 @@ expect mistake_in("0,0,1,a\u{200e}\u{2060}\u{ad}")
 
 expect parse_rows("0,0,1,葛城\n0,1,1,葛\u{e0100}城\n0,2,1,葛城\u{fe00} ").regions
   == ["葛城", "葛\u{e0100}城", "葛城\u{fe00}"]
+
+// Names, through the whole command
+
+test "a name with an invisible character is refused, with its line and its code" with scenarios {
+  (cells, code, line) = each(
+    (grid_header + "0,0,1.5,青葉湾岸\n0,10,1.5,青葉\u{200b}湾岸\n", "U+200B", 3),
+    (grid_header + "0,0,1.5,\u{2060}\n", "U+2060", 2),
+    (
+      "\u{feff}region,row,column,softness\r\n"
+        + "青葉湾岸,0,0,1.5\r\n\u{feff}青葉湾岸,0,10,1.5\r\n",
+      "U+FEFF",
+      3,
+    ),
+    (
+      grid_header + "0,10,1.5,\"青葉\"\"湾岸\"\"\"\n0,0,1.5,\"潮見\u{ad}半島\u{200d}\"\n",
+      "U+00AD",
+      3,
+    ),
+  )
+  message = "the region's name has the invisible character {code}, on line {line}"
+  with_drill(() => { expect_mistake("grid.csv", cells, message) })
+}
+
+test "a name of only variation selectors and spaces is no region" with scenarios {
+  cells = grid_header + "0,0,1.5,\u{fe00} \u{e0100}\n"
+  with_drill(() => {
+    expect_mistake("grid.csv", cells, "the cell has no region, on line 2")
+  })
+}
+
+test "a variation selector or a wide space in a name is shown as given" with scenarios {
+  expected = """
+    訓練 DRILL: regions to announce
+
+    Bulletin 1 at 4 s: M7.0 at 35.40N 136.10E, 10 km deep
+      NEW  5+ (5.41)      0 s  葛\u{e0100}城
+      NEW  5- (4.77)      7 s  青葉\u{3000}湾岸
+
+    Bulletin 2 at 9 s: ended
+      nothing to announce
+
+    """
+  cells = "\u{feff}{grid_header}0,0,1.5,葛\u{e0100}城\n0,10,1.5,青葉\u{3000}湾岸\n"
+  script = bulletins_header + "4,estimate,0,35.4,136.1,10,7.0\n9,end,,,,,\n"
+  with_drill(demo_config, cells, script, () => {
+    expect run_command(command) == CommandResult { stdout: expected }
+    expect saved_captions().contains("NEW 葛\u{e0100}城  5+  0 s\nNEW 青葉\u{3000}湾岸  5-  7 s\n")
+  })
+}

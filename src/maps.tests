@@ -1,8 +1,13 @@
+import server/scenarios { CommandResult, read_file_bytes, run_command }
 import ./bulletins { Bulletin }
+import ./config
+import ./desk
+import ./main { command, files_in, with_drill }
 import ./plain_drill
 import ./plain_maps
 import ./plain_png
-import ./samples { demo_grid, grid_header, model_of }
+import ./running_order { Segment }
+import ./samples { bulletins_header, demo_config, demo_grid, grid_header, model_of }
 import ./shaking { Model }
 
 // The two cells are a degree apart, from north to south.
@@ -150,4 +155,111 @@ type MarkedY = Int where 10 <= it <= 790
 test "a cross hides nothing but what's under its arms" (x: MarkedX, y: MarkedY) {
   set_time_limit(120s)
   expect_open_cross(x, y)
+}
+
+// Through the whole command
+
+test "each estimate gets a map, which has its bulletin's number" with scenarios {
+  script = bulletins_header + "1,estimate,0,35,135,0,5\n2,end,,,,,\n3,estimate,0,35,135,0,4"
+  with_drill(bulletins: script, () => {
+    expect run_command(command).exit_code == 0
+    expect files_in("out").keys() == ["captions.vtt", "map-001.png", "map-003.png"]
+  })
+}
+
+test "a drill with no estimate has no maps" with scenarios {
+  with_drill(bulletins: bulletins_header + "1,end,,,,,", () => {
+    expect run_command(command).stdout
+      .ends_with("Bulletin 1 at 1 s: ended\n  nothing to announce\n")
+    expect files_in("out").keys() == ["captions.vtt"]
+  })
+}
+
+// These make three batches, which begin at bulletins 1, 35 and 68. An alert runs on into the
+// second, and one is ended just before the third. Each estimate has its own size, place and
+// countdowns.
+fn long_script() -> Text {
+  var script = "{bulletins_header}"
+  for n in 1..=70 {
+    place = "{F64(3420 + n * 37 % 90) / 100.0},{F64(13_660 + n * 53 % 130) / 100.0},{10 + n % 20}"
+    magnitude = if n is 12 | 35 | 70 { 40 } else { 55 + n * 5 % 12 }
+    script.add(match n {
+      10 | 67 => "{n},end,,,,,\n"
+      30 => "{n},cancel,,,,,\n"
+      else => "{n},estimate,{n - n % 13},{place},{F64(magnitude) / 10.0}\n"
+    })
+  }
+
+  script
+}
+
+test "a long drill's saved maps and lists are the plain version's" with scenarios {
+  set_time_limit(120s)
+  model = model_of(demo_grid)
+  script = bulletins.parse(long_script())
+  steps = plain_drill.steps(model, script)
+
+  // These maps outline regions that are all below the threshold by now,
+  for number in [12, 35, 70] {
+    listed = steps[number - 1].listed
+    expect 0 < listed.size < model.grid.regions.size
+    expect listed.all(listing => listing.forecast.intensity < 450)
+  }
+
+  // and these have lost some outlines to an end or a cancellation.
+  for number in [11, 31, 68] {
+    expect steps[number - 1].listed.size < steps[number - 3].listed.size
+  }
+
+  atlas = plain_maps.Atlas.new(model, script.filter_map(Bulletin.quake))
+  with_drill(demo_config, demo_grid, long_script(), () => {
+    outcome = run_command(command)
+    no_turns = List.filled(steps.size, Segment {})
+    expect outcome.exit_code == 0
+      and outcome.stdout == desk.report(steps, no_turns, model.grid.regions)
+
+    for i, step in steps {
+      saved = read_file_bytes("out/map-{(i + 1).zero_pad(3)}.png")
+      expect saved == step.bulletin.quake().map(quake => {
+        frame = atlas.draw(model, i + 1, step, quake)
+        plain_png.encode(frame.width, frame.pixels, palette.colors)
+      })
+    }
+  })
+}
+
+test "a region of one pixel at the epicenter shows, with its outline" with scenarios {
+  national_config = demo_config
+    .replace(": 35.5,", ": 45,")
+    .replace(": 136.0,", ": 129,")
+    .replace(": 150", ": 7.5")
+    .replace(": 180", ": 11.25")
+  cells = grid_header + "0,4800,1,北\n6599,0,1,南\n4300,3767,2.4,内陸\n"
+  script = bulletins_header + "1,estimate,0,36.04,140.77,5,4.9\n9,end,,,,,\n"
+  expected = """
+    訓練 DRILL: regions to announce
+
+    Bulletin 1 at 1 s: M4.9 at 36.04N 140.77E, 5 km deep
+      NEW  5- (4.72)      0 s  内陸
+
+    Bulletin 2 at 9 s: ended
+      nothing to announce
+
+    """
+
+  model = model_of(cells, config.parse(national_config))
+  steps = plain_drill.steps(model, bulletins.parse(script))
+  quake = steps[0].bulletin.quake() else panic("the first bulletin is an estimate")
+  frame = plain_maps.Atlas.new(model, [quake]).draw(model, 1, steps[0], quake)
+  with_drill(national_config, cells, script, () => {
+    expect run_command(command) == CommandResult { stdout: expected }
+    expect read_file_bytes("out/map-001.png")
+      == plain_png.encode(frame.width, frame.pixels, palette.colors)
+  })
+
+  // Each panel has an outline of 7 by 7 around the pixel.
+  panels = frame.cropped(170, 970).pixels
+  expect panels.count(color => color == palette.of_class(:five_lower)) == 1
+  expect panels.count(color => color == palette.of_band(:under_5)) == 1
+  expect panels.count(color => color == palette.outline) == 2 * (7 * 7 - 1)
 }
