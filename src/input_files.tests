@@ -1,9 +1,10 @@
 // These tests give the whole command files that it has to refuse. grid.tests has regions' names.
 import server/scenarios { remove_file, write_file }
 import ./main {
-  command, expect_mistake, expect_refused, simple_bulletins, simple_config, simple_grid, with_drill,
+  command, expect_mistake, expect_refused, one_alert, simple_bulletins, simple_config, simple_grid,
+  three_regions, with_drill,
 }
-import ./samples { grid_header }
+import ./samples { bulletins_header, demo_config, grid_header }
 
 test "a file that can't be used is named" with scenarios {
   with_drill(() => {
@@ -32,6 +33,27 @@ test "a file that the user may not read isn't blamed on a link" with scenarios {
 test "a grid with two columns of softness is refused" with scenarios {
   with_drill(grid: "row,column,softness,region,softness \n0,0,1,北,100\n", () => {
     expect_refused(command, 1, "grid.csv: softness : appears twice, on line 2")
+  })
+}
+
+test "a mistake in any of the three files is found before anything is written" with scenarios {
+  (name, contents, message) = each(
+    ("grid.csv", three_regions + "0,8,1.0,白鷺\n", "the cell in row 0, column 8 is given twice"),
+    (
+      "bulletins.csv",
+      bulletins_header
+        + "2,estimate,0,35.4,136.0,10,6.8\n2,estimate,0,35.4,136.0,10,7.6\n9,end,,,,,\n",
+      "time: must be later than the bulletin before, on line 3",
+    ),
+    (
+      "config.json",
+      demo_config.replace("0.0034", "-0.0034"),
+      `"fading.absorption": must be 0 to 0.1`,
+    ),
+  )
+  with_drill(demo_config, three_regions, one_alert, () => {
+    write_file(name, contents)
+    expect_refused(command, 1, "{name}: {message}")
   })
 }
 

@@ -32,8 +32,12 @@ pub const simple_bulletins = bulletins_header + """
   4,cancel,,,,,
   """
 
-// A short drill on the demo's configuration, and its report.
+// These are in a row, from west to east, on the demo's configuration.
 pub const two_regions = grid_header + "0,0,1.2,潮見\n0,8,2.6,青葉\n"
+pub const three_regions = two_regions + "0,14,2.0,朝凪\n"
+pub const five_regions = three_regions + "0,20,2.2,白鷺\n0,27,2.4,北見\n"
+
+// A short drill, and its report on the two regions.
 pub const one_alert = bulletins_header + "2,estimate,0,35.4,136.0,10,7.6\n9,end,,,,,\n"
 pub const two_announced = """
   訓練 DRILL: regions to announce
@@ -45,15 +49,6 @@ pub const two_announced = """
   Bulletin 2 at 9 s: ended
     nothing to announce
 
-  """
-
-// These are in a row, from west to east, on the demo's configuration.
-pub const five_regions = grid_header + """
-  0,0,1.2,潮見
-  0,8,2.6,青葉
-  0,14,2.0,朝凪
-  0,20,2.2,白鷺
-  0,27,2.4,北見
   """
 
 pub const command = "config.json grid.csv bulletins.csv --out out"

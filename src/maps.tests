@@ -7,7 +7,7 @@ import ./plain_drill
 import ./plain_maps
 import ./plain_png
 import ./running_order { Segment }
-import ./samples { bulletins_header, demo_config, demo_grid, grid_header, model_of }
+import ./samples { bulletins_header, demo_config, demo_config_at, demo_grid, grid_header, model_of }
 import ./shaking { Model }
 
 // The two cells are a degree apart, from north to south.
@@ -229,11 +229,7 @@ test "a long drill's saved maps and lists are the plain version's" with scenario
 }
 
 test "a region of one pixel at the epicenter shows, with its outline" with scenarios {
-  national_config = demo_config
-    .replace(": 35.5,", ": 45,")
-    .replace(": 136.0,", ": 129,")
-    .replace(": 150", ": 7.5")
-    .replace(": 180", ": 11.25")
+  national_config = demo_config_at(45.0, 129.0, 7.5, 11.25)
   cells = grid_header + "0,4800,1,北\n6599,0,1,南\n4300,3767,2.4,内陸\n"
   script = bulletins_header + "1,estimate,0,36.04,140.77,5,4.9\n9,end,,,,,\n"
   expected = """

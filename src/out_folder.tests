@@ -5,7 +5,7 @@ import system
 import server/scenarios { CommandResult, read_file, remove_file, run_command, write_file }
 import ./main {
   command, expect_refused, files_in, one_alert, saved_captions, simple_bulletins, simple_config,
-  simple_grid, two_announced, two_regions, with_drill,
+  simple_grid, three_regions, two_announced, two_regions, with_drill,
 }
 import ./samples { bulletins_header, demo_config, grid_header }
 
@@ -184,12 +184,13 @@ test "an input that has a result's place is kept, whenever the folder is renamed
 // Results that can't be written
 
 test "a folder that can't be made is reported, with no list" with scenarios {
-  with_drill(() => {
-    write_file("out", "a file")
+  with_drill(demo_config, three_regions, one_alert, () => {
+    write_file("out", "a file, and not a folder\n")
     outcome = run_command(command)
     expect outcome.exit_code == 3
       and outcome.stdout == ""
       and outcome.stderr.starts_with("quakedrill: out: ")
+    expect read_file("out") == "a file, and not a folder\n"
   })
 }
 
