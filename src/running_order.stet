@@ -1,4 +1,6 @@
 // Decides which of the listed regions are on the air, and when.
+part proofs/running_order
+
 import ./alert { Listing, Step }
 import ./turn_queue { LastTurns, Queue }
 
@@ -80,6 +82,17 @@ spec fn marks_every_change(segments: [Segment], steps: [Step]) -> Bool {
         lineup.has(steps[i], region) == was_on_air(segments, steps, i, k, region)
       }
     }
+  }
+}
+
+// Each handover has the queue's choice from the list that stands, for that moment and all the
+// lines.
+spec fn are_chosen(lineups: [Lineup], step: Step, lines: Int) -> Bool {
+  every lineup in lineups {
+    not lineup.is_handover
+      or any Queue.choose(_, listed, _, now, room) returned places {
+        listed == step.listed and now == lineup.start and room == lines and places == lineup.places
+      }
   }
 }
 
@@ -177,26 +190,6 @@ data Turn { start: Int = 0, end: Int = 0, regions: Set<Size> = Set() }
 type Rota { turn: Turn = Turn {}, last_turns: LastTurns = Map() }
   claim every _, start in @last_turns { start <= @turn.start }
 
-spec fn follow_on(lineups: [Lineup], step: Step, before: Set<Size>) -> Bool {
-  every k, lineup in lineups {
-    lineup.is_handover or every region: Size {
-      lineup.has(step, region)
-        == if k > 0 { lineups[k - 1].has(step, region) } else { before.has(region) }
-    }
-  }
-}
-
-// Each handover has the queue's choice from the list that stands, for that moment and all the
-// lines.
-spec fn are_chosen(lineups: [Lineup], step: Step, lines: Int) -> Bool {
-  every lineup in lineups {
-    not lineup.is_handover
-      or any Queue.choose(_, listed, _, now, room) returned places {
-        listed == step.listed and now == lineup.start and room == lines and places == lineup.places
-      }
-  }
-}
-
 // Returns the lineups from the step's bulletin until just before `until`. A turn that ends at that
 // very time is left running, so that the next bulletin is applied first.
 fn Rota.air(edit self, step: Step, until: Int, lines: Lines, turn_ms: TurnMs) -> List<Lineup> {
@@ -214,53 +207,84 @@ fn Rota.air(edit self, step: Step, until: Int, lines: Lines, turn_ms: TurnMs) ->
   claim are_chosen(result, step, lines)
 
   listed = step.listed
-  var now = if listed.any(listing => step.is_new(listing)) {
-    Int(step.bulletin.time)
-  } else {
-    @turn.end
-  }
-
-  var lineups = List<Lineup>(), queue = Queue.new(listed)
-  if step.bulletin.time < now {
-    lineups.push(Lineup { start: step.bulletin.time, places: places_of(@turn.regions, listed) })
-  }
-
+  var now = @turn.actual_end(step)
+  var lineups = @turn.carry_over(step, now), queue = Queue.new(listed)
   while now < until {
     invariant @turn.start <= min(now, until) and queue.is_for(listed, @last_turns, now)
+    invariant follow_on(lineups, step, old @turn.regions)
     invariant if lineups.is_empty() {
       now == step.bulletin.time and @turn.regions == old @turn.regions
     } else {
-      now == @turn.end
-        and not @turn.regions.is_empty()
-        and Segment { lineups }.covers(step, min(now, until))
-        and every region: Size {
-          @turn.regions.has(region) == is_left_on_air(lineups, lineups.size, step, region)
-        }
+      @turn.is_last_of(lineups, step, now, until)
     }
 
-    spec before = @last_turns
-    @end_turn(now)
-    proof turn_queue.still_serves(queue, listed, before, now, @last_turns, now)
-    places = queue.choose(listed, @last_turns, now, lines)
-    regions = Set.of(places.map(place => listed[place].region))
-    is_handover = regions != @turn.regions
-    if is_handover or lineups.is_empty() {
-      lineups.push(Lineup { start: now, places, is_handover })
-    }
-
-    // Once nobody is waiting or has time left, every turn until the next bulletin is the same. So
-    // they're taken as one, which may last for 999 hours.
-    is_settled = places.all(place => {
-      @last_turns.has(listed[place].region) and listed[place].forecast.arrival <= now
-    })
-
-    length = if is_settled { (until - now).round_up(turn_ms) } else { turn_ms }
-    @turn = Turn { start: now, end: now + length, regions }
-    proof turn_queue.still_serves(queue, listed, @last_turns, now, @last_turns, @turn.end)
-    now = @turn.end
+    places = @choose_next(edit queue, listed, now, lines)
+    end = now + @length_of_turn(places, listed, now, until, turn_ms)
+    next = Turn { start: now, end, regions: Set.of(places.map(place => listed[place].region)) }
+    proof hands_over(@turn, next, places, lineups, step, old @turn.regions)
+    @turn.hand_over(next, places, edit lineups)
+    proof turn_queue.still_serves(queue, listed, @last_turns, now, @last_turns, end)
+    (@turn, now) = (next, end)
   }
 
   lineups
+}
+
+// A bulletin that announces a region cuts the running turn short.
+fn Turn.actual_end(self, step: Step) -> Int {
+  if step.listed.any(listing => step.is_new(listing)) { step.bulletin.time } else { @end }
+}
+
+// Returns the lineup that keeps the running turn's regions on the air until `end`, at their places
+// in the step's new list. There's none if the turn ends with the bulletin.
+fn Turn.carry_over(self, step: Step, end: Int) -> List<Lineup> {
+  proved require every region in @regions { alert.is_listed(step.listed, region) }
+  claim result.is_empty() == (end <= step.bulletin.time) and follow_on(result, step, @regions)
+
+  if end <= step.bulletin.time { return [] }
+  [Lineup { start: step.bulletin.time, places: places_of(@regions, step.listed) }]
+}
+
+// Ends the running turn, and returns the places of the next one's regions.
+fn Rota.choose_next(
+  edit self,
+  edit queue: Queue,
+  listed: [Listing],
+  now: Int,
+  lines: Lines,
+) -> List<Size> {
+  proved require queue.is_for(listed, @last_turns, now)
+
+  spec before = @last_turns
+  @end_turn(now)
+  proof turn_queue.still_serves(queue, listed, before, now, @last_turns, now)
+  queue.choose(listed, @last_turns, now, lines)
+}
+
+// Once none of the chosen is waiting or has time left, every turn until the next bulletin is the
+// same. So they're taken as one, which may last for 999 hours.
+fn Rota.length_of_turn(
+  self,
+  places: [Size],
+  listed: [Listing],
+  now: Int,
+  until: Int,
+  turn_ms: TurnMs,
+) -> Int {
+  is_settled = places.all(place => {
+    @last_turns.has(listed[place].region) and listed[place].forecast.arrival <= now
+  })
+
+  if is_settled { (until - now).round_up(turn_ms) } else { turn_ms }
+}
+
+// Adds the next turn's lineup, as a handover if its regions aren't this turn's. If they are, it
+// only needs one as the first of its step.
+fn Turn.hand_over(self, next: Turn, take places: List<Size>, edit lineups: List<Lineup>) {
+  is_handover = next.regions != @regions
+  if is_handover or lineups.is_empty() {
+    lineups.push(Lineup { start: next.start, places, is_handover })
+  }
 }
 
 fn Rota.end_turn(edit self, now: Int) {
