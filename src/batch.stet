@@ -56,12 +56,16 @@ pub inline fn Bounds.take_in(edit self, least: Lanes, most: Lanes) {
 // In a row, X² is `offset + scale * column_term`.
 pub data RowTerms { offset: Lanes, scale: Lanes }
 
+// The least X² of each band of countdowns after the first.
+pub type BandStarts = [Lanes; later_bands]
+const later_bands = palette.Band.all.size - 1
+
 pub type Batch {
   pub readonly count: Size,  // The lanes after these repeat the last estimate.
   pub readonly sources: [Source; lanes],
-  pub readonly columns: List<Lanes>,     // The term of each column, from the grid's first.
-  pub readonly bins: List<Bounds>,       // Those of each of the view's column bins.
-  pub readonly band_starts: [Lanes; 7],  // The least X² of each band of countdowns after the first.
+  pub readonly columns: List<Lanes>,  // The term of each column, from the grid's first.
+  pub readonly bins: List<Bounds>,    // Those of each of the view's column bins.
+  pub readonly band_starts: BandStarts,
   base: Lanes,
   near_km: Lanes,
   largest_softness_term: F32,
@@ -115,7 +119,7 @@ pub fn Batch.new(model: Model, bins: [Bin], script: [Bulletin]) -> Batch {
     }
   }
 
-  var band_starts = [[F32(0); lanes]; 7]
+  var band_starts = [[F32(0); lanes]; later_bands]
   for band, edit starts in band_starts {
     starts = by_lane(k => first_square_after(band, issued[k].0, sources[k]))
   }

@@ -14,7 +14,8 @@ import ./outline { Outline }
 import ./palette { Band }
 import ./png { Encoder, block }
 import ./scale { Class }
-import ./sweep { Shade, Swept }
+import ./shade { Half, Shade }
+import ./sweep { Swept }
 import ./tiling { Tiling }
 import ./view { View }
 
@@ -228,12 +229,12 @@ simd fn Atlas.draw_panels(
 
     ground = if y < panel_height { @blank.panels_row[..] } else { @blank.gap_row[..] }
     width = (right - left).round_up(block)
-    for panel in panels {
+    in_each_panel(panel => {
       edit pixels = row[panel.x..]
       copy_blocks(ground[panel.x + left..][..width], edit pixels[left..][..width])
       paint_land(panel, shades, shading, edit pixels[coast.0..])
       for stroke in strokes { pixels[stroke.left..stroke.right].fill(stroke.color) }
-    }
+    })
 
     for panel in panels {
       picture.change(panel.x + left, row[panel.x + left..][..width])
@@ -243,22 +244,18 @@ simd fn Atlas.draw_panels(
 
 inline fn covering(a: (Int, Int), b: (Int, Int)) -> (Int, Int) { (min(a.0, b.0), max(a.1, b.1)) }
 
-// A panel shows four bits of each shade.
-data Panel { x: Size, is_high_half: Bool, colors: [u8; 16] }
+// A panel shows one half of each shade.
+data Panel { x: Size, half: Half, colors: [u8; shade.codes] }
 
-const panels = both_panels()
+const panels = [
+  Panel { x: intensity_panel.x, half: :level, colors: Half.level.colors() },
+  Panel { x: countdown_panel.x, half: :band, colors: Half.band.colors() },
+]
 
-fn both_panels() -> [Panel; 2] {
-  var levels = [palette.sea; 16], bands = [palette.sea; 16]
-  for level in 0..15 {
-    levels[level + 1] = palette.of_class(scale.class_of(i32(level * sweep.level_hundredths)))
-  }
-
-  for band in Band.all { bands[Int(band) + 1] = palette.of_band(band) }
-  [
-    Panel { x: intensity_panel.x, is_high_half: false, colors: levels },
-    Panel { x: countdown_panel.x, is_high_half: true, colors: bands },
-  ]
+// Unlike a loop, this always gives each panel its own code, where its half and place are constants.
+inline fn in_each_panel(draw: fn(Panel)) {
+  draw(panels[0])
+  draw(panels[1])
 }
 
 inline fn copy_blocks(from: [u8], edit to: [u8]) {
@@ -274,17 +271,11 @@ inline fn copy_blocks(from: [u8], edit to: [u8]) {
 inline fn paint_land(panel: Panel, shades: [Shade], shading: [u8], edit pixels: [u8]) {
   require shades.size >= shading.size, pixels.size >= shading.size
 
-  var colors = [u8(0); 16], at: Size = 0
-  for k in 0..16 { colors[k] = panel.colors[k] }
+  var colors = [u8(0); shade.codes], at: Size = 0
+  for k in 0..shade.codes { colors[k] = panel.colors[k] }
   while at + block <= shading.size {
-    var halves = [u8(0); block]
-    for k in 0..block { halves[k] = shades[at + k] }
-    if panel.is_high_half {
-      for k in 0..block { halves[k] >>= 4 }
-    }
-
     for k in 0..block {
-      color = colors[halves[k] & 15] +% shading[at + k]
+      color = colors[panel.half.code_in(shades[at + k])] +% shading[at + k]
       pixels[at + k] = if shading[at + k] == past_belt { pixels[at + k] } else { color }
     }
 

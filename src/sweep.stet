@@ -10,26 +10,15 @@ import cpu/simd512
 import ./batch { Batch, Lane, Margins, by_lane, greater, lanes, lesser }
 import ./grid { Cell }
 import ./patches { Gathered, Scene, Worst, no_cells }
+import ./shade { Pixel, Shade, empty_pixel }
 import ./shaking { Forecast, Model, to_i32 }
 import ./tiling { Belt, Block, Tiling, Zone }
 import ./view { Bin }
 
 part proofs/sweep
 
-// What a pixel shows. Its high four bits are its band of countdowns, and its low four are its
-// level, both counted from 1. A pixel with no cells is 0.
-pub type Shade = u8
-
-// A level is half a degree of intensity, since each class begins at a multiple of that.
-pub const level_hundredths = 50
-const top_level = 13
-
-inline fn level_of(hundredths: F32) -> F32 {
-  lesser(greater((hundredths * 0.02).floor(), 0.0), F32(top_level))
-}
-
 // The results for one zone.
-pub type Swept { regions: List<Worst>, shades: List<u8> }
+pub type Swept { regions: List<Worst>, shades: List<Shade> }
 
 pub fn Swept.empty() -> Swept { Swept { regions: [], shades: [] } }
 
@@ -166,7 +155,7 @@ data Doubt { patch: Patch, lane: u8, is_level_in_doubt: Bool, most: F32 }
 // What's been found so far. Intensities here are whole, and never more than the true ones.
 data Findings {
   regions: List<Worst>,
-  bins: List<Worst>,  // For each of the belt's column bins, with its intensity as a level.
+  bins: List<Pixel>,  // For each of the belt's column bins.
   first_bin: Size,
   doubts: List<Doubt>,
 }
@@ -222,7 +211,7 @@ pub fn zone(
     bins = columns[
       found.first_bin..columns.partition_point(bin => bin.first_pixel < belt.left + belt.width)
     ]
-    found.bins.grow_to(bins.size, no_cells)
+    found.bins.grow_to(bins.size, empty_pixel)
     sweep_belt(scenes[at], at, proof_only(area.regions), edit found)
     store_shades(bins, edit found.bins, terms, area.pixels + spare, edit shades[belt.first_pixel..])
     prove every done in 0..at {
@@ -303,12 +292,7 @@ inline fn Swept.settle_one(
   intensity = scene.strongest(block, bin, lane, edit scratch)
   highest = greater(intensity, highest)
   start = start_of(area, scene.belt, lane) - scene.belt.left
-  raise_levels(edit @shades[start + bin.first_pixel..start + bin.end_pixel], intensity)
-}
-
-fn raise_levels(edit shades: [Shade], intensity: F32) {
-  level = u8((to_i32(intensity) / level_hundredths).clamp(0, top_level) + 1)
-  for edit shade in shades { shade = max(shade, (shade & 0xf0) | level) }
+  shade.raise_levels(edit @shades[start + bin.first_pixel..start + bin.end_pixel], intensity)
 }
 
 // One line serves this many column bins, if that keeps its error within tolerance.
@@ -406,7 +390,7 @@ inline fn record(
   margins: Margins,
   count: Size,
   edit region: Worst,
-  edit pixel: Worst,
+  edit pixel: Pixel,
   edit doubts: List<Doubt>,
 ) {
   claim Tally { region, doubts }.records(
@@ -419,11 +403,11 @@ inline fn record(
 
   least = by_lane(k => margins.least(k, worst.intensity[k]))
   most = by_lane(k => margins.most(k, worst.intensity[k]))
-  level = by_lane(k => level_of(least[k]))
+  level = by_lane(k => shade.level_of(least[k]))
   region.take_in(least, worst.square)
   pixel.take_in(level, worst.square)
 
-  for_level = masks.bitmask_x32(k => lesser(most[k] * 0.02, F32(top_level)) >= level[k] + 1.0)
+  for_level = masks.bitmask_x32(k => shade.is_above_level(most[k], level[k]))
   for_region = masks.bitmask_x32(k => most[k] > region.intensity[k])
   var doubted = u64(for_level) | u64(for_region)
   while masks.first_set_bit(doubted) < count {
@@ -444,26 +428,20 @@ inline fn record(
 // Writes a belt's shades for each lane, `stride` apart, and clears `found` for the next belt.
 simd fn store_shades(
   bins: [Bin],
-  edit found: [Worst],
+  edit found: [Pixel],
   terms: Batch,
   stride: Size,
   edit shades: [Shade],
 ) {
   simd512.enable()
+
+  // Each lane's shades are gathered in a word, and stored four at a time.
   var four = [u32(0); lanes], pixels = 0
   for at, bin in bins {
-    worst = found[at]
-    var value = by_lane(k => worst.intensity[k] + 17.0)
-    for starts in terms.band_starts {
-      for k in 0..lanes {
-        value[k] = if worst.square[k] >= starts[k] { value[k] + 16.0 } else { value[k] }
-      }
-    }
-
-    shade = by_lane(k => u32(value[k].to_int_clamped(0, 255)))
-    found[at] = no_cells
+    shade_in_lane = found[at].shades(terms.band_starts)
+    found[at] = empty_pixel
     for _ in bin.first_pixel..bin.end_pixel {
-      for k in 0..lanes { four[k] = (four[k] >> 8) | (shade[k] <<% 24) }
+      for k in 0..lanes { four[k] = (four[k] >> 8) | (shade_in_lane[k] <<% 24) }
       pixels += 1
       if pixels % 4 == 0 {
         for k in 0..terms.count { shades.store_le32(k * stride + pixels - 4, four[k]) }

@@ -47,8 +47,7 @@ fn expect_reference_answers(model: Model, script: [Bulletin], panel_size: Size, 
       if shades[at] == 0 { continue }
       left = countdown.at(bulletin.time, quake.origin_time + worst.travel_time)
       expect Int(shades[at] >> 4) - 1 == Int(palette.band_of(left))
-      expect scale.class_of((i32(shades[at] & 15) - 1) * level_hundredths)
-        == scale.class_of(worst.intensity)
+      expect scale.class_of((i32(shades[at] & 15) - 1) * 50) == scale.class_of(worst.intensity)
     }
   }
 }
@@ -127,12 +126,6 @@ test "next to the hypocenter, where no line will do, in few lanes or in many" {
   })
 
   expect_reference_answers(model_of(demo_grid, drill), script, 60, 300)
-}
-
-test "each level begins at its own hundredth, though 0.02 isn't exact" {
-  for hundredths in -100..1100 {
-    expect level_of(F32(hundredths)) == F32(hundredths.floor_div(50).clamp(0, top_level))
-  }
 }
 
 // Returns two magnitudes that 32 bits can hardly tell apart, of which only the second brings region
