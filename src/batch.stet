@@ -9,6 +9,7 @@ import ./countdown
 import ./grid { Cell }
 import ./palette
 import ./shaking { Model, Source, earth_radius_km, fast_log2, haversine }
+import ./softness
 import ./view { Bin }
 
 pub const lanes = 32
@@ -68,7 +69,7 @@ pub type Batch {
   pub readonly band_starts: BandStarts,
   base: Lanes,
   near_km: Lanes,
-  largest_softness_term: F32,
+  largest_softness_term: F32,  // The most that any ground could add or take away, in hundredths.
   latitudes: Angles,
   latitude_cosines: [F64; lanes],
   depths: [F64; lanes],
@@ -136,7 +137,7 @@ pub fn Batch.new(model: Model, bins: [Bin], script: [Bulletin]) -> Batch {
     band_starts,
     base: by_lane(k => sources[k].base),
     near_km: by_lane(k => sources[k].near_km),
-    largest_softness_term: F32(300.0 * model.config.fading.softness),
+    largest_softness_term: F32(100.0 * softness.largest_log10 * model.config.fading.softness),
     latitudes,
     latitude_cosines: cosines_of(latitudes.degrees),
     depths: by_lane(k => F64(quakes[k].depth_km)),

@@ -22,6 +22,12 @@ pub data Strip {
 // Returns the column after its last.
 pub fn Strip.end(self) -> Int { Int(@column) + @size }
 
+// Every column fits in this many bits.
+const column_bits = 20
+
+// Orders strips by their group, and then from west to east. One number sorts faster than a pair.
+pub inline fn Strip.key_within(self, group: Int) -> Int { (group << column_bits) + @column }
+
 // Claims speak of single cells, though none is stored. `index` is into Grid.softness.
 pub spec data Cell { row: i32, column: Int, index: Int }
 
@@ -197,7 +203,7 @@ fn Cells.sorted(take self) -> Cells {
   sorted
 }
 
-fn place_of(strip: Strip) -> Int { (Int(strip.row) << 20) + strip.column }
+fn place_of(strip: Strip) -> Int { strip.key_within(strip.row) }
 
 pub fn Grid.new(take cells: Cells, placement: Placement) -> Grid {
   Cells { regions, strips, softness } = take cells.sorted()

@@ -261,6 +261,10 @@ pub spec fn Scene.is_in_grid(self, block: Block) -> Bool {
   }
 }
 
+// A patch takes a few cells from each of many rows, which is hard for the processor to foresee. So
+// it asks for those that are this far east, for later patches. That saves about 2% of the time.
+const cells_ahead = 128
+
 // This is the loop over every cell. `intensities` is given a cell's X² and its softness.
 simd fn Scene.estimate_cells<T: Plain>(
   self,
@@ -297,7 +301,7 @@ simd fn Scene.estimate_cells<T: Plain>(
       across = columns[from - west..to - west]
       first_cell = span.first_cell + from - span.column
       ground = cells[first_cell..][..across.size]
-      cells.prefetch(first_cell + 128)
+      cells.prefetch(first_cell + cells_ahead)
       for at in 0..across.size {
         invariant @is_from_patch(block, bin, line, intensity, nearest)
         invariant every cell: Cell {

@@ -169,6 +169,9 @@ inline fn read_hundredths(bytes: [u8]) -> (u16, NumberSize)? {
 
   // With one digit, a point and two more, this leaves the digits' values and a zero.
   word = bytes.load_le32(0) ^ 0x3030_2e30
+
+  // Adding 0x76 sets a byte's top bit if it's over 9, and adding 0x7f does if it's over 0. One that
+  // has that bit already could carry into the next, so the word's own top bits are tested too.
   if (word | (word +% 0x7676_7f76)) & 0x8080_8080 == 0 and word != 0 {
     return (u16((word & 0xf) * 100 + ((word >> 16) & 0xf) * 10 + (word >> 24)), 4)
   }

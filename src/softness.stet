@@ -3,6 +3,9 @@
 // How many times more the ground moves than the reference ground of the staff's formula.
 pub type Softness = F64 where 0.001 <= it <= 1000.0, "must be 0.001 to 1000"
 
+// No softness has a log10 that's further from 0 than this.
+pub const largest_log10 = 3.0
+
 // A list starts in the first form, and moves to a later one when it's given a value that needs it.
 pub type Softnesses = narrow(Narrow) | hundredths(List<u16>) | floats(List<F32>)
 

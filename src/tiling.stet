@@ -246,7 +246,7 @@ fn in_blocks(
   }
 
   var blocks = List<Block>()
-  sorted = strips.sorted_by(strip => (Int(strip.region) << 20) + strip.column)
+  sorted = strips.sorted_by(strip => strip.key_within(strip.region))
   for at, strip in sorted {
     invariant every block in blocks { block.region < regions.all.size }
     invariant if covers(columns, extent) {
