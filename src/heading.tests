@@ -25,8 +25,14 @@ test "a character that could break the line or reverse its words is refused" {
 }
 
 test "a heading that a viewer could take for a real alert's is refused" {
-  text =
-    each("緊急地震速報", "earthquake alert", "DRILL 緊急地震速報", "訓練 earthquake alert", "x")
+  text = each(
+    "緊急地震速報",
+    "earthquake alert",
+    "DRILL 緊急地震速報",
+    "訓練 earthquake alert",
+    "x",
+    "mandrill",
+  )
   expect Heading.parse(text) fails :unmarked
 }
 
