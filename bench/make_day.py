@@ -1,4 +1,6 @@
-"""Writes the load in TICKET.md, a day's national drills, to a folder: make_day.py FOLDER"""
+"""Writes a day's national drills to a folder: make_day.py FOLDER
+
+They're ten alerts of 30 estimates each, over 6 million cells, which is Japan's land at 250 m."""
 import json, math, pathlib, random, sys
 
 folder = pathlib.Path(sys.argv[1])

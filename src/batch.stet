@@ -1,6 +1,6 @@
-// The formula's terms for up to 32 estimates, side by side, one in each lane of a vector.
+// The intensity's formula, and its terms for up to 32 estimates, one in each lane of a vector.
 //
-// Every term is the very number that reference.tests gets for one estimate by itself.
+// Every term is the very number that plain_f32.tests gets for one estimate by itself.
 import masks
 import parallel
 import cpu/simd512

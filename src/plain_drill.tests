@@ -1,7 +1,7 @@
-// A drill's lists, by NOTES.md's rules and the reference's estimates, one bulletin at a time.
+// A drill's lists, by NOTES.md's rules and the plain 32-bit estimates, one bulletin at a time.
 import ./alert { Listing, Step }
 import ./bulletins { Bulletin, IssueTime }
-import ./reference
+import ./plain_f32
 import ./shaking { Model }
 
 pub fn steps(model: Model, script: [Bulletin]) -> List<Step> {
@@ -13,7 +13,7 @@ pub fn steps(model: Model, script: [Bulletin]) -> List<Step> {
     }
 
     var listed = List<Listing>()
-    for region, forecast in reference.forecast(model, quake) {
+    for region, forecast in plain_f32.forecast(model, quake) {
       if forecast.intensity >= model.config.threshold.units or announced.has(region) {
         announced_at = announced.get_or_insert(region, bulletin.time)
         listed.push(Listing { region, announced_at, forecast })

@@ -1,11 +1,11 @@
-// The maps as they were drawn before the program was tuned, each on a whole canvas. The program's
-// have to have exactly these pixels.
+// The plain version of the maps, which draws each on a whole canvas. The program's have to have
+// exactly these pixels.
 import ./alert { Step }
 import ./bulletins { Quake }
 import ./canvas { Canvas, Rect }
 import ./countdown
 import ./palette { Band }
-import ./reference
+import ./plain_f32
 import ./scale { Class }
 import ./shaking { Model }
 import ./view { View }
@@ -32,7 +32,7 @@ pub fn Atlas.new(model: Model, quakes: [Quake]) -> Atlas {
 
 fn find_borders(model: Model, view: View) -> List<Bool> {
   var regions: List<Int?> = List.filled(panel_width * panel_height, none)
-  for strip in model.grid.strips { reference.fill(view, strip, edit regions, strip.region) }
+  for strip in model.grid.strips { plain_f32.fill(view, strip, edit regions, strip.region) }
   List.filled_by(regions.size, at => {
     // The view's margin has no cells, so one that's found has neighbors.
     regions[at] is some(region)
@@ -109,8 +109,8 @@ pub fn Atlas.draw_without_cross(
 }
 
 fn Atlas.draw_cells(self, edit frame: Canvas, model: Model, now: Int, quake: Quake) {
-  for at, worst in reference.gather(@view, model, quake) {
-    if worst == reference.no_cells { continue }
+  for at, worst in plain_f32.gather(@view, model, quake) {
+    if worst == plain_f32.no_cells { continue }
     (x, y) = (at % panel_width, at / panel_width)
     class = palette.of_class(scale.class_of(worst.intensity))
     band =
@@ -130,7 +130,7 @@ fn Atlas.draw_outline(self, edit frame: Canvas, model: Model, step: Step) {
   listed = Set.of(step.listed.map(listing => listing.region))
   var is_inside = List.filled(panel_width * panel_height, false)
   for strip in model.grid.strips {
-    if listed.has(strip.region) { reference.fill(@view, strip, edit is_inside, true) }
+    if listed.has(strip.region) { plain_f32.fill(@view, strip, edit is_inside, true) }
   }
 
   for at, is_near in widen(widen(is_inside, 1), panel_width) {

@@ -1,4 +1,5 @@
-// The PNG encoder as it was before it was tuned. The program has to write exactly these bytes.
+// The plain version of the PNG encoder, which takes a whole picture at once. The program has to
+// write exactly these bytes.
 import crc
 import cursor/low_bits
 

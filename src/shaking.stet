@@ -1,4 +1,5 @@
-// The formula for the intensity and the arrival at a cell, which sweep.stet applies to them all.
+// The formula's inputs: the ground's terms, an earthquake's, and the arrival for a distance. The
+// intensity's formula is `Batch.intensity` in batch.stet, and sweep.stet applies it to every cell.
 //
 // On a sphere of radius R, the distance X from a hypocenter at depth D to a cell is given by
 //

@@ -2,8 +2,8 @@ import ./batch { Batch }
 import ./bulletins { Bulletin, Depth, Magnitude }
 import ./config { Fading, Placement }
 import ./input
-import ./plain
-import ./reference
+import ./plain_f64
+import ./plain_f32
 import ./samples { demo_grid, grid_header, model_of }
 import ./sweep
 import ./tiling { Tiling }
@@ -34,12 +34,12 @@ fn forecast_cells(model: Model, quake: Quake) -> List<Forecast> {
 // ones in README.md, and they include the rounding to hundredths and milliseconds.
 fn expect_plain_answers(model: Model, quake: Quake) {
   alone = forecast_cells(model, quake)
-  var cells_seen = 0, by_region = Map<Int, List<plain.Estimate>>()
-  reference.each_strip(model, quake, (strip, intensities, travel_times) => {
+  var cells_seen = 0, by_region = Map<Int, List<plain_f64.Estimate>>()
+  plain_f32.each_strip(model, quake, (strip, intensities, travel_times) => {
     expect intensities.size == strip.size and travel_times.size == strip.size
     for k in 0..strip.size {
       softness = F64(model.grid.softness.at(strip.first_cell + k))
-      exact = plain.estimate(model.config, quake, strip.row, strip.column + k, softness)
+      exact = plain_f64.estimate(model.config, quake, strip.row, strip.column + k, softness)
       expect_near(intensities[k], travel_times[k], exact)
       expect alone[strip.first_cell + k]
         == Forecast { intensity: intensities[k], arrival: quake.origin_time + travel_times[k] }
@@ -52,7 +52,7 @@ fn expect_plain_answers(model: Model, quake: Quake) {
   forecasts = forecast(model, quake)
   expect forecasts.size == by_region.size
   for region, cells in by_region {
-    exact = plain.Estimate {
+    exact = plain_f64.Estimate {
       intensity: cells.map(cell => cell.intensity).max() else panic("a region has a cell"),
       travel_ms: cells.map(cell => cell.travel_ms).min() else panic("a region has a cell"),
     }
@@ -64,7 +64,7 @@ fn expect_plain_answers(model: Model, quake: Quake) {
   }
 }
 
-fn expect_near(hundredths: Int, travel_ms: Int, exact: plain.Estimate) {
+fn expect_near(hundredths: Int, travel_ms: Int, exact: plain_f64.Estimate) {
   expect (F64(hundredths) / 100.0 - exact.intensity).abs() <= 0.006
   expect (F64(travel_ms) - exact.travel_ms).abs() <= 0.5 + exact.travel_ms * 1e-6 + 0.001
 }

@@ -5,12 +5,12 @@ import ./config { Config, Placement }
 import ./countdown
 import ./grid { Cells, Grid }
 import ./palette
-import ./reference
+import ./plain_f32
 import ./samples { demo, demo_bulletins, demo_grid, model_of }
 import ./scale
 import ./view { View }
 
-fn expect_reference_answers(model: Model, script: [Bulletin], panel_size: Size, zone_cells: Int) {
+fn expect_plain_answers(model: Model, script: [Bulletin], panel_size: Size, zone_cells: Int) {
   panel = View.new(model.grid, [], panel_size, panel_size)
   tiles = Tiling.new(model.grid, panel, zone_cells)
   terms = Batch.new(model, tiles.columns, script)
@@ -29,7 +29,7 @@ fn expect_reference_answers(model: Model, script: [Bulletin], panel_size: Size, 
 
   for lane, bulletin in script.filter(bulletin => bulletin.quake() is not none) {
     quake = bulletin.quake() else panic("it's an estimate")
-    expect forecasts(model, tiles, terms, zones, lane) == reference.forecast(model, quake)
+    expect forecasts(model, tiles, terms, zones, lane) == plain_f32.forecast(model, quake)
 
     var shades = List.filled(panel_size * panel_size, u8(0))
     for z, area in tiles.zones {
@@ -42,8 +42,8 @@ fn expect_reference_answers(model: Model, script: [Bulletin], panel_size: Size, 
       }
     }
 
-    for at, worst in reference.gather(panel, model, quake) {
-      expect (shades[at] == 0) == (worst == reference.no_cells)
+    for at, worst in plain_f32.gather(panel, model, quake) {
+      expect (shades[at] == 0) == (worst == plain_f32.no_cells)
       if shades[at] == 0 { continue }
       left = countdown.at(bulletin.time, quake.origin_time + worst.travel_time)
       expect Int(shades[at] >> 4) - 1 == Int(palette.band_of(left))
@@ -52,9 +52,9 @@ fn expect_reference_answers(model: Model, script: [Bulletin], panel_size: Size, 
   }
 }
 
-test "the demo has the reference's answers" {
+test "the demo has the plain 32-bit answers" {
   model = model_of(demo_grid)
-  expect_reference_answers(model, bulletins.parse(demo_bulletins), each(47, 140), each(1, 9999))
+  expect_plain_answers(model, bulletins.parse(demo_bulletins), each(47, 140), each(1, 9999))
 }
 
 // Two regions with holes, whose softness is kept in any of the three forms.
@@ -77,7 +77,7 @@ fn any_placement() -> Placement {
   Placement { north: 35.0, west: 137.0, cell_height_arcsec: size, cell_width_arcsec: 1.5 * size }
 }
 
-test "earthquakes in and near a grid have the reference's answers, in every lane" (count: Lane) {
+test "earthquakes in and near a grid have the plain 32-bit answers, in every lane" (count: Lane) {
   drill = Config { ..demo, grid: any_placement() }
   step = sim.one_of([0.0001, 0.001, 0.004])
   script = List.filled_by(count + 1, i => Bulletin {
@@ -91,16 +91,16 @@ test "earthquakes in and near a grid have the reference's answers, in every lane
     }),
   })
 
-  expect_reference_answers(any_ground(drill), script, sim.one_of([45, 41, 52]), 100)
+  expect_plain_answers(any_ground(drill), script, sim.one_of([45, 41, 52]), 100)
 }
 
-test "any coefficients and earthquakes have the reference's answers" (
+test "any coefficients and earthquakes have the plain 32-bit answers" (
   drill: Config,
   quakes: [Quake; 2],
 ) {
   model = any_ground(Config { ..drill, grid: any_placement() })
   script = quakes.map(quake => Bulletin { time: max(quake.origin_time, 0), news: :estimate(quake) })
-  expect_reference_answers(model, script, sim.one_of([45, 70]), 100)
+  expect_plain_answers(model, script, sim.one_of([45, 70]), 100)
 }
 
 test "next to the hypocenter, where no line will do, in few lanes or in many" {
@@ -125,7 +125,7 @@ test "next to the hypocenter, where no line will do, in few lanes or in many" {
     news: :estimate(Quake { ..quake, magnitude: 4.0 + F64(i) / 7.0 }),
   })
 
-  expect_reference_answers(model_of(demo_grid, drill), script, 60, 300)
+  expect_plain_answers(model_of(demo_grid, drill), script, 60, 300)
 }
 
 // Returns two magnitudes that 32 bits can hardly tell apart, of which only the second brings region
@@ -134,7 +134,7 @@ fn magnitudes_around(threshold: Int, model: Model, quake: Quake) -> (F64, F64) {
   var low = 0.0, high = 10.0
   while high - low > 1e-8 {
     middle = (low + high) / 2.0
-    if reference.forecast(model, Quake { ..quake, magnitude: middle })[0].intensity < threshold {
+    if plain_f32.forecast(model, Quake { ..quake, magnitude: middle })[0].intensity < threshold {
       low = middle
     } else {
       high = middle
@@ -182,5 +182,5 @@ test "a cell is announced when it's just at the threshold, and not when it's jus
   expect found[0][0].intensity == threshold - 1 and found[1][0].intensity == threshold
 
   // The other lanes move off on both sides, where 32-bit rounding can cross the threshold again.
-  expect found == script.filter_map(Bulletin.quake).map(near => reference.forecast(model, near))
+  expect found == script.filter_map(Bulletin.quake).map(near => plain_f32.forecast(model, near))
 }

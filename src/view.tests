@@ -1,5 +1,5 @@
 import ./config { Config, Placement }
-import ./reference
+import ./plain_f32
 import ./samples { demo, grid_header, model_of }
 
 fn quake_at(latitude: F64, longitude: F64) -> Quake {
@@ -47,8 +47,8 @@ test "one soft cell shows, though it shares its pixel with dozens" (soft: Column
   placement = Placement { ..across_date_line, cell_height_arcsec: 30.0, cell_width_arcsec: 45.0 }
   model = model_of(grid_header + rows, Config { ..demo, grid: placement })
   quake = quake_at(60.9, 178.5)
-  pixels = reference.gather(View.new(model.grid, [quake], 45, 45), model, quake)
-  forecast = reference.forecast(model, quake)[0]
+  pixels = plain_f32.gather(View.new(model.grid, [quake], 45, 45), model, quake)
+  forecast = plain_f32.forecast(model, quake)[0]
   expect pixels.map(pixel => pixel.intensity).max() == forecast.intensity
   expect pixels.map(pixel => Int(pixel.travel_time)).min() == forecast.arrival
 }
@@ -72,9 +72,9 @@ test "any grid and epicenter fit, and a strip fills the pixels of its cells" (
   check_covers(view.row_bins(), model.grid.rows)
   check_covers(view.column_bins(), model.grid.columns)
   var is_land = List.filled(60 * 50, false)
-  for strip in model.grid.strips { reference.fill(view, strip, edit is_land, true) }
+  for strip in model.grid.strips { plain_f32.fill(view, strip, edit is_land, true) }
   expect is_land.has(true)
-  expect reference.gather(view, model, quake).map(pixel => pixel != reference.no_cells) == is_land
+  expect plain_f32.gather(view, model, quake).map(pixel => pixel != plain_f32.no_cells) == is_land
   for at, is_filled in is_land {
     if is_filled {
       expect margin <= at % 60 <= 60 - margin and margin <= at / 60 <= 50 - margin

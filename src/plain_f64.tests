@@ -1,5 +1,6 @@
-// The plain version of the estimates: one cell at a time, in 64 bits, from README.md's formula. It
-// finds a distance from two points in space, and shares no arithmetic with the SIMD version.
+// The plain 64-bit version of the estimates: one cell at a time, from README.md's formula. It finds
+// a distance from two points in space, and shares no arithmetic with the SIMD version, which has to
+// agree with it within tolerance.
 import ./bulletins { Quake }
 import ./config { Config }
 

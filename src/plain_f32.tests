@@ -1,5 +1,5 @@
-// The estimates as they were before the program was tuned: one bulletin at a time, with the whole
-// 32-bit formula at every cell. The program has to give exactly these answers.
+// The plain 32-bit version of the estimates: one bulletin at a time, with the whole formula at
+// every cell. It rounds as the program does, so the program has to give exactly these answers.
 import ./bulletins { Quake }
 import ./config { Config }
 import ./grid { Grid, Strip }
