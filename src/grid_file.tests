@@ -107,16 +107,16 @@ test "the scanner takes just the headers that the plain reader does, and the sam
   )
 
   // The spelling takes the name's place, or else comes before it or after it.
-  var headings = names.map(usual => "{usual}")
+  var header = names.map(usual => "{usual}")
   var values = ["1", "2", "3", "4", "5"].map(value => "{value}")
   if each(none, some(0), some(5)) is some(place) {
-    headings.insert(place, spelling)
+    header.insert(place, spelling)
     values.insert(place, "6")
   } else {
-    headings[at] = spelling
+    header[at] = spelling
   }
 
-  text = "{headings.join(",")}\n{values.join(",")}\n"
+  text = "{header.join(",")}\n{values.join(",")}\n"
   _ = grid.parse(text, fine) catch _ {
     expect scan_text(text) is none
     return
@@ -136,9 +136,9 @@ test "the scanner never passes over a bad name, however its file is ordered, quo
   order = each([0, 1, 2, 3], [3, 0, 1, 2], [1, 3, 2, 0], [2, 1, 3, 0])
   quote = each("", "\"")
   bad_name = each("\u{feff}北岸", "北\u{200b}岸", "北岸\u{ad}", "\u{fe00}")
-  headings = ["row", "column", "softness", "region"]
+  names = ["row", "column", "softness", "region"]
   for bad_column in [10, 11, 25, 39] {
-    var text = order.map(at => headings[at]).join(",") + "\n"
+    var text = order.map(at => names[at]).join(",") + "\n"
     for column in 10..40 {
       values = ["0", "{column}", "1.50", "{if column == bad_column { bad_name } else { "北岸" }}"]
       text.add(order.map(at => "{quote}{values[at]}{quote}").join(",") + "\n")

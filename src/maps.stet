@@ -25,7 +25,7 @@ const panel_width = 900
 const panel_height = 800
 const intensity_panel = Rect { x: 40, y: 170, width: panel_width, height: panel_height }
 const countdown_panel = Rect { ..intensity_panel, x: 980 }
-const heading = Rect { x: 290, y: 52, width: frame_width - 290, height: 21 }
+const title_box = Rect { x: 290, y: 52, width: frame_width - 290, height: 21 }
 
 // The row below the panels is drawn too, since it's stored as its difference from their last.
 const drawn_rows = panel_height + 1
@@ -84,10 +84,10 @@ fn find_land(grid: Grid, view: View, tiles: Tiling) -> List<Land?> {
   land
 }
 
-// The frame with its titles and legends. The rows that no map changes are already encoded.
+// The frame with its panels' titles and legends. The rows that no map changes are already encoded.
 data Blank {
-  above_heading: Encoder,
-  heading: Canvas,  // Its rows, and the next.
+  above_title: Encoder,
+  title_rows: Canvas,  // Those of the map's title, and the next.
   above_panels: Encoder,
   panels_row: List<u8>,
   gap_row: List<u8>,  // Between the panels and their legends.
@@ -97,11 +97,11 @@ data Blank {
 fn Blank.new() -> Blank {
   // A blank panel's rows are all alike, so it's drawn with only one.
   frame = blank_frame(1)
-  (below_heading, top) = (heading.y + heading.height + 1, intensity_panel.y)
+  (below_title, top) = (title_box.y + title_box.height + 1, intensity_panel.y)
   Blank {
-    above_heading: encode_rows(frame, 0, heading.y),
-    heading: frame.cropped(heading.y, below_heading),
-    above_panels: encode_rows(frame, below_heading, top),
+    above_title: encode_rows(frame, 0, title_box.y),
+    title_rows: frame.cropped(title_box.y, below_title),
+    above_panels: encode_rows(frame, below_title, top),
     panels_row: frame.row(top),
     gap_row: frame.row(top + 1),
     legends: encode_rows(frame, top + 1 + drawn_rows - panel_height, frame.height),
@@ -167,12 +167,12 @@ pub fn Atlas.draw(
   lane: Lane,
 ) -> List<u8> {
   quake = step.bulletin.quake() else panic("only an estimate has a lane")
-  var title = copy @blank.heading, is_listed = List.filled(grid.regions.size, false)
-  title.write("bulletin {number} at {step.bulletin}", heading.x, 0, 3, palette.white)
+  var title = copy @blank.title_rows, is_listed = List.filled(grid.regions.size, false)
+  title.write("bulletin {number} at {step.bulletin}", title_box.x, 0, 3, palette.white)
   for listing in step.listed { is_listed[listing.region] = true }
 
   var picture = Encoder.new(frame_width)
-  picture.append(@blank.above_heading)
+  picture.append(@blank.above_title)
   picture.add_rows(title.pixels)
   picture.append(@blank.above_panels)
   @draw_panels(

@@ -76,7 +76,7 @@ test "each cell has its class and its countdown, and only the announced one is o
   expect has_drill_mark(frame)
 }
 
-test "the longest heading fits, with an epicenter that's out of view" {
+test "the longest title fits, with an epicenter that's out of view" {
   quake = Quake {
     origin_time: 0,
     latitude: -89.99,

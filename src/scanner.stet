@@ -22,11 +22,11 @@ pub fn Layout.new(header: [u8]) -> Layout {
   Layout { row, column, softness: ground, region, fields: reader.names.size }
 }
 
-// The plain reader ignores these around a heading.
+// The plain reader ignores these around a column's name.
 const padding = ascii_set(" \t")
 
-fn only_field_named(wanted: Str, headings: [Text]) -> Size? {
-  names = headings.map(heading => heading.trim_chars(padding))
+fn only_field_named(wanted: Str, header: [Text]) -> Size? {
+  names = header.map(name => name.trim_chars(padding))
   if names.count(name => name == wanted) > 1 { return none }
   names.find_where(name => name == wanted)
 }
