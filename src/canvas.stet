@@ -18,12 +18,6 @@ pub fn Canvas.cropped(self, top: Int, bottom: Int) -> Canvas {
   Canvas { width: @width, height: bottom - top, pixels: @pixels[top * @width..bottom * @width] }
 }
 
-pub fn Canvas.set(edit self, x: Int, y: Int, color: u8) {
-  require 0 <= x < @width, 0 <= y < @height
-
-  @pixels[y * @width + x] = color
-}
-
 pub fn Canvas.fill(edit self, rect: Rect, color: u8) {
   require 0 <= rect.x <= rect.x + rect.width <= @width,
     0 <= rect.y <= rect.y + rect.height <= @height

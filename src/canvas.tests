@@ -1,3 +1,10 @@
+// Only tests draw a pixel at a time.
+pub fn set_pixel(edit picture: Canvas, x: Int, y: Int, color: u8) {
+  require 0 <= x < picture.width, 0 <= y < picture.height
+
+  picture.pixels[y * picture.width + x] = color
+}
+
 fn Canvas.rows(self) -> List<Text> {
   @pixels.chunks(@width).map(row => row.map(color => if color == 0 { "." } else { "#" }).join(""))
 }
@@ -5,7 +12,7 @@ fn Canvas.rows(self) -> List<Text> {
 test "a rectangle can reach the canvas's edges" {
   var picture = Canvas.new(3, 3, 0)
   picture.fill(Rect { x: 1, y: 1, width: 2, height: 2 }, 1)
-  picture.set(0, 0, 1)
+  set_pixel(edit picture, 0, 0, 1)
   expect picture.rows() == ["#..", ".##", ".##"]
 }
 

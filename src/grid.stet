@@ -248,10 +248,8 @@ fn check_region_name(name: Str) {
     fail Mistake { message: "the region's name has the invisible character U+{code}" }
   }
 
-  for c in name.chars {
-    if c.is_unsafe_to_print() or c is '\t' | '\n' | '\r' {
-      fail Mistake { message: "the region's name has a control character" }
-    }
+  if name.chars.any(c => c.is_unsafe_to_print()) {
+    fail Mistake { message: "the region's name has a control character" }
   }
 }
 

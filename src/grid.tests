@@ -58,6 +58,8 @@ expect mistake_in("") == "there are no cells"
 expect mistake_in("0,1,1,a\n0,0,1,a\n0,1,2,b") == "the cell in row 0, column 1 is given twice"
 expect mistake_in("0,0,1,a\n0,1,1, ") == "the cell has no region, on line 3"
 expect mistake_in("0,0,1,\"a\nb\"") == "the region's name has a control character, on line 2"
+expect mistake_in("0,0,1,a\tb") == "the region's name has a control character, on line 2"
+expect mistake_in("0,0,1,\"a\rb\"") == "the region's name has a control character, on line 2"
 expect mistake_in("0,0,1,a\u{1b}[2J") == "the region's name has a control character, on line 2"
 expect mistake_in("129,359,1,a") == "accepted"
 expect mistake_in("130,0,1,a") == "row 130 is beyond the South Pole"

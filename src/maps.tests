@@ -135,7 +135,7 @@ fn expect_open_cross(x: Int, y: Int) {
           expect color == if across is 11 | 20 { palette.black } else { palette.white }
         }
 
-        rest.set(panel.x + column, panel.y + row, color)
+        canvas.set_pixel(edit rest, panel.x + column, panel.y + row, color)
       }
     }
   }

@@ -2,7 +2,7 @@
 // exactly these pixels.
 import ./alert { Step }
 import ./bulletins { Quake }
-import ./canvas { Canvas, Rect }
+import ./canvas { Canvas, Rect, set_pixel }
 import ./countdown
 import ./palette { Band }
 import ./plain_f32
@@ -116,7 +116,8 @@ fn Atlas.draw_cells(self, edit frame: Canvas, model: Model, now: Int, quake: Qua
     band =
       palette.of_band(palette.band_of(countdown.at(now, quake.origin_time + worst.travel_time)))
     for (panel, color) in [(intensity_panel, class), (countdown_panel, band)] {
-      frame.set(
+      set_pixel(
+        edit frame,
         panel.x + x,
         panel.y + y,
         if @is_border[at] { palette.darker(color) } else { color },
@@ -136,7 +137,7 @@ fn Atlas.draw_outline(self, edit frame: Canvas, model: Model, step: Step) {
   for at, is_near in widen(widen(is_inside, 1), panel_width) {
     if not is_near or is_inside[at] { continue }
     for panel in [intensity_panel, countdown_panel] {
-      frame.set(panel.x + at % panel_width, panel.y + at / panel_width, palette.outline)
+      set_pixel(edit frame, panel.x + at % panel_width, panel.y + at / panel_width, palette.outline)
     }
   }
 }
@@ -169,7 +170,7 @@ fn draw_square(edit frame: Canvas, panel: Rect, x: Int, y: Int, reach: Int, colo
   for row in y - reach..=y + reach {
     for column in x - reach..=x + reach {
       if 0 <= column < panel.width and 0 <= row < panel.height {
-        frame.set(panel.x + column, panel.y + row, color)
+        set_pixel(edit frame, panel.x + column, panel.y + row, color)
       }
     }
   }
