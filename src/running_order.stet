@@ -211,6 +211,8 @@ fn Rota.air(edit self, step: Step, until: Int, lines: Lines, turn_ms: TurnMs) ->
   var lineups = @turn.carry_over(step, now), queue = Queue.new(listed)
   while now < until {
     invariant @turn.start <= min(now, until) and queue.is_for(listed, @last_turns, now)
+
+    // Every change so far is marked, and the last lineup has the running turn's regions.
     invariant follow_on(lineups, step, old @turn.regions)
     invariant if lineups.is_empty() {
       now == step.bulletin.time and @turn.regions == old @turn.regions
@@ -223,7 +225,6 @@ fn Rota.air(edit self, step: Step, until: Int, lines: Lines, turn_ms: TurnMs) ->
     next = Turn { start: now, end, regions: Set.of(places.map(place => listed[place].region)) }
     proof hands_over(@turn, next, places, lineups, step, old @turn.regions)
     @turn.hand_over(next, places, edit lineups)
-    proof turn_queue.still_serves(queue, listed, @last_turns, now, @last_turns, end)
     (@turn, now) = (next, end)
   }
 
@@ -257,6 +258,8 @@ fn Rota.choose_next(
 
   spec before = @last_turns
   @end_turn(now)
+
+  // Counting that turn improves nobody's rank, so the queue needn't be built again.
   proof turn_queue.still_serves(queue, listed, before, now, @last_turns, now)
   queue.choose(listed, @last_turns, now, lines)
 }
