@@ -229,12 +229,12 @@ simd fn Atlas.draw_panels(
 
     ground = if y < panel_height { @blank.panels_row[..] } else { @blank.gap_row[..] }
     width = (right - left).round_up(block)
-    in_each_panel(panel => {
+    for panel in panels {
       edit pixels = row[panel.x..]
       copy_blocks(ground[panel.x + left..][..width], edit pixels[left..][..width])
       paint_land(panel, shades, shading, edit pixels[coast.0..])
       for stroke in strokes { pixels[stroke.left..stroke.right].fill(stroke.color) }
-    })
+    }
 
     for panel in panels {
       picture.change(panel.x + left, row[panel.x + left..][..width])
@@ -245,18 +245,12 @@ simd fn Atlas.draw_panels(
 inline fn covering(a: (Int, Int), b: (Int, Int)) -> (Int, Int) { (min(a.0, b.0), max(a.1, b.1)) }
 
 // A panel shows one half of each shade.
-data Panel { x: Size, half: Half, colors: [u8; shade.codes] }
+data Panel { x: Size, half: Half }
 
 const panels = [
-  Panel { x: intensity_panel.x, half: :level, colors: Half.level.colors() },
-  Panel { x: countdown_panel.x, half: :band, colors: Half.band.colors() },
+  Panel { x: intensity_panel.x, half: Half.levels() },
+  Panel { x: countdown_panel.x, half: Half.bands() },
 ]
-
-// Unlike a loop, this always gives each panel its own code, where its half and place are constants.
-inline fn in_each_panel(draw: fn(Panel)) {
-  draw(panels[0])
-  draw(panels[1])
-}
 
 inline fn copy_blocks(from: [u8], edit to: [u8]) {
   require from.size == to.size
@@ -271,13 +265,12 @@ inline fn copy_blocks(from: [u8], edit to: [u8]) {
 inline fn paint_land(panel: Panel, shades: [Shade], shading: [u8], edit pixels: [u8]) {
   require shades.size >= shading.size, pixels.size >= shading.size
 
-  var colors = [u8(0); shade.codes], at: Size = 0
-  for k in 0..shade.codes { colors[k] = panel.colors[k] }
+  var at: Size = 0
   while at + block <= shading.size {
-    for k in 0..block {
-      color = colors[panel.half.code_in(shades[at + k])] +% shading[at + k]
-      pixels[at + k] = if shading[at + k] == past_belt { pixels[at + k] } else { color }
-    }
+    panel.half.each_color(shades, at, (k, color) => {
+      shaded = color +% shading[at + k]
+      pixels[at + k] = if shading[at + k] == past_belt { pixels[at + k] } else { shaded }
+    })
 
     at += block
   }

@@ -1,15 +1,15 @@
 // What a pixel of a map shows, packed into a byte. No other module knows the layout.
 import ./batch { BandStarts, Lanes, by_lane, greater, lanes, lesser }
 import ./palette { Band }
+import ./png { block }
 import ./scale
 
 // Each half of the byte has a code: the low half for the level of intensity, and the high half for
 // the band of countdowns. A pixel with no cells has 0 in both.
 pub type Shade = u8
-pub type Half = level | band
 
 const half_bits = 4
-pub const codes = 1 << half_bits
+const codes = 1 << half_bits
 const low_half: u8 = codes - 1
 
 // This is the code of level 0, and of the first band.
@@ -64,19 +64,33 @@ pub fn raise_levels(edit shades: [Shade], hundredths: F32) {
   for edit shade in shades { shade = max(shade, (shade & ~low_half) | code) }
 }
 
-pub inline fn Half.code_in(self, shade: Shade) -> u8 {
-  (if self is :band { shade >> half_bits } else { shade }) & low_half
-}
+// One half of the byte, with the palette's color for each of its codes.
+pub type Half { is_high: Bool, colors: [u8; codes] }
 
-// Returns the palette's color for each code.
-pub fn Half.colors(self) -> [u8; codes] {
+pub fn Half.levels() -> Half {
   var colors = [palette.sea; codes]
-  match self {
-    :level => for level in 0..=top_level {
-      colors[first_code + level] = palette.of_class(scale.class_of(i32(level * level_hundredths)))
-    }
-    :band => for band in Band.all { colors[first_code + Int(band)] = palette.of_band(band) }
+  for level in 0..=top_level {
+    colors[first_code + level] = palette.of_class(scale.class_of(i32(level * level_hundredths)))
   }
 
-  colors
+  Half { is_high: false, colors }
+}
+
+pub fn Half.bands() -> Half {
+  var colors = [palette.sea; codes]
+  for band in Band.all { colors[first_code + Int(band)] = palette.of_band(band) }
+  Half { is_high: true, colors }
+}
+
+// Passes `paint` the offset and the color of each shade in the block that begins at `at`. The
+// copies let the compiler keep the colors and the block in vector registers.
+pub inline fn Half.each_color(self, shades: [Shade], at: Size, paint: fn(Size, u8)) {
+  var colors = [u8(0); codes], halves = [u8(0); block]
+  for k in 0..codes { colors[k] = @colors[k] }
+  for k in 0..block { halves[k] = shades[at + k] }
+  if @is_high {
+    for k in 0..block { halves[k] >>= half_bits }
+  }
+
+  for k in 0..block { paint(k, colors[halves[k] & low_half]) }
 }

@@ -12,14 +12,21 @@ test "an intensity is above just the levels that are below its own" {
   }
 }
 
-fn color_of(half: Half, shade: Shade) -> u8 { half.colors()[half.code_in(shade)] }
+fn color_of(half: Half, shade: Shade) -> u8 {
+  var colors = List<u8>()
+  half.each_color([shade; block], 0, (_, color) => colors.push(color))
+  expect colors == List.filled(block, colors[0])
+  colors[0]
+}
 
 test "a shade has the colors of its class and its band, before and after it's raised" {
+  (levels, bands) = (Half.levels(), Half.bands())
+
   // Band n begins where X² is n.
   var starts: BandStarts = [[0.0; lanes]; Band.all.size - 1]
   for at, edit start in starts { start = [F32(at + 1); lanes] }
   expect empty_pixel.shades(starts) == [0; lanes]
-  expect color_of(:level, 0) == palette.sea and color_of(:band, 0) == palette.sea
+  expect color_of(levels, 0) == palette.sea and color_of(bands, 0) == palette.sea
 
   band = each(Band.all)
   for hundredths in -100..1100 {
@@ -28,8 +35,8 @@ test "a shade has the colors of its class and its band, before and after it's ra
     var shades = [u8(pixel.shades(starts)[0]); 2]
     raise_levels(edit shades[1..], 450.0)
     for (shade, shown) in [(shades[0], hundredths), (shades[1], max(hundredths, 450))] {
-      expect color_of(:level, shade) == palette.of_class(scale.class_of(i32(shown)))
-      expect color_of(:band, shade) == palette.of_band(band)
+      expect color_of(levels, shade) == palette.of_class(scale.class_of(i32(shown)))
+      expect color_of(bands, shade) == palette.of_band(band)
     }
   }
 }
